@@ -1,0 +1,27 @@
+// Who is calling, and which rows they may reach.
+import json { Json }
+import server/auth
+import server/http
+import server/members
+import server/members_sql
+
+// A login lasts for a working day at most.
+pub const accounts = members_sql.Accounts {
+  options: members.Options { lifetime: 12h, idle_timeout: 12h },
+}
+
+// Each role may do all that the ones before it may. Ranks are saved, so don't renumber them.
+pub table Role | rank: Int {
+  support      | 10
+  billing      | 20
+  admin        | 30
+}
+
+pub Role is Json
+
+// The admin from the settings outranks the others, and so can disable them.
+pub const first_admin_rank = 40
+
+pub fn sign_in(request: http.SignInRequest) -> auth.SignIn<Text> {
+  members_sql.identify_caller(request, accounts)
+}

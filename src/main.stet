@@ -1,0 +1,40 @@
+// Grants prepaid data to mobile sessions in slices. Any number of copies can share the database.
+// NOTES.md has the rules that must always hold, and README.md says what checks each of them.
+
+import cores
+import settings
+import system
+import server/config
+import server/db { Db }
+import server/http
+import server/session
+import server/session_sql
+import ./access { Role }
+import ./database
+import ./staff
+
+fn add_routes(edit router: http.Router<Text>) {
+  staff.add_routes(edit router)
+  router.health("/healthz", () => true)
+}
+
+fn main() {
+  system.private_file_modes()
+  session.bearer_only()
+  host = settings.host("HOST") else "127.0.0.1"
+  port = settings.port("PORT") else 8080
+  http_config = http.Config { max_body: 65_536, staff_role: Role.support.rank }
+
+  // Check the settings first, since a migration can't be undone.
+  http_config.validate(host)
+
+  var opened = db.open_from_settings(db.all_serializable())
+  opened.migrate<database.Migrations>()
+  with Db = opened { staff.add_first_admin() }
+
+  cores.each(config.core_count(port), _ => {
+    with Db = opened, session.Sessions = session_sql.in_db() {
+      http.serve(host, port, http_config, access.sign_in, http.json_errors, add_routes)
+    }
+  })
+}
