@@ -4,6 +4,7 @@ import server/auth
 import server/http
 import server/members
 import server/members_sql
+import server/verbs
 
 // A login lasts for a working day at most.
 pub const accounts = members_sql.Accounts {
@@ -22,6 +23,21 @@ pub Role is Json
 // The admin from the settings outranks the others, and so can disable them.
 pub const first_admin_rank = 40
 
+pub fn role_with_rank(rank: Int) -> Role? { Role.all.last_where(role => role.rank <= rank) }
+
 pub fn sign_in(request: http.SignInRequest) -> auth.SignIn<Text> {
   members_sql.identify_caller(request, accounts)
+}
+
+// ## Callers
+pub type Support = http.Staff<Text>
+
+pub check Admin { pub readonly staff: http.Staff<Text> }
+
+pub Admin is verbs.Caller<Text> {
+  checks = ["admin"]
+  role = Role.admin.rank
+  fn admit(take by: http.Staff<Text>, _given: (), edit _tx: verbs.NoDatabase) -> Admin {
+    Admin { staff: by }
+  }
 }

@@ -1,0 +1,63 @@
+import server/scenarios { Reply, TestClient, anonymous, as_user }
+import ./main { with_server }
+
+with scenarios
+
+pub fn password_of(name: Str) -> Text { "a long secret for {name}" }
+
+fn try_password(name: Str, password: Str) -> Reply {
+  anonymous().post("/login", json.object().put("name", name).put("password", password).finish())
+}
+
+pub fn logged_in(name: Str) -> TestClient {
+  as_user(name).with_login(try_password(name, password_of(name)))
+}
+
+fn try_hiring(admin: TestClient, name: Str, role: Role) -> Reply {
+  body = json.object().put("name", name).put("password", password_of(name)).put("role", role.name)
+  admin.post("/staff", body.finish())
+}
+
+pub fn hire(admin: TestClient, name: Str, role: Role) -> TestClient {
+  expect try_hiring(admin, name, role).status() == 201
+  logged_in(name)
+}
+
+test "the first admin logs in with their password, and no other" {
+  with_server(() => {
+    expect try_password("root", "a guess at the password").status() == 401
+    root = logged_in("root")
+    expect root.get("/staff").text_at("0.role") == "admin"
+    expect root.post("/logout", "").status() == 204
+    expect root.get("/staff").status() == 401
+  })
+}
+
+test "only an admin adds staff, and a disabled account stays out" {
+  with_server(() => {
+    root = logged_in("root")
+    (ann, bill) = (hire(root, "ann", :admin), hire(root, "bill", :billing))
+    expect try_hiring(bill, "eve", :support).status() == 403
+    expect try_hiring(ann, "bill", :support).status() == 409
+
+    listed = ann.get("/staff")
+    (root_id, bill_id) = (listed.text_at("0.id"), listed.text_at("2.id"))
+    expect listed.text_at("2.role") == "billing"
+    expect ann.post("/staff/{root_id}/disable", "").status() == 403
+    expect ann.post("/staff/{bill_id}/disable", "").status() == 204
+    expect bill.post("/logout", "").status() == 401
+    expect try_password("bill", password_of("bill")).status() == 403
+  })
+}
+
+test "a new password ends the old one and its logins" {
+  with_server(() => {
+    root = logged_in("root")
+    form = json.object().put("old_password", password_of("root")).put("new_password", "quite new")
+    changed = root.post("/password", form.finish())
+    expect as_user("root").with_login(changed).get("/staff").status() == 200
+    expect root.get("/staff").status() == 401
+    expect try_password("root", password_of("root")).status() == 401
+    expect try_password("root", "quite new").status() == 200
+  })
+}
