@@ -1,0 +1,143 @@
+// Moves units between a subscriber's buckets and one session. Nothing here reads a clock or a
+// database.
+must only panic explicitly
+
+import maps
+
+// If a unit is a byte, this is 100 TB.
+pub const max_units = 100_000_000_000_000
+
+pub type Units = Int where 0 <= it <= max_units
+pub type PositiveUnits = Int where 1 <= it <= max_units
+
+// One purchase. `reserved` and `consumed` count every session's units.
+pub data Bucket {
+  size: PositiveUnits,
+  expires_at: Moment,
+  reserved: Units = 0,
+  consumed: Units = 0,
+}
+
+// What has become of the units that one session was granted from one bucket.
+pub data Reservation { reserved: Units = 0, consumed: Units = 0, refunded: Int = 0 }
+
+// A subscriber's buckets, and one session's reservations in them. Both are keyed by the bucket's
+// id.
+pub data Quota { buckets: Map<Int, Bucket> = Map(), reservations: Map<Int, Reservation> = Map() }
+
+pub fn Bucket.is_expired(self, now: Moment) -> Bool { now >= @expires_at }
+
+// The units that a new slice could take.
+pub fn Bucket.available(self, now: Moment) -> Int {
+  if @is_expired(now) { 0 } else { @size - @reserved - @consumed }
+}
+
+// The subscriber's unreserved balance.
+pub fn Quota.available(self, now: Moment) -> i128 {
+  maps.sum(@buckets, bucket => bucket.available(now))
+}
+
+// The units that the session holds.
+pub fn Quota.reserved(self) -> i128 { maps.sum(@reservations, each => each.reserved) }
+
+pub fn Quota.reservation(self, id: Int) -> Reservation { @reservations.get(id) else Reservation {} }
+
+// No bucket is overdrawn, and each unit that the session holds is set aside in its bucket.
+pub fn Quota.is_sound(self) -> Bool {
+  @buckets.all((_, bucket) => bucket.reserved + bucket.consumed <= bucket.size)
+    and @reservations.all((id, reservation) => {
+      reservation.reserved == 0
+        or @buckets.get(id) is some(bucket) and reservation.reserved <= bucket.reserved
+    })
+}
+
+// The buckets differ by just what the session's reservations do. So no unit is made or lost, or
+// moved to another bucket, or taken from another session.
+pub spec fn moved_together(was: Quota, now: Quota) -> Bool {
+  every id: Int {
+    (before, after) = (was.reservation(id), now.reservation(id))
+    if was.buckets.get(id) is some(bucket) {
+      now.buckets.get(id) is some(changed)
+        and changed.size == bucket.size
+        and changed.expires_at == bucket.expires_at
+        and changed.reserved - bucket.reserved == after.reserved - before.reserved
+        and changed.consumed - bucket.consumed == after.consumed - before.consumed
+    } else {
+      not now.buckets.has(id) and after == before
+    }
+  }
+}
+
+// Returns the id of the wanted bucket that expires first. A tie goes to the older purchase.
+fn soonest(buckets: Map<Int, Bucket>, is_wanted: fn(Int, Bucket) -> Bool) -> Int? {
+  claim if result is some(id) { buckets.has(id) and is_wanted(id, buckets[id]) }
+  claim every id, bucket in buckets {
+    if is_wanted(id, bucket) {
+      result is some(chosen) and buckets[chosen].expires_at <= bucket.expires_at
+    }
+  }
+
+  var first: (Moment, Int)? = none
+  for id, bucket in buckets {
+    invariant if first is some((expiry, found)) {
+      buckets.has(found)
+        and is_wanted(found, buckets[found])
+        and buckets[found].expires_at == expiry
+    }
+
+    invariant every seen, other in buckets {
+      if not _rest.has(seen) and is_wanted(seen, other) {
+        first is some((expiry, _)) and expiry <= other.expires_at
+      }
+    }
+
+    if not is_wanted(id, bucket) { continue }
+    if first is some(earlier) and earlier < (bucket.expires_at, id) { continue }
+    first = (bucket.expires_at, id)
+  }
+
+  first.map(((_, id)) => id)
+}
+
+// Reserves as many of the wanted units as there are, and returns how many that is.
+pub fn Quota.reserve(edit self, wanted: Units, now: Moment) -> Units {
+  proved require @is_sound()
+  claim @is_sound() and moved_together(old self, self)
+  claim result == min(wanted, (old self).available(now))
+  claim @reserved() == (old self).reserved() + result
+
+  // It only adds to reservations, and never from an expired bucket.
+  claim every id: Int {
+    (before, after) = ((old self).reservation(id), @reservation(id))
+    after.reserved >= before.reserved
+      and after.consumed == before.consumed
+      and after.refunded == before.refunded
+  }
+
+  claim every id, bucket in old @buckets {
+    if bucket.expires_at <= now { @reservation(id) == (old self).reservation(id) }
+  }
+
+  // A bucket is left alone while one that expires sooner has anything to give.
+  claim every id, bucket in @buckets {
+    if @reservation(id).reserved > (old self).reservation(id).reserved {
+      every _, other in @buckets {
+        if other.expires_at < bucket.expires_at { other.available(now) == 0 }
+      }
+    }
+  }
+
+  var left: Units = wanted
+  while left > 0 {
+    invariant left <= wanted and @available(now) == (old self).available(now) - (wanted - left)
+
+    id = soonest(@buckets, (_, bucket) => bucket.available(now) > 0) else break
+    edit bucket = @buckets[id]
+    units = min(left, bucket.available(now))
+    bucket.reserved += units
+    @reservations.get_or_insert(id, Reservation {}).reserved += units
+    left -= units
+  }
+
+  wanted - left
+}
