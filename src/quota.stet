@@ -40,14 +40,18 @@ pub fn Quota.available(self, now: Moment) -> i128 {
 // The units that the session holds.
 pub fn Quota.reserved(self) -> i128 { maps.sum(@reservations, each => each.reserved) }
 
+// The units that the session has been charged.
+pub fn Quota.consumed(self) -> i128 { maps.sum(@reservations, each => each.consumed) }
+
 pub fn Quota.reservation(self, id: Int) -> Reservation { @reservations.get(id) else Reservation {} }
 
-// No bucket is overdrawn, and each unit that the session holds is set aside in its bucket.
+// No bucket is overdrawn, and each of the session's units is counted in its bucket. A bucket may be
+// missing only if the session holds nothing in it.
 pub fn Quota.is_sound(self) -> Bool {
   @buckets.all((_, bucket) => bucket.reserved + bucket.consumed <= bucket.size)
     and @reservations.all((id, reservation) => {
-      reservation.reserved == 0
-        or @buckets.get(id) is some(bucket) and reservation.reserved <= bucket.reserved
+      bucket = @buckets.get(id) else return reservation.reserved == 0
+      reservation.reserved <= bucket.reserved and reservation.consumed <= bucket.consumed
     })
 }
 
@@ -104,7 +108,7 @@ pub fn Quota.reserve(edit self, wanted: Units, now: Moment) -> Units {
   proved require @is_sound()
   claim @is_sound() and moved_together(old self, self)
   claim result == min(wanted, (old self).available(now))
-  claim @reserved() == (old self).reserved() + result
+  claim @reserved() == (old self).reserved() + result and @consumed() == (old self).consumed()
 
   // It only adds to reservations, and never from an expired bucket.
   claim every id: Int {
@@ -140,4 +144,70 @@ pub fn Quota.reserve(edit self, wanted: Units, now: Moment) -> Units {
   }
 
   wanted - left
+}
+
+// Consumes as many of the used units as the session holds, and returns how many that is.
+pub fn Quota.consume(edit self, used: Units) -> Units {
+  proved require @is_sound()
+  claim @is_sound() and moved_together(old self, self)
+  claim result == min(used, (old self).reserved())
+  claim @consumed() == (old self).consumed() + result
+  claim @reserved() == (old self).reserved() - result
+
+  // Units only go from reserved to consumed.
+  claim every id: Int {
+    (before, after) = ((old self).reservation(id), @reservation(id))
+    after.reserved <= before.reserved
+      and after.reserved + after.consumed == before.reserved + before.consumed
+      and after.refunded == before.refunded
+  }
+
+  var left: Units = used
+  while left > 0 {
+    invariant left <= used and @reserved() == (old self).reserved() - (used - left)
+    invariant @consumed() == (old self).consumed() + (used - left)
+
+    id = soonest(@buckets, (each, _) => @reservation(each).reserved > 0) else break
+    edit reservation = @reservations[id]
+    edit bucket = @buckets[id]
+    units = min(left, reservation.reserved)
+    reservation.reserved -= units
+    reservation.consumed += units
+    bucket.reserved -= units
+    bucket.consumed += units
+    left -= units
+  }
+
+  used - left
+}
+
+// Gives back all that the session holds in each of the chosen buckets.
+pub fn Quota.refund(edit self, is_chosen: fn(Bucket) -> Bool) {
+  proved require @is_sound()
+  claim @is_sound() and moved_together(old self, self)
+  claim @consumed() == (old self).consumed()
+  claim every id: Int {
+    (before, after) = ((old self).reservation(id), @reservation(id))
+    if (old @buckets).get(id) is some(bucket) and is_chosen(bucket) {
+      is_refunded(before, after)
+    } else {
+      after == before
+    }
+  }
+
+  for id, edit reservation in @reservations {
+    if reservation.reserved == 0 { continue }
+    edit bucket = @buckets[id]
+    if not is_chosen(bucket) { continue }
+    bucket.reserved -= reservation.reserved
+    reservation.refunded += reservation.reserved
+    reservation.reserved = 0
+  }
+}
+
+// Exactly the reserved units were given back.
+pub spec fn is_refunded(before: Reservation, after: Reservation) -> Bool {
+  after.reserved == 0
+    and after.consumed == before.consumed
+    and after.refunded == before.refunded + before.reserved
 }

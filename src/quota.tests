@@ -41,3 +41,28 @@ test "no buckets give nothing, and the largest ones don't overflow" {
   expect rich.reserve(max_units, day(1)) == max_units
   expect reserved_in_each(rich) == [0, max_units]
 }
+
+test "usage is taken from the held units that expire soonest, whenever they were reserved" {
+  var quota = quota_of([(40, 9)])
+  _ = quota.reserve(40, day(1))
+  quota.buckets[2] = Bucket { size: 30, expires_at: day(5) }
+  _ = quota.reserve(30, day(1))
+
+  expect quota.consume(35) == 35
+  expect quota.buckets.map((_, bucket) => Int(bucket.consumed)) == [5, 30]
+  expect quota.consume(50) == 35
+}
+
+test "a refund goes to the buckets that it came from, and leaves another session's units" {
+  var quota = quota_of([(30, 5), (100, 9)])
+  quota.buckets[2].reserved = 7
+  _ = quota.reserve(50, day(1))
+  _ = quota.consume(10)
+
+  quota.refund(bucket => bucket.is_expired(day(5)))
+  expect reserved_in_each(quota) == [0, 27]
+  quota.refund(_ => true)
+  expect reserved_in_each(quota) == [0, 7]
+  expect quota.reservation(1) == Reservation { consumed: 10, refunded: 20 }
+  expect quota.reservation(2) == Reservation { refunded: 20 }
+}
