@@ -19,7 +19,7 @@ pub data Bucket {
 }
 
 // What has become of the units that one session was granted from one bucket.
-pub data Reservation { reserved: Units = 0, consumed: Units = 0, refunded: Int = 0 }
+pub data Reservation { reserved: Units = 0, consumed: Units = 0, refunded: Units = 0 }
 
 // A subscriber's buckets, and one session's reservations in them. Both are keyed by the bucket's
 // id.
@@ -200,7 +200,8 @@ pub fn Quota.refund(edit self, is_chosen: fn(Bucket) -> Bool) {
     edit bucket = @buckets[id]
     if not is_chosen(bucket) { continue }
     bucket.reserved -= reservation.reserved
-    reservation.refunded += reservation.reserved
+    reservation.refunded = Units.of(reservation.refunded + reservation.reserved)
+      else panic("units are refunded at their expiry or the session's close, so only once")
     reservation.reserved = 0
   }
 }

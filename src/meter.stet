@@ -1,0 +1,153 @@
+// The life of a session: it's granted slices and reports usage, until it ends or times out.
+must only panic explicitly
+
+import ./quota { Bucket, PositiveUnits, Quota, Units, is_refunded, moved_together }
+
+pub type State = open | ended | timed_out
+
+pub data Session {
+  state: State = :open,
+  used: Units = 0,     // The total that the gateway last reported.
+  overrun: Units = 0,  // The part of `used` that went beyond the grants, and wasn't charged.
+  times_out_at: Moment? = none,
+  closed_at: Moment? = none,
+}
+
+// One session, with the buckets that it draws on.
+pub data Meter { session: Session = Session {}, quota: Quota = Quota {} }
+
+pub type Refusal = session_closed | no_balance | usage_went_back
+
+// The session has been charged for just what it reported, less its overrun, and if it's closed it
+// holds nothing.
+pub fn Meter.is_sound(self) -> Bool {
+  @quota.is_sound()
+    and @quota.consumed() + @session.overrun == @session.used
+    and (@session.state is :open or @quota.reservations.all((_, each) => each.reserved == 0))
+}
+
+// The unreserved balance, in the spec's words.
+spec fn balance(quota: Quota, now: Moment) -> Int {
+  quota.buckets.values().sum(bucket => {
+    if now < bucket.expires_at { bucket.size - bucket.reserved - bucket.consumed } else { 0 }
+  })
+}
+
+// Reserves a slice, on top of what the session holds, and returns its size.
+pub fn Meter.grant(
+  edit self,
+  requested: PositiveUnits,
+  cap: PositiveUnits,
+  now: Moment,
+  timeout: Duration,
+) -> Units {
+  proved require @is_sound()
+  claim @is_sound() and moved_together(old @quota, @quota)
+  claim fails == (old @session.state != :open or balance(old @quota, now) == 0)
+  claim if succeeds { result == min(min(requested, cap), balance(old @quota, now)) }
+  claim if succeeds { @quota.reserved() == (old @quota).reserved() + result }
+  claim if succeeds {
+    @session == Session { ..old @session, times_out_at: now + timeout }
+  }
+
+  if @session.state != :open { fail Refusal.session_closed }
+  if @quota.available(now) == 0 { fail Refusal.no_balance }
+  @session.times_out_at = now + timeout
+  @quota.reserve(min(requested, cap), now)
+}
+
+// Records an interim report. `used` is the session's total so far, so a repeat charges nothing.
+pub fn Meter.report(edit self, used: Units, now: Moment, timeout: Duration) {
+  proved require @is_sound()
+  claim @is_sound() and moved_together(old @quota, @quota)
+  claim fails == (old @session.state != :open or used < old @session.used)
+  claim if fails { identical(self, old self) }
+  claim if succeeds { is_charged(old self, self, used) }
+  claim if succeeds {
+    @session.state is :open and @session.times_out_at == now + timeout
+  }
+
+  // Afterward it holds no expired units, and no others have been taken from it.
+  claim every id, bucket in old @quota.buckets {
+    if succeeds {
+      (before, after) = ((old @quota).reservation(id), @quota.reservation(id))
+      if now >= bucket.expires_at { after.reserved == 0 } else { after.refunded == before.refunded }
+    }
+  }
+
+  @charge(used)
+
+  // Units that have expired paid for this report, but mustn't pay for a later one.
+  @quota.refund(bucket => bucket.is_expired(now))
+  @session.times_out_at = now + timeout
+}
+
+// Records the final report, and refunds the rest.
+pub fn Meter.end(edit self, used: Units, now: Moment) {
+  proved require @is_sound()
+  claim @is_sound() and moved_together(old @quota, @quota)
+  claim fails == (old @session.state != :open or used < old @session.used)
+  claim if fails { identical(self, old self) }
+  claim if succeeds {
+    is_charged(old self, self, used) and @session.state is :ended
+  }
+
+  @charge(used)
+  @close(:ended, now)
+}
+
+// Refunds all that a silent session holds.
+pub fn Meter.time_out(edit self, now: Moment) {
+  proved require @is_sound()
+  claim @is_sound() and moved_together(old @quota, @quota)
+  claim fails == (old @session.state != :open)
+  claim if succeeds {
+    @session.state is :timed_out and every id: Int {
+      is_refunded((old @quota).reservation(id), @quota.reservation(id))
+    }
+  }
+
+  if @session.state != :open { fail Refusal.session_closed }
+  @close(:timed_out, now)
+}
+
+// The new usage was charged, as far as the session held units. Each bucket's part of what it held
+// is still held, or was consumed or refunded.
+spec fn is_charged(was: Meter, now: Meter, used: Int) -> Bool {
+  now.session.used == used
+    and now.quota.consumed() - was.quota.consumed()
+      == min(used - was.session.used, was.quota.reserved())
+    and every id: Int {
+      (before, after) = (was.quota.reservation(id), now.quota.reservation(id))
+      after.reserved <= before.reserved
+        and after.consumed >= before.consumed
+        and after.refunded >= before.refunded
+        and after.reserved + after.consumed + after.refunded
+          == before.reserved + before.consumed + before.refunded
+    }
+}
+
+inline fn Meter.charge(edit self, used: Units) {
+  if @session.state != :open { fail Refusal.session_closed }
+  if used < @session.used { fail Refusal.usage_went_back }
+  new_usage = used - @session.used
+  charged = @quota.consume(new_usage)
+  @session.overrun += new_usage - charged
+  @session.used = used
+}
+
+inline fn Meter.close(edit self, state: State, now: Moment) {
+  @quota.refund(_ => true)
+  @session = Session { ..@session, state, times_out_at: none, closed_at: now }
+}
+
+// When the gateway has to report next: before the session times out, and when any unit that it
+// holds expires. A closed session has no such time.
+pub fn Meter.report_by(self) -> Moment? {
+  var earliest = try @session.times_out_at
+  for id, bucket in @quota.buckets {
+    if @quota.reservation(id).reserved > 0 { earliest = min(earliest, bucket.expires_at) }
+  }
+
+  earliest
+}

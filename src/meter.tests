@@ -1,0 +1,52 @@
+import ./quota { day, quota_of, reserved_in_each }
+
+const timeout = 240h
+
+test "a grant is the least of the request, the cap and the balance" {
+  var meter = Meter { quota: quota_of([(100, 9)]) }
+  expect meter.grant(20, 50, day(1), timeout) == 20
+  expect meter.grant(70, 50, day(1), timeout) == 50
+  expect meter.grant(70, 50, day(1), timeout) == 30
+  expect meter.grant(1, 50, day(1), timeout) fails :no_balance
+}
+
+test "a report charges what's new since the last, and can't go back" {
+  var meter = Meter { quota: quota_of([(100, 9)]) }
+  _ = meter.grant(50, 50, day(1), timeout)
+  for used in [10, 10, 25] { meter.report(used, day(1), timeout) }
+  expect meter.report(24, day(1), timeout) fails :usage_went_back
+  expect meter.quota.consumed() == 25 and meter.quota.reserved() == 25
+}
+
+test "usage beyond the grants is recorded, and isn't charged to the balance or a later slice" {
+  var meter = Meter { quota: quota_of([(100, 9)]) }
+  _ = meter.grant(50, 50, day(1), timeout)
+  meter.report(60, day(1), timeout)
+  _ = meter.grant(50, 50, day(1), timeout)
+  meter.end(65, day(1))
+  expect meter.session.overrun == 10 and meter.quota.available(day(1)) == 45
+}
+
+test "units that expire in a session pay for the next report, and no later one" {
+  var meter = Meter { quota: quota_of([(30, 5), (100, 20)]) }
+  _ = meter.grant(50, 50, day(1), timeout)
+  expect meter.report_by() == day(5)
+
+  meter.report(10, day(5), timeout)
+  expect reserved_in_each(meter.quota) == [0, 20] and meter.report_by() == day(15)
+  meter.end(15, day(6))
+  expect meter.quota.buckets.map((_, bucket) => Int(bucket.consumed)) == [10, 5]
+  expect meter.quota.available(day(6)) == 95 and meter.report_by() is none
+}
+
+test "a closed session refuses everything" {
+  var meter = Meter { quota: quota_of([(100, 9)]) }
+  _ = meter.grant(50, 50, day(1), timeout)
+  if each(true, false) { meter.end(0, day(2)) } else { meter.time_out(day(2)) }
+
+  expect meter.report(5, day(3), timeout) fails :session_closed
+  expect meter.end(5, day(3)) fails :session_closed
+  expect meter.grant(5, 50, day(3), timeout) fails :session_closed
+  expect meter.time_out(day(3)) fails :session_closed
+  expect meter.quota.available(day(3)) == 100 and meter.session.closed_at == day(2)
+}
