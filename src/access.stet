@@ -1,9 +1,11 @@
 // Who is calling, and which rows they may reach.
 import json { Json }
+import sql
 import server/auth
 import server/http
 import server/members
 import server/members_sql
+import server/tables
 import server/verbs
 
 // A login lasts for a working day at most.
@@ -32,6 +34,16 @@ pub fn sign_in(request: http.SignInRequest) -> auth.SignIn<Text> {
 // ## Callers
 pub type Support = http.Staff<Text>
 
+pub check Billing { staff: http.Staff<Text> }
+
+pub Billing is verbs.Caller<Text> {
+  checks = ["billing"]
+  role = Role.billing.rank
+  fn admit(take by: http.Staff<Text>, _given: (), edit _tx: verbs.NoDatabase) -> Billing {
+    Billing { staff: by }
+  }
+}
+
 pub check Admin { pub readonly staff: http.Staff<Text> }
 
 pub Admin is verbs.Caller<Text> {
@@ -41,3 +53,19 @@ pub Admin is verbs.Caller<Text> {
     Admin { staff: by }
   }
 }
+
+// ## Tables
+// A statement can only get a table from these functions, each of which asks for a caller.
+pub type Table<T> = sql.Writable<T, sql.Everyone>
+
+pub type Plans {}
+Plans is tables.Shared { name = "plan" }
+
+pub type Subscribers {}
+Subscribers is tables.Shared { name = "subscriber" }
+
+pub fn plans(_: Support) -> sql.Rows<Plans> { Plans.rows().read_only() }
+pub fn plans_to_edit(_: Billing) -> Table<Plans> { Plans.rows() }
+
+pub fn subscribers(_: Support) -> sql.Rows<Subscribers> { Subscribers.rows().read_only() }
+pub fn subscribers_to_edit(_: Billing) -> Table<Subscribers> { Subscribers.rows() }

@@ -14,5 +14,13 @@ pub Migrations is db.Schema {
     members_sql.create_table,
     session_sql.create_table,
     idempotency_sql.create_table,
+    db.step(
+      "create_plan",
+      "create table plan (name text primary key, slice_cap bigint not null check (slice_cap > 0))",
+    ),
+    db.step(
+      "create_subscriber",
+      "create table subscriber (id text primary key, plan text not null references plan)",
+    ),
   ]
 }

@@ -12,9 +12,11 @@ import server/session_sql
 import ./access { Role }
 import ./database
 import ./staff
+import ./subscribers
 
 fn add_routes(edit router: http.Router<Text>) {
   staff.add_routes(edit router)
+  subscribers.add_routes(edit router)
   router.health("/healthz", () => true)
 }
 

@@ -1,0 +1,41 @@
+import server/scenarios { TestClient }
+import ./main { with_server }
+import ./staff { hire, logged_in }
+
+with scenarios
+
+pub const ann: Str = "447700900001"
+
+// Each subscriber gets a plan of their own.
+pub fn subscribe(staff: TestClient, id: Str, slice_cap: Int) {
+  terms = json.object().put("slice_cap", slice_cap).finish()
+  expect staff.put("/plans/plan-{id}", terms).status() == 204
+  subscription = json.object().put("plan", "plan-{id}").finish()
+  expect staff.put("/subscribers/{id}", subscription).status() == 204
+}
+
+test "billing staff set up plans and subscribers, and support staff only read them" {
+  with_server(() => {
+    root = logged_in("root")
+    (bill, sue) = (hire(root, "bill", :billing), hire(root, "sue", :support))
+    subscribe(bill, ann, 50)
+    expect bill.put("/plans/gold", `{"slice_cap":500}`).status() == 204
+    expect bill.put("/plans/gold", `{"slice_cap":900}`).status() == 204
+    expect bill.put("/subscribers/{ann}", `{"plan":"gold"}`).status() == 204
+
+    expect sue.put("/plans/gold", `{"slice_cap":1}`).status() == 403
+    expect sue.put("/subscribers/{ann}", `{"plan":"gold"}`).status() == 403
+    expect sue.get("/plans").json_at("items.0") == `{"name":"gold","slice_cap":900}`
+    expect sue.get("/subscribers/{ann}").text_at("plan") == "gold"
+  })
+}
+
+test "a bad cap, plan or number is refused" {
+  with_server(() => {
+    root = logged_in("root")
+    expect root.put("/plans/gold", `{"slice_cap":0}`).status() == 400
+    expect root.put("/subscribers/{ann}", `{"plan":"gold"}`).text_at("code") == "unknown_plan"
+    expect root.put("/subscribers/+{ann}", `{"plan":"gold"}`).status() == 404
+    expect root.get("/subscribers/{ann}").status() == 404
+  })
+}
