@@ -7,4 +7,6 @@ limits src/main.stet
 
   // One file says which rows a statement can reach.
   only src/access may use server/tables
-  nobody may use db.unchecked
+
+  // One file changes a subscriber's units. It needs the opt-out to name a group by its key.
+  only src/ledger may use server/db_group, db.unchecked, src/access.buckets_to_edit

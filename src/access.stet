@@ -64,8 +64,14 @@ Plans is tables.Shared { name = "plan" }
 pub type Subscribers {}
 Subscribers is tables.Shared { name = "subscriber" }
 
+pub type Buckets {}
+Buckets is tables.Shared { name = "bucket" }
+
 pub fn plans(_: Support) -> sql.Rows<Plans> { Plans.rows().read_only() }
 pub fn plans_to_edit(_: Billing) -> Table<Plans> { Plans.rows() }
 
 pub fn subscribers(_: Support) -> sql.Rows<Subscribers> { Subscribers.rows().read_only() }
 pub fn subscribers_to_edit(_: Billing) -> Table<Subscribers> { Subscribers.rows() }
+
+pub fn buckets(_: Support) -> sql.Rows<Buckets> { Buckets.rows().read_only() }
+pub fn buckets_to_edit(_: Billing) -> Table<Buckets> { Buckets.rows() }

@@ -1,5 +1,6 @@
 // The tables. Every statement in the program is checked against them.
 import server/db
+import server/db_group
 import server/idempotency_sql
 import server/members_sql
 import server/session_sql
@@ -21,6 +22,26 @@ pub Migrations is db.Schema {
     db.step(
       "create_subscriber",
       "create table subscriber (id text primary key, plan text not null references plan)",
+    ),
+    db_group.create_table,
+    db.step(
+      "create_bucket",
+      """
+        create table bucket (
+          id bigserial primary key,
+          subscriber_id text not null references subscriber,
+          size bigint not null,
+          reserved bigint not null,
+          consumed bigint not null,
+          loaded_at timestamptz not null default now(),
+          expires_at timestamptz not null,
+          is_retired boolean not null default false,
+          unique (subscriber_id, id),
+          constraint bucket_is_within_size
+            check (reserved >= 0 and consumed >= 0 and reserved + consumed <= size),
+          constraint retired_bucket_is_not_held check (not is_retired or reserved = 0));
+        create index bucket_by_subscriber on bucket (subscriber_id, is_retired, id)
+        """,
     ),
   ]
 }

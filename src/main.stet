@@ -10,6 +10,7 @@ import server/http
 import server/session
 import server/session_sql
 import ./access { Role }
+import ./buckets
 import ./database
 import ./staff
 import ./subscribers
@@ -17,6 +18,7 @@ import ./subscribers
 fn add_routes(edit router: http.Router<Text>) {
   staff.add_routes(edit router)
   subscribers.add_routes(edit router)
+  buckets.add_routes(edit router)
   router.health("/healthz", () => true)
 }
 
@@ -30,7 +32,9 @@ fn main() {
   // Check the settings first, since a migration can't be undone.
   http_config.validate(host)
 
-  var opened = db.open_from_settings(db.all_serializable())
+  // ledger.stet locks a subscriber for each change to their units. Under serializable, a busy
+  // subscriber's requests would conflict and run again, instead of waiting their turn.
+  var opened = db.open_from_settings(db.all_read_committed())
   opened.migrate<database.Migrations>()
   with Db = opened { staff.add_first_admin() }
 

@@ -3,6 +3,7 @@
 must only panic explicitly
 
 import maps
+import sql { Row }
 
 // If a unit is a byte, this is 100 TB.
 pub const max_units = 100_000_000_000_000
@@ -18,6 +19,8 @@ pub data Bucket {
   consumed: Units = 0,
 }
 
+pub Bucket is Row
+
 // What has become of the units that one session was granted from one bucket.
 pub data Reservation { reserved: Units = 0, consumed: Units = 0, refunded: Units = 0 }
 
@@ -31,6 +34,9 @@ pub fn Bucket.is_expired(self, now: Moment) -> Bool { now >= @expires_at }
 pub fn Bucket.available(self, now: Moment) -> Int {
   if @is_expired(now) { 0 } else { @size - @reserved - @consumed }
 }
+
+// Nothing is held in it, and it will never have anything more to give.
+pub fn Bucket.is_spent(self, now: Moment) -> Bool { @reserved == 0 and @available(now) == 0 }
 
 // The subscriber's unreserved balance.
 pub fn Quota.available(self, now: Moment) -> i128 {

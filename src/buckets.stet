@@ -1,0 +1,66 @@
+// The routes that load and show a subscriber's prepaid balance.
+import error
+import json { Json }
+import sql { Row }
+import server/db { Page, Tx }
+import server/http { Created }
+import server/owned
+import server/row
+import server/verbs { Verbs }
+import ./access { Billing, Support }
+import ./ledger
+import ./quota { PositiveUnits }
+import ./subscribers { SubscriberId }
+
+pub fn add_routes(edit router: http.Router<Text>) {
+  // Without a key, a retry would credit the purchase twice.
+  router.change("POST /subscribers/:id/buckets", load_bucket, key: :required)
+  router.query("GET /subscribers/:id/buckets", list_buckets)
+  router.query("GET /subscribers/:id/balance", show_balance)
+}
+
+fn check_exists(edit tx: Tx, rows: sql.Rows<access.Subscribers>, id: SubscriberId) {
+  _ = error.found(tx.one<Text>("select id from {rows} where id = {id}"))
+}
+
+data Purchase is Json { size: PositiveUnits, expires_at: Moment }
+data Loaded is Json { id: Int }
+
+fn load_bucket(billing: Billing, edit tx: Tx, id: SubscriberId, new: Purchase) -> Created<Loaded> {
+  check_exists(edit tx, access.subscribers_to_edit(billing).read_only(), id)
+  Created(Loaded { id: ledger.add_bucket(edit tx, billing, id, new.size, new.expires_at) })
+}
+
+data BucketView is Json, Row {
+  id: Int,
+  size: Int,
+  reserved: Int,
+  consumed: Int,
+  loaded_at: Moment,
+  expires_at: Moment,
+}
+
+// Every purchase, oldest first, even those that have expired.
+fn list_buckets(
+  staff: Support,
+  edit tx: Tx,
+  id: SubscriberId,
+  paging: owned.Wanted<100>,
+) -> Page<BucketView> {
+  check_exists(edit tx, access.subscribers(staff), id)
+  tx.page<BucketView>(access.buckets(staff).where("subscriber_id = {id}"), "id", paging.page())
+}
+
+// Totals over the unexpired buckets.
+data Balance is Json, Row { purchased: Int, reserved: Int, consumed: Int, available: Int }
+
+fn show_balance(staff: Support, edit tx: Tx, id: SubscriberId) -> Balance {
+  check_exists(edit tx, access.subscribers(staff), id)
+  row.required(tx.one<Balance>("""
+    select coalesce(sum(size), 0)::bigint as purchased,
+      coalesce(sum(reserved), 0)::bigint as reserved,
+      coalesce(sum(consumed), 0)::bigint as consumed,
+      coalesce(sum(size - reserved - consumed), 0)::bigint as available
+    from {access.buckets(staff)} where subscriber_id = {id} and expires_at > now()
+    """))
+}
