@@ -1,6 +1,7 @@
 // Who is calling, and which rows they may reach.
 import json { Json }
 import sql
+import server/api_keys_sql
 import server/auth
 import server/http
 import server/members
@@ -28,7 +29,9 @@ pub const first_admin_rank = 40
 pub fn role_with_rank(rank: Int) -> Role? { Role.all.last_where(role => role.rank <= rank) }
 
 pub fn sign_in(request: http.SignInRequest) -> auth.SignIn<Text> {
-  members_sql.identify_caller(request, accounts)
+  staff = members_sql.identify_caller(request, accounts)
+  if staff is not :unknown { return staff }
+  api_keys_sql.by_api_key(request.bearer(), members_sql.account_of)
 }
 
 // ## Callers
@@ -54,6 +57,13 @@ pub Admin is verbs.Caller<Text> {
   }
 }
 
+// A gateway's key works only on the routes that have these options, and a staff login doesn't.
+pub const for_gateways = http.Options { caller_kinds: ["device"] }
+
+pub fn gateway_id(device: Str) -> Int {
+  device.to_int() else panic("a key's device is a gateway's id")
+}
+
 // ## Tables
 // A statement can only get a table from these functions, each of which asks for a caller.
 pub type Table<T> = sql.Writable<T, sql.Everyone>
@@ -67,6 +77,9 @@ Subscribers is tables.Shared { name = "subscriber" }
 pub type Buckets {}
 Buckets is tables.Shared { name = "bucket" }
 
+pub type Gateways {}
+Gateways is tables.Shared { name = "gateway" }
+
 pub fn plans(_: Support) -> sql.Rows<Plans> { Plans.rows().read_only() }
 pub fn plans_to_edit(_: Billing) -> Table<Plans> { Plans.rows() }
 
@@ -75,3 +88,6 @@ pub fn subscribers_to_edit(_: Billing) -> Table<Subscribers> { Subscribers.rows(
 
 pub fn buckets(_: Support) -> sql.Rows<Buckets> { Buckets.rows().read_only() }
 pub fn buckets_to_edit(_: Billing) -> Table<Buckets> { Buckets.rows() }
+
+pub fn gateways(_: Support) -> sql.Rows<Gateways> { Gateways.rows().read_only() }
+pub fn gateways_to_edit(_: Admin) -> Table<Gateways> { Gateways.rows() }

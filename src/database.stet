@@ -1,4 +1,5 @@
 // The tables. Every statement in the program is checked against them.
+import server/api_keys_sql
 import server/db
 import server/db_group
 import server/idempotency_sql
@@ -42,6 +43,11 @@ pub Migrations is db.Schema {
           constraint retired_bucket_is_not_held check (not is_retired or reserved = 0));
         create index bucket_by_subscriber on bucket (subscriber_id, is_retired, id)
         """,
+    ),
+    api_keys_sql.create_table,
+    db.step(
+      "create_gateway",
+      "create table gateway (id bigserial primary key, name text not null unique)",
     ),
   ]
 }

@@ -12,6 +12,7 @@ import server/session_sql
 import ./access { Role }
 import ./buckets
 import ./database
+import ./gateways
 import ./staff
 import ./subscribers
 
@@ -19,6 +20,7 @@ fn add_routes(edit router: http.Router<Text>) {
   staff.add_routes(edit router)
   subscribers.add_routes(edit router)
   buckets.add_routes(edit router)
+  gateways.add_routes(edit router)
   router.health("/healthz", () => true)
 }
 

@@ -1,0 +1,69 @@
+import server/scenarios { Reply, TestClient, as_user, move_clock }
+import ./main { with_server }
+import ./staff { hire, logged_in, password_of }
+
+with scenarios
+
+fn try_issuing(admin: TestClient, id: Int, password: Str, replaces: Str? = none) -> Reply {
+  var body = json.object().put("label", "primary").put("password", password)
+  if replaces is some(old_id) { body = body.put("replaces", old_id) }
+  admin.post("/gateways/{id}/keys", body.finish())
+}
+
+fn holder_of(name: Str, issued: Reply) -> TestClient {
+  as_user(name).with_header("authorization", "Bearer {issued.text_at("key")}")
+}
+
+// Returns a new gateway that's signed in.
+pub fn connect_gateway(root: TestClient, name: Str) -> TestClient {
+  id = root.post("/gateways", json.object().put("name", name).finish()).int_at("id")
+  holder_of(name, try_issuing(root, id, password_of("root")))
+}
+
+fn is_live(gateway: TestClient) -> Bool {
+  status = gateway.get("/gateways/me").status()
+  expect status is 200 | 401
+  status == 200
+}
+
+test "a key isn't staff, and staff aren't a gateway" {
+  with_server(() => {
+    root = logged_in("root")
+    gateway = connect_gateway(root, "pgw-1")
+    expect gateway.get("/gateways/me").int_at("id") == 1
+    expect gateway.get("/plans").status() == 401 and not is_live(root)
+  })
+}
+
+test "only an admin who gives their password issues a key, for a gateway that exists" {
+  with_server(() => {
+    root = logged_in("root")
+    bill = hire(root, "bill", :billing)
+    expect is_live(connect_gateway(root, "pgw-1"))
+    expect root.post("/gateways", `{"name":"pgw-1"}`).text_at("code") == "name_taken"
+    expect bill.post("/gateways", `{"name":"pgw-2"}`).status() == 403
+    expect bill.get("/gateways").int_at("items.size") == 1
+
+    expect try_issuing(bill, 1, password_of("bill")).status() == 403
+    expect try_issuing(root, 1, "a guess at the password").status() == 403
+    expect try_issuing(root, 9, password_of("root")).status() == 404
+    expect root.get("/gateways/1/keys").int_at("size") == 1
+  })
+}
+
+test "a revoked key stops at once, and a replaced one after an hour" {
+  with_server(() => {
+    root = logged_in("root")
+    first = connect_gateway(root, "pgw-1")
+    first_id = root.get("/gateways/1/keys").text_at("0.id")
+    issued = try_issuing(root, 1, password_of("root"), replaces: first_id)
+    second = holder_of("pgw-1", issued)
+    expect is_live(first) and is_live(second)
+    move_clock(61m)
+    expect not is_live(first) and is_live(second)
+
+    expect root.delete("/gateways/2/keys/{issued.text_at("id")}").status() == 404
+    expect root.delete("/gateways/1/keys/{issued.text_at("id")}").status() == 204
+    expect not is_live(second)
+  })
+}
