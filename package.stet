@@ -9,4 +9,4 @@ limits src/main.stet
   only src/access may use server/tables
 
   // One file changes a subscriber's units. It needs the opt-out to name a group by its key.
-  only src/ledger may use server/db_group, db.unchecked, src/access.buckets_to_edit
+  only src/ledger may use server/db_group, db.unchecked, src/access.buckets_to_edit, src/access.own_sessions

@@ -3,11 +3,13 @@ import json { Json }
 import sql
 import server/api_keys_sql
 import server/auth
+import server/db { Tx }
 import server/http
 import server/members
 import server/members_sql
 import server/tables
 import server/verbs
+import ./quota { PositiveUnits }
 
 // A login lasts for a working day at most.
 pub const accounts = members_sql.Accounts {
@@ -64,6 +66,14 @@ pub fn gateway_id(device: Str) -> Int {
   device.to_int() else panic("a key's device is a gateway's id")
 }
 
+// A network element that has signed in with one of its keys.
+pub check Gateway { pub readonly id: Int }
+
+// Revoking the key then waits for this transaction to end.
+pub fn admit_gateway(edit tx: Tx, caller: http.SignedIn<Text>) -> Gateway {
+  Gateway { id: gateway_id(api_keys_sql.lock_device(edit tx, caller)) }
+}
+
 // ## Tables
 // A statement can only get a table from these functions, each of which asks for a caller.
 pub type Table<T> = sql.Writable<T, sql.Everyone>
@@ -80,6 +90,9 @@ Buckets is tables.Shared { name = "bucket" }
 pub type Gateways {}
 Gateways is tables.Shared { name = "gateway" }
 
+pub type Sessions {}
+Sessions is tables.Shared { name = "data_session" }
+
 pub fn plans(_: Support) -> sql.Rows<Plans> { Plans.rows().read_only() }
 pub fn plans_to_edit(_: Billing) -> Table<Plans> { Plans.rows() }
 
@@ -91,3 +104,15 @@ pub fn buckets_to_edit(_: Billing) -> Table<Buckets> { Buckets.rows() }
 
 pub fn gateways(_: Support) -> sql.Rows<Gateways> { Gateways.rows().read_only() }
 pub fn gateways_to_edit(_: Admin) -> Table<Gateways> { Gateways.rows() }
+
+pub fn own_sessions(gateway: Gateway) -> Table<Sessions> {
+  Sessions.rows().restrict_to("gateway_id = {gateway.id}")
+}
+
+// Any gateway may serve any subscriber. Returns none if there's no such subscriber.
+pub fn slice_cap(edit tx: Tx, _: Gateway, subscriber: Str) -> PositiveUnits? {
+  tx.one<PositiveUnits>("""
+    select slice_cap from {Subscribers.rows()} join {Plans.rows()} on plan.name = subscriber.plan
+    where subscriber.id = {subscriber}
+    """)
+}

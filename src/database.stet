@@ -2,6 +2,7 @@
 import server/api_keys_sql
 import server/db
 import server/db_group
+import server/db_rules
 import server/idempotency_sql
 import server/members_sql
 import server/session_sql
@@ -48,6 +49,43 @@ pub Migrations is db.Schema {
     db.step(
       "create_gateway",
       "create table gateway (id bigserial primary key, name text not null unique)",
+    ),
+    db.step(
+      "create_data_session",
+      """
+        create table data_session (
+          id bigserial primary key,
+          subscriber_id text not null references subscriber,
+          gateway_id bigint not null references gateway,
+          state text not null default 'open' check (state in ('open', 'ended', 'timed_out')),
+          used bigint not null default 0,
+          overrun bigint not null default 0 check (overrun between 0 and used),
+          opened_at timestamptz not null default now(),
+          times_out_at timestamptz check ((times_out_at is not null) = (state = 'open')),
+          closed_at timestamptz check ((closed_at is null) = (state = 'open')),
+          unique (subscriber_id, id));
+        create table reservation (
+          subscriber_id text not null,
+          session_id bigint not null,
+          bucket_id bigint not null,
+          reserved bigint not null check (reserved >= 0),
+          consumed bigint not null check (consumed >= 0),
+          refunded bigint not null check (refunded >= 0),
+          primary key (session_id, bucket_id),
+          foreign key (subscriber_id, session_id) references data_session (subscriber_id, id),
+          foreign key (subscriber_id, bucket_id) references bucket (subscriber_id, id));
+        create index held_reservation_by_bucket on reservation (bucket_id) where reserved > 0
+        """,
+    ),
+    // The proofs are about one session at a time. This ties all of them to their buckets.
+    db_rules.always(
+      "bucket_matches_reservations",
+      "bucket",
+      """
+        reserved = (
+          select coalesce(sum(reservation.reserved), 0) from reservation
+          where reservation.bucket_id = bucket.id and reservation.reserved > 0)
+        """,
     ),
   ]
 }

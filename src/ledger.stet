@@ -2,17 +2,21 @@
 // take turns across all copies of the server.
 import error
 import maps
+import sql
 import server/db { Tx }
 import server/db_group
 import server/row
-import ./access { Billing }
-import ./quota { Bucket, PositiveUnits }
+import ./access { Billing, Gateway }
+import ./meter { Meter, Refusal, Session }
+import ./quota { Bucket, PositiveUnits, Reservation, moved_together }
 
 // Every change loads all of the subscriber's live buckets.
 pub const max_live_buckets = 1_000
 
 // The database's clock is the one that all copies of the server share.
-pub fn current_time(edit tx: Tx) -> Moment { row.required(tx.one<Moment>("select now()")) }
+pub fn current_time(edit tx: Tx) -> Moment {
+  row.required(tx.one<Moment>("select clock_timestamp()"))
+}
 
 // A retired bucket is kept for the record, but isn't loaded, so old purchases slow nothing down.
 fn buckets_key(subscriber: Str) -> db_group.Key { db_group.key(["{subscriber}", "false"]) }
@@ -55,4 +59,74 @@ pub fn add_bucket(
   rows = access.buckets_to_edit(billing)
   tx.execute("update {rows} set is_retired = true where id = any({spent})")
   id
+}
+
+// A session whose row this transaction has locked. Every change takes that lock before the
+// subscriber's, so they can't deadlock.
+pub type LockedSession { pub readonly id: Int, pub readonly subscriber_id: Text }
+LockedSession is sql.Row
+
+// Adds a session that holds nothing yet. Its first grant sets its real timeout.
+pub fn add_session(edit tx: Tx, gateway: Gateway, subscriber: Str) -> LockedSession {
+  row.required(tx.execute_one<LockedSession>("""
+    insert into {access.own_sessions(gateway)} (subscriber_id, gateway_id, times_out_at)
+    values ({subscriber}, {gateway.id}, now()) returning *
+    """))
+}
+
+fn session_tables(edit session: Session, edit tables: db_group.Tables) {
+  tables.required_row("data_session (subscriber_id, id)", edit session)
+  tables.lock_by(["subscriber_id"])
+}
+
+fn reservation_tables(edit reservations: Map<Int, Reservation>, edit tables: db_group.Tables) {
+  tables.rows("reservation (subscriber_id, session_id, bucket_id)", edit reservations)
+  tables.lock_by(["subscriber_id"])
+}
+
+// Changes a session and its subscriber's buckets as one value. Returns what `change` returns, and
+// that value as it's now stored.
+pub fn update<T: Owned>(
+  edit tx: Tx,
+  session: LockedSession,
+  change: pure fn(edit Meter) -> T fails Refusal,
+) -> (T, Meter) {
+  buckets = buckets_key(session.subscriber_id)
+  key = db_group.key([copy session.subscriber_id, "{session.id}"])
+  db_group.update_several(
+    edit tx,
+    Meter {},
+    (meter, groups) => {
+      groups.add(buckets, edit meter.quota.buckets, bucket_tables, none_is_overdrawn)
+      groups.add(key, edit meter.session, session_tables, _ => true)
+      groups.add(key, edit meter.quota.reservations, reservation_tables, _ => true)
+    },
+    meter => keep_rules(edit meter, change),
+  ) catch Refusal(refusal) {
+    fail explain(refusal)
+  }
+}
+
+// These claims are proved for every change that the program makes, including any added later.
+fn keep_rules<T: Owned>(edit meter: Meter, change: pure fn(edit Meter) -> T fails Refusal) -> T {
+  claim if succeeds {
+    meter.is_sound() and moved_together((old meter).quota, meter.quota)
+  }
+
+  // A closed session accepts nothing.
+  claim if (old meter).session.state != :open { fails }
+
+  if not meter.is_sound() {
+    fail error.other("a stored session doesn't match its buckets")
+  }
+
+  change(edit meter)
+}
+
+fn explain(refusal: Refusal) -> error.Error {
+  match refusal {
+    :no_balance => error.new(402, "The subscriber has no units left.", code: "{refusal}")
+    :session_closed => error.conflict("That session is closed.", code: "{refusal}")
+    :usage_went_back => error.conflict("A higher total has been reported.", code: "{refusal}")
+  }
 }

@@ -11,6 +11,7 @@ import server/session
 import server/session_sql
 import ./access { Role }
 import ./buckets
+import ./charging
 import ./database
 import ./gateways
 import ./staff
@@ -21,6 +22,7 @@ fn add_routes(edit router: http.Router<Text>) {
   subscribers.add_routes(edit router)
   buckets.add_routes(edit router)
   gateways.add_routes(edit router)
+  charging.add_routes(edit router)
   router.health("/healthz", () => true)
 }
 
@@ -29,6 +31,8 @@ fn main() {
   session.bearer_only()
   host = settings.host("HOST") else "127.0.0.1"
   port = settings.port("PORT") else 8080
+  timeout_seconds = settings.int("SESSION_TIMEOUT_SECONDS", min: 1, max: 31_536_000) else 300
+  timeout = charging.Timeout { duration: Duration.from_seconds(timeout_seconds) }
   http_config = http.Config { max_body: 65_536, staff_role: Role.support.rank }
 
   // Check the settings first, since a migration can't be undone.
@@ -41,7 +45,9 @@ fn main() {
   with Db = opened { staff.add_first_admin() }
 
   cores.each(config.core_count(port), _ => {
-    with Db = opened, session.Sessions = session_sql.in_db() {
+    with Db = opened,
+        session.Sessions = session_sql.in_db(),
+        settings.Given = settings.give(timeout) {
       http.serve(host, port, http_config, access.sign_in, http.json_errors, add_routes)
     }
   })

@@ -1,9 +1,12 @@
 // The life of a session: it's granted slices and reports usage, until it ends or times out.
 must only panic explicitly
 
+import json { Json }
+import sql { Row }
 import ./quota { Bucket, PositiveUnits, Quota, Units, is_refunded, moved_together }
 
 pub type State = open | ended | timed_out
+pub State is Json, Row
 
 pub data Session {
   state: State = :open,
@@ -12,6 +15,8 @@ pub data Session {
   times_out_at: Moment? = none,
   closed_at: Moment? = none,
 }
+
+pub Session is Row
 
 // One session, with the buckets that it draws on.
 pub data Meter { session: Session = Session {}, quota: Quota = Quota {} }

@@ -24,6 +24,8 @@ pub Bucket is Row
 // What has become of the units that one session was granted from one bucket.
 pub data Reservation { reserved: Units = 0, consumed: Units = 0, refunded: Units = 0 }
 
+pub Reservation is Row
+
 // A subscriber's buckets, and one session's reservations in them. Both are keyed by the bucket's
 // id.
 pub data Quota { buckets: Map<Int, Bucket> = Map(), reservations: Map<Int, Reservation> = Map() }

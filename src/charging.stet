@@ -1,0 +1,74 @@
+// The routes that a charging gateway calls.
+import error
+import json { Json }
+import settings
+import server/db { Tx }
+import server/http { Created, SignedIn }
+import server/verbs { Verbs }
+import ./access { Gateway }
+import ./ledger { LockedSession }
+import ./meter { Meter, State }
+import ./quota { PositiveUnits }
+import ./subscribers { SubscriberId }
+
+// How long a session may be silent before it's refunded.
+pub data Timeout { duration: Duration }
+
+fn timeout() -> Duration { settings.Given<Timeout>.get().duration }
+
+pub fn add_routes(edit router: http.Router<Text>) {
+  router.with(access.for_gateways, group => {
+    // Without a key, a retry would reserve a second slice.
+    group.change("POST /sessions", open_session, key: :required)
+  })
+}
+
+// Where a session stands after a call. `granted` is that call's slice, if it asked for one.
+data Standing is Json {
+  id: Int,
+  state: State,
+  granted: Int?,
+  reserved: Int,
+  used: Int,
+  overrun: Int,
+  report_by: Moment?,
+}
+
+fn standing(session: LockedSession, saved: Meter, granted: Int? = none) -> Standing {
+  Standing {
+    id: session.id,
+    state: saved.session.state,
+    granted,
+    reserved: Int(saved.quota.reserved()),
+    used: saved.session.used,
+    overrun: saved.session.overrun,
+    report_by: saved.report_by(),
+  }
+}
+
+fn grant(
+  edit tx: Tx,
+  gateway: Gateway,
+  session: LockedSession,
+  requested: PositiveUnits,
+) -> Standing {
+  cap = access.slice_cap(edit tx, gateway, session.subscriber_id)
+    else panic("a session has a subscriber, who has a plan")
+  (now, wait) = (ledger.current_time(edit tx), timeout())
+  (granted, saved) =
+    ledger.update(edit tx, session, meter => meter.grant(requested, cap, now, wait))
+  standing(session, saved, granted)
+}
+
+data NewSession is Json { subscriber: SubscriberId, requested: PositiveUnits }
+
+// If there's nothing to grant, no session is kept.
+fn open_session(caller: SignedIn<Text>, edit tx: Tx, new: NewSession) -> Created<Standing> {
+  gateway = access.admit_gateway(edit tx, caller)
+  if access.slice_cap(edit tx, gateway, new.subscriber) is none {
+    fail error.new(404, "There's no such subscriber.", code: "unknown_subscriber")
+  }
+
+  session = ledger.add_session(edit tx, gateway, new.subscriber)
+  Created(grant(edit tx, gateway, session, new.requested))
+}
