@@ -8,7 +8,7 @@ import server/verbs { Verbs }
 import ./access { Gateway }
 import ./ledger { LockedSession }
 import ./meter { Meter, State }
-import ./quota { PositiveUnits }
+import ./quota { PositiveUnits, Units }
 import ./subscribers { SubscriberId }
 
 // How long a session may be silent before it's refunded.
@@ -20,6 +20,11 @@ pub fn add_routes(edit router: http.Router<Text>) {
   router.with(access.for_gateways, group => {
     // Without a key, a retry would reserve a second slice.
     group.change("POST /sessions", open_session, key: :required)
+    group.change("POST /sessions/:id/slices", add_slice, key: :required)
+
+    // These carry the total so far, so a retry charges nothing even without a key.
+    group.change("POST /sessions/:id/reports", report)
+    group.change("POST /sessions/:id/end", end)
   })
 }
 
@@ -71,4 +76,31 @@ fn open_session(caller: SignedIn<Text>, edit tx: Tx, new: NewSession) -> Created
 
   session = ledger.add_session(edit tx, gateway, new.subscriber)
   Created(grant(edit tx, gateway, session, new.requested))
+}
+
+data SliceRequest is Json { requested: PositiveUnits }
+
+fn add_slice(caller: SignedIn<Text>, edit tx: Tx, id: Int, slice: SliceRequest) -> Standing {
+  gateway = access.admit_gateway(edit tx, caller)
+  session = ledger.lock_session(edit tx, gateway, id)
+  grant(edit tx, gateway, session, slice.requested)
+}
+
+// `used` counts from the start of the session.
+data Usage is Json { used: Units }
+
+fn report(caller: SignedIn<Text>, edit tx: Tx, id: Int, usage: Usage) -> Standing {
+  gateway = access.admit_gateway(edit tx, caller)
+  session = ledger.lock_session(edit tx, gateway, id)
+  (now, wait) = (ledger.current_time(edit tx), timeout())
+  (_, saved) = ledger.update(edit tx, session, meter => meter.report(usage.used, now, wait))
+  standing(session, saved)
+}
+
+fn end(caller: SignedIn<Text>, edit tx: Tx, id: Int, usage: Usage) -> Standing {
+  gateway = access.admit_gateway(edit tx, caller)
+  session = ledger.lock_session(edit tx, gateway, id)
+  now = ledger.current_time(edit tx)
+  (_, saved) = ledger.update(edit tx, session, meter => meter.end(usage.used, now))
+  standing(session, saved)
 }

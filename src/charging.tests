@@ -1,4 +1,4 @@
-import server/scenarios { Reply, TestClient }
+import server/scenarios { Reply, TestClient, move_clock }
 import server/test_db
 import ./buckets { balance, load }
 import ./gateways { connect_gateway }
@@ -18,6 +18,25 @@ pub fn set_up() -> (TestClient, TestClient) {
 pub fn open(gateway: TestClient, key: Str, requested: Int, subscriber: Str = ann) -> Reply {
   body = json.object().put("subscriber", subscriber).put("requested", requested).finish()
   gateway.with_header("idempotency-key", key).post("/sessions", body)
+}
+
+pub fn ask_for_more(gateway: TestClient, id: Int, key: Str, requested: Int) -> Reply {
+  body = json.object().put("requested", requested).finish()
+  gateway.with_header("idempotency-key", key).post("/sessions/{id}/slices", body)
+}
+
+pub fn send_report(gateway: TestClient, id: Int, used: Int) -> Reply {
+  gateway.post("/sessions/{id}/reports", json.object().put("used", used).finish())
+}
+
+pub fn send_end(gateway: TestClient, id: Int, used: Int) -> Reply {
+  gateway.post("/sessions/{id}/end", json.object().put("used", used).finish())
+}
+
+pub fn all_charging_rows() -> List<List<Text?>> {
+  test_db.rows("select * from bucket order by id")
+    + test_db.rows("select * from data_session order by id")
+    + test_db.rows("select * from reservation order by session_id, bucket_id")
 }
 
 // One field of each of ann's buckets, in the order that they were loaded.
@@ -55,5 +74,92 @@ test "a repeated opening gets the same session, and a bad one gets none" {
     expect open(gateway, "c", 5, subscriber: "1").text_at("code") == "unknown_subscriber"
     expect open(root, "d", 5).status() == 401
     expect balance(root, ann) == (20, 0, 80)
+  })
+}
+
+test "a session reports, asks for more and ends, and its unused units go back to their buckets" {
+  with_server(() => {
+    (root, gateway) = set_up()
+    load(root, ann, 100)
+    load(root, ann, 30, "2027-03-05T00:00:00Z")
+    id = open(gateway, "a", 40).int_at("id")
+
+    for _ in 0..2 { expect send_report(gateway, id, 15).int_at("reserved") == 25 }
+    expect send_report(gateway, id, 14).text_at("code") == "usage_went_back"
+    expect send_report(gateway, id, -1).status() == 400
+    for _ in 0..2 {
+      more = ask_for_more(gateway, id, "b", 99)
+      expect more.int_at("granted") == 50 and more.int_at("reserved") == 75
+    }
+
+    expect in_each_bucket(root, "reserved") == [60, 15]
+    expect send_end(gateway, id, 20).text_at("state") == "ended"
+    expect in_each_bucket(root, "reserved") == [0, 0]
+    expect in_each_bucket(root, "consumed") == [0, 20]
+  })
+}
+
+test "a closed session refuses reports and slices, and nothing changes" {
+  with_server(() => {
+    (root, gateway) = set_up()
+    load(root, ann, 100)
+    id = open(gateway, "a", 40).int_at("id")
+    _ = send_end(gateway, id, 10)
+
+    before = all_charging_rows()
+    late = [
+      send_report(gateway, id, 20),
+      send_end(gateway, id, 20),
+      ask_for_more(gateway, id, "b", 5),
+    ]
+    expect late.all(reply => reply.status() == 409 and reply.text_at("code") == "session_closed")
+    expect all_charging_rows() == before
+  })
+}
+
+test "a gateway can't reach another's session" {
+  with_server(() => {
+    (root, gateway) = set_up()
+    load(root, ann, 100)
+    id = open(gateway, "a", 40).int_at("id")
+    other = connect_gateway(root, "pgw-2")
+
+    before = all_charging_rows()
+    tries = [send_report(other, id, 20), send_end(other, id, 20), ask_for_more(other, id, "b", 5)]
+    expect tries.all(reply => reply.status() == 404)
+    expect all_charging_rows() == before
+    expect open(other, "a", 40).int_at("id") != id  // Nor do they share idempotency keys.
+  })
+}
+
+test "an overrun takes nothing from another session or the balance" {
+  with_server(() => {
+    (root, gateway) = set_up()
+    load(root, ann, 100)
+    id = open(gateway, "a", 40).int_at("id")
+    _ = open(gateway, "b", 50)
+    expect send_end(gateway, id, quota.max_units).int_at("overrun") == quota.max_units - 40
+    expect balance(root, ann) == (50, 40, 10)
+  })
+}
+
+test "a bucket that expires in a session pays for one more report, and can then be retired" {
+  with_server(() => {
+    (root, gateway) = set_up()
+    load(root, ann, 30, "2027-03-01T09:02:00Z")
+    load(root, ann, 100)
+    opened = open(gateway, "a", 50)
+    id = opened.int_at("id")
+    expect opened.text_at("report_by") == "2027-03-01T09:02:00.000Z"
+
+    move_clock(3m)
+    load(root, ann, 1)  // The expired bucket is still held, so this doesn't retire it.
+    expect balance(root, ann) == (20, 0, 81)
+    expect send_report(gateway, id, 10).int_at("reserved") == 20
+
+    load(root, ann, 2)
+    expect test_db.rows("select size from bucket where is_retired") == [[some("30")]]
+    expect send_end(gateway, id, 15).int_at("overrun") == 0
+    expect in_each_bucket(root, "consumed") == [10, 5, 0, 0]
   })
 }

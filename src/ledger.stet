@@ -74,6 +74,11 @@ pub fn add_session(edit tx: Tx, gateway: Gateway, subscriber: Str) -> LockedSess
     """))
 }
 
+// Another gateway's session gets 404, as if it didn't exist.
+pub fn lock_session(edit tx: Tx, gateway: Gateway, id: Int) -> LockedSession {
+  error.found(tx.find_for_update<LockedSession>(access.own_sessions(gateway), id))
+}
+
 fn session_tables(edit session: Session, edit tables: db_group.Tables) {
   tables.required_row("data_session (subscriber_id, id)", edit session)
   tables.lock_by(["subscriber_id"])
