@@ -5,6 +5,7 @@ import server/api_keys_sql
 import server/auth
 import server/db { Tx }
 import server/http
+import server/jobs_sql
 import server/members
 import server/members_sql
 import server/tables
@@ -116,3 +117,10 @@ pub fn slice_cap(edit tx: Tx, _: Gateway, subscriber: Str) -> PositiveUnits? {
     where subscriber.id = {subscriber}
     """)
 }
+
+// These two are for the job, which has no caller. package.stet says who may use them.
+pub fn session_timeouts() -> jobs_sql.Times<Sessions, tables.Nobody> {
+  jobs_sql.times(Sessions.whole(), "times_out_at", key: "id")
+}
+
+pub fn sessions_for_job() -> Table<Sessions> { Sessions.rows() }

@@ -4,6 +4,7 @@ import server/db
 import server/db_group
 import server/db_rules
 import server/idempotency_sql
+import server/jobs_sql
 import server/members_sql
 import server/session_sql
 
@@ -85,6 +86,14 @@ pub Migrations is db.Schema {
         reserved = (
           select coalesce(sum(reservation.reserved), 0) from reservation
           where reservation.bucket_id = bucket.id and reservation.reserved > 0)
+        """,
+    ),
+    jobs_sql.create_calls_table,
+    db.step(
+      "index_session_timeouts",
+      """
+        create index data_session_by_timeout on data_session (times_out_at, id)
+        where times_out_at is not null
         """,
     ),
   ]

@@ -79,6 +79,10 @@ pub fn lock_session(edit tx: Tx, gateway: Gateway, id: Int) -> LockedSession {
   error.found(tx.find_for_update<LockedSession>(access.own_sessions(gateway), id))
 }
 
+pub fn lock_for_timeout(edit tx: Tx, id: Int) -> LockedSession {
+  row.required(tx.find_for_update<LockedSession>(access.sessions_for_job(), id))
+}
+
 fn session_tables(edit session: Session, edit tables: db_group.Tables) {
   tables.required_row("data_session (subscriber_id, id)", edit session)
   tables.lock_by(["subscriber_id"])

@@ -16,6 +16,7 @@ import ./database
 import ./gateways
 import ./staff
 import ./subscribers
+import ./timeouts
 
 fn add_routes(edit router: http.Router<Text>) {
   staff.add_routes(edit router)
@@ -23,6 +24,7 @@ fn add_routes(edit router: http.Router<Text>) {
   buckets.add_routes(edit router)
   gateways.add_routes(edit router)
   charging.add_routes(edit router)
+  router.background(timeouts.run)
   router.health("/healthz", () => true)
 }
 
