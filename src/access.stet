@@ -94,6 +94,9 @@ Gateways is tables.Shared { name = "gateway" }
 pub type Sessions {}
 Sessions is tables.Shared { name = "data_session" }
 
+pub type Reservations {}
+Reservations is tables.Shared { name = "reservation" }
+
 pub fn plans(_: Support) -> sql.Rows<Plans> { Plans.rows().read_only() }
 pub fn plans_to_edit(_: Billing) -> Table<Plans> { Plans.rows() }
 
@@ -105,6 +108,9 @@ pub fn buckets_to_edit(_: Billing) -> Table<Buckets> { Buckets.rows() }
 
 pub fn gateways(_: Support) -> sql.Rows<Gateways> { Gateways.rows().read_only() }
 pub fn gateways_to_edit(_: Admin) -> Table<Gateways> { Gateways.rows() }
+
+pub fn sessions(_: Support) -> sql.Rows<Sessions> { Sessions.rows().read_only() }
+pub fn reservations(_: Support) -> sql.Rows<Reservations> { Reservations.rows().read_only() }
 
 pub fn own_sessions(gateway: Gateway) -> Table<Sessions> {
   Sessions.rows().restrict_to("gateway_id = {gateway.id}")

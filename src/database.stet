@@ -96,5 +96,13 @@ pub Migrations is db.Schema {
         where times_out_at is not null
         """,
     ),
+    db.step(
+      "index_session_searches",
+      """
+        create index data_session_by_date on data_session (opened_at, id);
+        create index data_session_by_state on data_session (state, opened_at, id);
+        create index data_session_by_subscriber on data_session (subscriber_id, opened_at, id)
+        """,
+    ),
   ]
 }

@@ -13,6 +13,7 @@ import ./access { Role }
 import ./buckets
 import ./charging
 import ./database
+import ./disputes
 import ./gateways
 import ./staff
 import ./subscribers
@@ -24,6 +25,7 @@ fn add_routes(edit router: http.Router<Text>) {
   buckets.add_routes(edit router)
   gateways.add_routes(edit router)
   charging.add_routes(edit router)
+  disputes.add_routes(edit router)
   router.background(timeouts.run)
   router.health("/healthz", () => true)
 }

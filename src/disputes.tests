@@ -1,0 +1,61 @@
+import server/scenarios { TestClient, move_clock, wait }
+import ./buckets { load }
+import ./charging { open, send_end, set_up }
+import ./main { with_server }
+import ./staff { hire, logged_in }
+import ./subscribers { ann, subscribe }
+
+with scenarios
+
+fn found(staff: TestClient, query: Str) -> List<Int> {
+  page = staff.get("/sessions?{query}")
+  List.filled_by(page.int_at("items.size"), at => page.int_at("items.{at}.id"))
+}
+
+test "support staff find sessions by subscriber, state and date, newest first" {
+  with_server(() => {
+    (root, gateway) = set_up()
+    subscribe(root, "2", 50)
+    for id in [ann, "2"] { load(root, id, 100) }
+
+    _ = send_end(gateway, open(gateway, "a", 10).int_at("id"), 5)
+    move_clock(14h + 59m)
+    _ = open(gateway, "b", 10)  // This is in the last minute of March 1.
+    move_clock(6m)
+    wait(3s)
+    _ = open(gateway, "c", 10, subscriber: "2")
+    _ = open(gateway, "d", 10)
+
+    sue = hire(logged_in("root"), "sue", :support)
+    expect found(sue, "") == [4, 3, 2, 1]
+    expect found(sue, "subscriber={ann}") == [4, 2, 1] and found(sue, "subscriber=9") == []
+    expect found(sue, "state=ended") == [1] and found(sue, "state=timed_out") == [2]
+    expect found(sue, "to=2027-03-01") == [2, 1] and found(sue, "from=2027-03-02") == [4, 3]
+    expect found(sue, "subscriber={ann}&state=open&from=2027-03-02&to=2027-03-02") == [4]
+    expect found(sue, "from=0001-01-01&to=9999-12-31").size == 4
+    expect found(sue, "after={sue.get("/sessions?limit=3").text_at("next")}") == [1]
+
+    for bad in ["state=lost", "from=2027-02-30", "subscriber=x", "after=x"] {
+      expect sue.get("/sessions?{bad}").status() == 400
+    }
+
+    expect gateway.get("/sessions").status() == 401
+  })
+}
+
+test "a session shows what became of each bucket's units" {
+  with_server(() => {
+    (root, gateway) = set_up()
+    load(root, ann, 100)
+    load(root, ann, 30, "2027-03-05T00:00:00Z")
+    _ = send_end(gateway, open(gateway, "a", 50).int_at("id"), 35)
+
+    shown = root.get("/sessions/1")
+    expect shown.text_at("subscriber") == ann and shown.int_at("used") == 35
+    expect shown.json_at("reservations.0")
+      == `{"bucket_id":1,"granted":20,"reserved":0,"consumed":5,"refunded":15}`
+    expect shown.json_at("reservations.1")
+      == `{"bucket_id":2,"granted":30,"reserved":0,"consumed":30,"refunded":0}`
+    expect root.get("/sessions/2").status() == 404
+  })
+}
