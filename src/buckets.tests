@@ -14,8 +14,8 @@ fn try_loading(staff: TestClient, id: Str, size: Int, expires_at: Str, key: Str)
   staff.with_header("idempotency-key", key).post("/subscribers/{id}/buckets", body)
 }
 
-pub fn load(staff: TestClient, id: Str, size: Int, expires_at: Str = april) {
-  expect try_loading(staff, id, size, expires_at, "{id}/{size}/{expires_at}").status() == 201
+pub fn load(staff: TestClient, id: Str, size: Int, expires_at: Str = april, key: Str = "") {
+  expect try_loading(staff, id, size, expires_at, "{id}/{size}/{expires_at}/{key}").status() == 201
 }
 
 // What's reserved, consumed and available.
