@@ -122,6 +122,24 @@ fn keep_rules<T: Owned>(edit meter: Meter, change: pure fn(edit Meter) -> T fail
     meter.is_sound() and moved_together((old meter).quota, meter.quota)
   }
 
+  // At any time, reserved plus consumed units are within those purchased in unexpired buckets.
+  claim every now: Moment {
+    if succeeds {
+      unexpired(meter, now).sum(bucket => bucket.reserved + bucket.consumed)
+        <= unexpired(meter, now).sum(bucket => bucket.size)
+    }
+  }
+
+  // The subscriber never pays for more than the gateway reported.
+  claim if succeeds {
+    meter.quota.reservations.values().sum(each => each.consumed) <= meter.session.used
+  }
+
+  // Once it's closed, none of their units are left tied up in it.
+  claim if succeeds and meter.session.state != :open {
+    every _, reservation in meter.quota.reservations { reservation.reserved == 0 }
+  }
+
   // A closed session accepts nothing.
   claim if (old meter).session.state != :open { fails }
 
@@ -130,6 +148,10 @@ fn keep_rules<T: Owned>(edit meter: Meter, change: pure fn(edit Meter) -> T fail
   }
 
   change(edit meter)
+}
+
+spec fn unexpired(meter: Meter, now: Moment) -> [Bucket] {
+  meter.quota.buckets.values().filter(bucket => now < bucket.expires_at)
 }
 
 fn explain(refusal: Refusal) -> error.Error {

@@ -3,7 +3,9 @@ must only panic explicitly
 
 import json { Json }
 import sql { Row }
-import ./quota { Bucket, PositiveUnits, Quota, Units, is_refunded, moved_together }
+import ./quota {
+  Bucket, PositiveUnits, Quota, Units, is_refunded, is_soonest_first, moved_together,
+}
 
 pub type State = open | ended | timed_out
 pub State is Json, Row
@@ -51,6 +53,7 @@ pub fn Meter.grant(
   claim fails == (old @session.state != :open or balance(old @quota, now) == 0)
   claim if succeeds { result == min(min(requested, cap), balance(old @quota, now)) }
   claim if succeeds { @quota.reserved() == (old @quota).reserved() + result }
+  claim if succeeds { is_soonest_first(old @quota, @quota, now) }
   claim if succeeds {
     @session == Session { ..old @session, times_out_at: now + timeout }
   }

@@ -80,6 +80,20 @@ pub spec fn moved_together(was: Quota, now: Quota) -> Bool {
   }
 }
 
+// A bucket gave units only if it hadn't expired, and no unexpired one that expires sooner has any
+// left.
+pub spec fn is_soonest_first(before: Quota, after: Quota, now: Moment) -> Bool {
+  every id, bucket in after.buckets {
+    if after.reservation(id).reserved > before.reservation(id).reserved {
+      now < bucket.expires_at and every _, other in after.buckets {
+        if now < other.expires_at < bucket.expires_at {
+          other.reserved + other.consumed == other.size
+        }
+      }
+    }
+  }
+}
+
 // Returns the id of the wanted bucket that expires first. A tie goes to the older purchase.
 fn soonest(buckets: Map<Int, Bucket>, is_wanted: fn(Int, Bucket) -> Bool) -> Int? {
   claim if result is some(id) { buckets.has(id) and is_wanted(id, buckets[id]) }
@@ -117,26 +131,14 @@ pub fn Quota.reserve(edit self, wanted: Units, now: Moment) -> Units {
   claim @is_sound() and moved_together(old self, self)
   claim result == min(wanted, (old self).available(now))
   claim @reserved() == (old self).reserved() + result and @consumed() == (old self).consumed()
+  claim is_soonest_first(old self, self, now)
 
-  // It only adds to reservations, and never from an expired bucket.
+  // It only adds to reservations.
   claim every id: Int {
     (before, after) = ((old self).reservation(id), @reservation(id))
     after.reserved >= before.reserved
       and after.consumed == before.consumed
       and after.refunded == before.refunded
-  }
-
-  claim every id, bucket in old @buckets {
-    if bucket.expires_at <= now { @reservation(id) == (old self).reservation(id) }
-  }
-
-  // A bucket is left alone while one that expires sooner has anything to give.
-  claim every id, bucket in @buckets {
-    if @reservation(id).reserved > (old self).reservation(id).reserved {
-      every _, other in @buckets {
-        if other.expires_at < bucket.expires_at { other.available(now) == 0 }
-      }
-    }
   }
 
   var left: Units = wanted
