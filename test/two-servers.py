@@ -1,0 +1,132 @@
+#!/usr/bin/env python3
+# Runs two copies of the built program on one database, with the largest input and with a crowd.
+import http.client, json, os, socket, subprocess, time, uuid
+from concurrent.futures import ThreadPoolExecutor
+
+PASSWORD = "a long secret for root"
+MAX_UNITS = 10**14
+MAX_LIVE_BUCKETS = 1000
+PORTS = [int(os.environ["PORT"]), int(os.environ["PORT"]) + 1]
+
+
+def start(port, timeout_seconds):
+    settings = dict(PORT=str(port), ADMIN_NAME="root", ADMIN_PASSWORD=PASSWORD,
+                    SESSION_TIMEOUT_SECONDS=str(timeout_seconds))
+    with open(f"{port}.log", "a") as log:
+        return subprocess.Popen([os.environ["PROGRAM"]], env={**os.environ, **settings}, stderr=log)
+
+
+def wait_until(is_done):
+    deadline = time.time() + 120
+    while not is_done():
+        assert time.time() < deadline, "it didn't happen in time"
+        time.sleep(0.1)
+
+
+def is_listening(port):
+    with socket.socket() as probe:
+        return probe.connect_ex(("127.0.0.1", port)) == 0
+
+
+def send(token, method, path, body=None, server=0):
+    headers = {"content-type": "application/json", "idempotency-key": str(uuid.uuid4())}
+    if token:
+        headers["authorization"] = f"Bearer {token}"
+    connection = http.client.HTTPConnection("127.0.0.1", PORTS[server % 2], timeout=60)
+    connection.request(method, path, None if body is None else json.dumps(body), headers)
+    reply = connection.getresponse()
+    return reply.status, json.loads(reply.read() or "null")
+
+
+def call(*request, **options):
+    status, body = send(*request, **options)
+    assert 200 <= status < 300, (request[1:], status, body)
+    return body
+
+
+def subscribe(root, subscriber):
+    call(root, "PUT", f"/subscribers/{subscriber}", {"plan": "uncapped"})
+
+
+def purchase(size):
+    return {"size": size, "expires_at": "2999-01-01T00:00:00Z"}
+
+
+def balance(root, subscriber):
+    shown = call(root, "GET", f"/subscribers/{subscriber}/balance")
+    return shown["reserved"], shown["consumed"], shown["available"]
+
+
+def largest_slice_spans_the_most_buckets(root, key):
+    subscribe(root, 1)
+    size = MAX_UNITS // MAX_LIVE_BUCKETS
+    for _ in range(MAX_LIVE_BUCKETS):
+        call(root, "POST", "/subscribers/1/buckets", purchase(size))
+    status, refusal = send(root, "POST", "/subscribers/1/buckets", purchase(size))
+    assert (status, refusal["code"]) == (409, "too_many_buckets")
+
+    session = call(key, "POST", "/sessions", {"subscriber": "1", "requested": MAX_UNITS})
+    assert session["granted"] == MAX_UNITS
+    path = f"/sessions/{session['id']}"
+    call(key, "POST", f"{path}/reports", {"used": MAX_UNITS - 2 * size})
+    call(key, "POST", f"{path}/end", {"used": MAX_UNITS - 5})
+    assert len(call(root, "GET", path)["reservations"]) == MAX_LIVE_BUCKETS
+    assert balance(root, 1) == (0, MAX_UNITS - 5, 5)
+
+    # Buckets that are used up don't count toward the limit.
+    call(root, "POST", "/subscribers/1/buckets", purchase(size))
+
+
+def crowd_uses_exactly_the_balance(root, key):
+    subscribe(root, 2)
+    for size in [300, 500, 201]:
+        call(root, "POST", "/subscribers/2/buckets", purchase(size))
+
+    def browse(worker):
+        used = 0
+        while True:
+            status, session = send(key, "POST", "/sessions", {"subscriber": "2", "requested": 7}, worker)
+            if status == 402:
+                return used
+            assert status == 201 and 1 <= session["granted"] <= 7, (status, session)
+            total = min(session["granted"], 4)
+            call(key, "POST", f"/sessions/{session['id']}/reports", {"used": 1}, server=worker + 1)
+            call(key, "POST", f"/sessions/{session['id']}/end", {"used": total}, server=worker)
+            used += total
+
+    with ThreadPoolExecutor(16) as pool:
+        assert sum(pool.map(browse, range(16))) == 1001
+    assert balance(root, 2) == (0, 1001, 0)
+
+
+def silent_sessions_are_all_refunded(root, key):
+    subscribe(root, 3)
+    call(root, "POST", "/subscribers/3/buckets", purchase(1000))
+    opening = {"subscriber": "3", "requested": 5}
+    with ThreadPoolExecutor(8) as pool:
+        list(pool.map(lambda n: call(key, "POST", "/sessions", opening, server=n), range(200)))
+    wait_until(lambda: balance(root, 3) == (0, 0, 1000))
+    assert call(root, "GET", "/sessions?subscriber=3&state=open")["items"] == []
+
+
+def run_servers(timeout_seconds, checks):
+    servers = [start(port, timeout_seconds) for port in PORTS]
+    try:
+        wait_until(lambda: all(map(is_listening, PORTS)))
+        root = call(None, "POST", "/login", {"name": "root", "password": PASSWORD})["token"]
+        call(root, "PUT", "/plans/uncapped", {"slice_cap": MAX_UNITS})
+        gateway = call(root, "POST", "/gateways", {"name": str(uuid.uuid4())})["id"]
+        key = call(root, "POST", f"/gateways/{gateway}/keys", {"label": "test", "password": PASSWORD})
+        for check in checks:
+            began = time.time()
+            check(root, key["key"])
+            print(f"{check.__name__}: {time.time() - began:.1f} s")
+    finally:
+        for server in servers:
+            server.terminate()
+        for server in servers:
+            server.wait()
+
+
+run_servers(300, [largest_slice_spans_the_most_buckets, crowd_uses_exactly_the_balance])
+run_servers(1, [silent_sessions_are_all_refunded])
