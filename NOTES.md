@@ -13,3 +13,20 @@
 5. A usage report for a closed session is refused and changes nothing.
 6. Nobody is charged twice for the same usage, however often it's reported.
 7. A gateway reaches only its own sessions, and only billing staff add units.
+
+## Other rules
+- Units are whole numbers, of whatever the operator counts in. A size, a cap, a request or a session's usage is at most 10^14.
+- A subscriber's id is 1 to 15 digits. A plan's name is 1 to 64 lower-case letters, digits and hyphens.
+- A bucket's expiry is an instant, which has to be in the future when it's loaded. From that instant it gives nothing. Of two that expire together, the older purchase goes first.
+- A subscriber has at most 1,000 live buckets. One doesn't count once it's used up, or has expired with nothing reserved in it. A purchase can't be changed or withdrawn.
+- A balance leaves out expired buckets altogether, even while a session still holds units in one.
+- Usage consumes the session's held units that expire soonest.
+- An opening that would be granted nothing leaves no session. A refused further slice leaves the session open, with what it held.
+- A new cap or plan applies from the next grant, even in an open session.
+- Each accepted report or slice starts the timeout again, and a refused one doesn't. A session is open until the background job closes it, about a second after its time. Time while the service is down counts as silence.
+- A timeout charges only what had been reported.
+- An end that's sent again gets `session_closed`. But any call that's repeated within a day under its idempotency key gets its first reply and changes nothing, even if the session has since closed.
+- Any gateway may open a session for any subscriber. Another gateway's session gets 404.
+- A search's `from` and `to` are the first and last days, in UTC, on which a session was opened. The newest come first. Sessions and buckets are never deleted.
+- A replaced gateway key works for another hour, and shares its idempotency keys with the new one. A revoked key stops at once, and the gateway's sessions stay open for its other keys.
+- A staff login lasts 12 hours. An admin chooses a new account's first password, and can disable only those of a lower rank. The admin from the settings outranks the others.

@@ -1,3 +1,80 @@
 # Prepaid Data Quota Slicer
 
-An HTTP service on Postgres that grants prepaid data to mobile sessions in slices. SPEC.md describes it.
+An HTTP service on Postgres that grants prepaid data to mobile sessions in slices. Staff load each subscriber's balance as buckets that expire. A charging gateway reserves slices from them and reports usage, and what's unused goes back when the session ends or goes quiet. Any number of copies can share one database. NOTES.md has the open questions and the finer rules.
+
+## Running it
+It needs Postgres 14 or later. Build it with `stet build`, and then:
+
+    export ADMIN_NAME=root ADMIN_PASSWORD=$(openssl rand -hex 16)
+    kit/bin/with-database tmp/main &    # uses a development database, unless DATABASE_URL is set
+
+| Setting | Meaning |
+|-|-|
+| `DATABASE_URL` | The Postgres to use. The server creates its tables as it starts |
+| `ADMIN_NAME`, `ADMIN_PASSWORD` | The first admin, who's added once |
+| `SESSION_TIMEOUT_SECONDS` | How long a session may be silent, from a second to a year. It's 300 if unset |
+| `HOST`, `PORT`, `HOSTS` | Where it listens (127.0.0.1:8080 if unset), and the names that it answers to |
+
+Once it prints `ready`, set up a subscriber and a gateway, and run a session:
+
+    field() { python3 -c "import json, sys; print(json.load(sys.stdin)['$1'])"; }
+    call() { curl -s -H "Authorization: Bearer $1" -H "Idempotency-Key: $(openssl rand -hex 16)" -X "$2" "127.0.0.1:8080$3" ${4:+--json "$4"}; }
+
+    staff=$(curl -s 127.0.0.1:8080/login --json "{\"name\": \"root\", \"password\": \"$ADMIN_PASSWORD\"}" | field token)
+    call $staff PUT /plans/basic '{"slice_cap": 500}'
+    call $staff PUT /subscribers/447700900001 '{"plan": "basic"}'
+    call $staff POST /subscribers/447700900001/buckets '{"size": 2000, "expires_at": "2099-01-01T00:00:00Z"}'
+    call $staff POST /gateways '{"name": "pgw-1"}'
+    key=$(call $staff POST /gateways/1/keys "{\"label\": \"first\", \"password\": \"$ADMIN_PASSWORD\"}" | field key)
+
+    call $key POST /sessions '{"subscriber": "447700900001", "requested": 800}'    # grants 500
+    call $key POST /sessions/1/reports '{"used": 300}'
+    call $key POST /sessions/1/end '{"used": 420}'                                 # refunds 80
+    call $staff GET '/sessions?subscriber=447700900001&state=ended'
+    call $staff GET /subscribers/447700900001/balance                              # 1580 available
+
+## Routes
+Callers send a bearer token, which is a gateway's key or what `POST /login` gave for a `name` and `password`. A route marked † needs an `Idempotency-Key` header, and a retry under the same key gets the first reply. An error is `{"error", "code"}`, where the code may be missing. A list with `items` is paged by `limit` and `after`, which takes the last page's `next`.
+
+| A gateway calls | With | To |
+|-|-|-|
+| `POST /sessions` † | `subscriber`, `requested` | Open a session with its first slice |
+| `POST /sessions/:id/slices` † | `requested` | Add a slice to what it holds |
+| `POST /sessions/:id/reports` | `used` | Report the session's **total** usage so far |
+| `POST /sessions/:id/end` | `used` | Report the final total, and refund the rest |
+| `GET /gateways/me` | | Try its key |
+
+The first four reply with the session's `id`, `state`, `reserved`, `used` and `overrun`, the slice that was `granted`, if any, and while it's open, the time to `report_by`. They refuse with 402 `no_balance`, 404 `unknown_subscriber`, 409 `session_closed` or 409 `usage_went_back`.
+
+Each staff role can also do what the ones above it in this table can.
+
+| Role | Route | With |
+|-|-|-|
+| support | `GET /sessions` | Any of `subscriber`, `state` (`open`, `ended` or `timed_out`), and the dates `from` and `to` |
+| | `GET /sessions/:id`, with what each bucket gave and got back | |
+| | `GET /subscribers/:id`, and its `/balance` and `/buckets` | |
+| | `GET /plans`, `GET /gateways`, `POST /logout` | |
+| | `POST /password` | `old_password`, `new_password` |
+| billing | `PUT /plans/:name` | `slice_cap` |
+| | `PUT /subscribers/:id` | `plan` |
+| | `POST /subscribers/:id/buckets` † | `size`, `expires_at` |
+| admin | `POST /staff` | `name`, `password`, `role` |
+| | `GET /staff`, `POST /staff/:id/disable` | |
+| | `POST /gateways` | `name` |
+| | `POST /gateways/:id/keys` | `label`, the admin's own `password`, and optionally the id of a key that it `replaces` |
+| | `GET /gateways/:id/keys`, `DELETE /gateways/:id/keys/:key_id` | |
+
+Anyone may call `GET /healthz`.
+
+## What's proved, and what isn't
+**Proved,** of the code that changes a session and its subscriber's buckets once they've been loaded (src/quota.stet, src/meter.stet and `keep_rules` in src/ledger.stet):
+- After any change to a session, the units reserved and consumed in unexpired buckets are within those purchased in them, and no bucket is below zero or above its size.
+- A grant is exactly the least of the request, the cap and the unreserved balance. It's refused only if the session is closed or that balance is zero.
+- A grant takes nothing from an expired bucket, or from one while another that expires sooner has units left.
+- A report charges just the usage that's new since the last, as far as the session holds units. So a repeat charges nothing.
+- An end or a timeout gives back exactly the session's unused units, each to its own bucket, and leaves other sessions' units alone.
+- A closed session refuses every report and slice.
+
+**Checked by the database at each commit:** a bucket stays within its size, and its reserved units equal what all sessions hold in it.
+
+**Only tested:** finding the cap and the time that those rules are given, loading buckets, locking and saving (which includes that a refusal saves nothing), retries under an idempotency key, when a timeout fires, `report_by`, which held units are consumed first, the searches and replies, and who may call what. The tests include races, injected faults, a model that follows each unit, and two real servers on one database.
