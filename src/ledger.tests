@@ -36,7 +36,7 @@ test "reports, an end, a purchase and the timeout race, and only accepted usage 
     load(root, ann, 100)
     id = open(gateway, "a", 50).int_at("id")
     move_clock(297s)
-    wait(each(2s, 3s, 3200ms))
+    wait(each(2s, 3s, 3200ms, 3400ms, 3500ms, 4s))  // The timeout is due at 3s, and polled for.
 
     simulate(only: [], () => {
       (low, high, ended, _) = tasks.all(
