@@ -23,6 +23,7 @@
 - Usage consumes the session's held units that expire soonest.
 - An opening that would be granted nothing leaves no session. A refused further slice leaves the session open, with what it held.
 - A new cap or plan applies from the next grant, even in an open session.
+- Calls for one subscriber take turns. One that has to wait goes by the time and the cap as they are when its turn comes.
 - Each accepted report or slice starts the timeout again, and a refused one doesn't. A session is open until the background job closes it, about a second after its time. Time while the service is down counts as silence.
 - A timeout charges only what had been reported.
 - An end that's sent again gets `session_closed`. But any call that's repeated within a day under its idempotency key gets its first reply and changes nothing, even if the session has since closed.

@@ -9,7 +9,7 @@ with scenarios
 // A scene begins on 2027-03-01, just after 09:00.
 const april: Str = "2027-04-01T00:00:00Z"
 
-fn try_loading(staff: TestClient, id: Str, size: Int, expires_at: Str, key: Str) -> Reply {
+pub fn try_loading(staff: TestClient, id: Str, size: Int, expires_at: Str, key: Str) -> Reply {
   body = json.object().put("size", size).put("expires_at", expires_at).finish()
   staff.with_header("idempotency-key", key).post("/subscribers/{id}/buckets", body)
 }

@@ -59,9 +59,9 @@ fn grant(
 ) -> Standing {
   cap = access.slice_cap(edit tx, gateway, session.subscriber_id)
     else panic("a session has a subscriber, who has a plan")
-  (now, wait) = (ledger.current_time(edit tx), timeout())
+  wait = timeout()
   (granted, saved) =
-    ledger.update(edit tx, session, meter => meter.grant(requested, cap, now, wait))
+    ledger.update(edit tx, session, (meter, now) => meter.grant(requested, cap, now, wait))
   standing(session, saved, granted)
 }
 
@@ -92,15 +92,14 @@ data Usage is Json { used: Units }
 fn report(caller: SignedIn<Text>, edit tx: Tx, id: Int, usage: Usage) -> Standing {
   gateway = access.admit_gateway(edit tx, caller)
   session = ledger.lock_session(edit tx, gateway, id)
-  (now, wait) = (ledger.current_time(edit tx), timeout())
-  (_, saved) = ledger.update(edit tx, session, meter => meter.report(usage.used, now, wait))
+  wait = timeout()
+  (_, saved) = ledger.update(edit tx, session, (meter, now) => meter.report(usage.used, now, wait))
   standing(session, saved)
 }
 
 fn end(caller: SignedIn<Text>, edit tx: Tx, id: Int, usage: Usage) -> Standing {
   gateway = access.admit_gateway(edit tx, caller)
   session = ledger.lock_session(edit tx, gateway, id)
-  now = ledger.current_time(edit tx)
-  (_, saved) = ledger.update(edit tx, session, meter => meter.end(usage.used, now))
+  (_, saved) = ledger.update(edit tx, session, (meter, now) => meter.end(usage.used, now))
   standing(session, saved)
 }

@@ -13,10 +13,28 @@ import ./quota { Bucket, PositiveUnits, Reservation, moved_together }
 // Every change loads all of the subscriber's live buckets.
 pub const max_live_buckets = 1_000
 
-// The database's clock is the one that all copies of the server share.
-pub fn current_time(edit tx: Tx) -> Moment {
-  row.required(tx.one<Moment>("select clock_timestamp()"))
+// None of the subscriber's columns are loaded, since billing staff change them without the lock.
+data Subscriber is sql.Row {}
+
+fn subscriber_tables(edit subscriber: Subscriber, edit tables: db_group.Tables) {
+  tables.required_row("subscriber (id)", edit subscriber)
 }
+
+// Waits for the lock that all of the subscriber's groups share, by making an empty change to their
+// parent. The wait may be long, so read the time and the cap after it.
+fn lock_subscriber(edit tx: Tx, id: Str) {
+  _ = db_group.update(
+    edit tx,
+    db_group.key([id]),
+    Subscriber {},
+    subscriber_tables,
+    _ => true,
+    _ => {},
+  )
+}
+
+// The database's clock is the one that all copies of the server share.
+fn current_time(edit tx: Tx) -> Moment { row.required(tx.one<Moment>("select clock_timestamp()")) }
 
 // A retired bucket is kept for the record, but isn't loaded, so old purchases slow nothing down.
 fn buckets_key(subscriber: Str) -> db_group.Key { db_group.key(["{subscriber}", "false"]) }
@@ -38,6 +56,7 @@ pub fn add_bucket(
   size: PositiveUnits,
   expires_at: Moment,
 ) -> Int {
+  lock_subscriber(edit tx, subscriber)
   now = current_time(edit tx)
   if expires_at <= now {
     fail error.bad_request("That expiry has passed.", code: "past_expiry")
@@ -54,33 +73,39 @@ pub fn add_bucket(
     maps.insert(edit buckets, id, Bucket { size, expires_at })
   })
 
-  // This has to follow the update, which takes the lock.
   spent = saved.keys().filter(each => saved[each].is_spent(now))
   rows = access.buckets_to_edit(billing)
   tx.execute("update {rows} set is_retired = true where id = any({spent})")
   id
 }
 
-// A session whose row this transaction has locked. Every change takes that lock before the
-// subscriber's, so they can't deadlock.
+// A session whose row and subscriber this transaction has locked. Every change takes the locks in
+// that order, so they can't deadlock.
 pub type LockedSession { pub readonly id: Int, pub readonly subscriber_id: Text }
 LockedSession is sql.Row
 
 // Adds a session that holds nothing yet. Its first grant sets its real timeout.
 pub fn add_session(edit tx: Tx, gateway: Gateway, subscriber: Str) -> LockedSession {
-  row.required(tx.execute_one<LockedSession>("""
+  session = row.required(tx.execute_one<LockedSession>("""
     insert into {access.own_sessions(gateway)} (subscriber_id, gateway_id, times_out_at)
     values ({subscriber}, {gateway.id}, now()) returning *
     """))
+
+  lock_subscriber(edit tx, session.subscriber_id)
+  session
 }
 
 // Another gateway's session gets 404, as if it didn't exist.
 pub fn lock_session(edit tx: Tx, gateway: Gateway, id: Int) -> LockedSession {
-  error.found(tx.find_for_update<LockedSession>(access.own_sessions(gateway), id))
+  session = error.found(tx.find_for_update<LockedSession>(access.own_sessions(gateway), id))
+  lock_subscriber(edit tx, session.subscriber_id)
+  session
 }
 
 pub fn lock_for_timeout(edit tx: Tx, id: Int) -> LockedSession {
-  row.required(tx.find_for_update<LockedSession>(access.sessions_for_job(), id))
+  session = row.required(tx.find_for_update<LockedSession>(access.sessions_for_job(), id))
+  lock_subscriber(edit tx, session.subscriber_id)
+  session
 }
 
 fn session_tables(edit session: Session, edit tables: db_group.Tables) {
@@ -93,13 +118,14 @@ fn reservation_tables(edit reservations: Map<Int, Reservation>, edit tables: db_
   tables.lock_by(["subscriber_id"])
 }
 
-// Changes a session and its subscriber's buckets as one value. Returns what `change` returns, and
-// that value as it's now stored.
+// Changes a session and its subscriber's buckets as one value. `change` is given the time. Returns
+// what it returns, and that value as it's now stored.
 pub fn update<T: Owned>(
   edit tx: Tx,
   session: LockedSession,
-  change: pure fn(edit Meter) -> T fails Refusal,
+  change: pure fn(edit Meter, Moment) -> T fails Refusal,
 ) -> (T, Meter) {
+  now = current_time(edit tx)
   buckets = buckets_key(session.subscriber_id)
   key = db_group.key([copy session.subscriber_id, "{session.id}"])
   db_group.update_several(
@@ -110,23 +136,27 @@ pub fn update<T: Owned>(
       groups.add(key, edit meter.session, session_tables, _ => true)
       groups.add(key, edit meter.quota.reservations, reservation_tables, _ => true)
     },
-    meter => keep_rules(edit meter, change),
+    meter => keep_rules(edit meter, now, change),
   ) catch Refusal(refusal) {
     fail explain(refusal)
   }
 }
 
 // These claims are proved for every change that the program makes, including any added later.
-fn keep_rules<T: Owned>(edit meter: Meter, change: pure fn(edit Meter) -> T fails Refusal) -> T {
+fn keep_rules<T: Owned>(
+  edit meter: Meter,
+  now: Moment,
+  change: pure fn(edit Meter, Moment) -> T fails Refusal,
+) -> T {
   claim if succeeds {
     meter.is_sound() and moved_together((old meter).quota, meter.quota)
   }
 
   // At any time, reserved plus consumed units are within those purchased in unexpired buckets.
-  claim every now: Moment {
+  claim every time: Moment {
     if succeeds {
-      unexpired(meter, now).sum(bucket => bucket.reserved + bucket.consumed)
-        <= unexpired(meter, now).sum(bucket => bucket.size)
+      unexpired(meter, time).sum(bucket => bucket.reserved + bucket.consumed)
+        <= unexpired(meter, time).sum(bucket => bucket.size)
     }
   }
 
@@ -147,7 +177,7 @@ fn keep_rules<T: Owned>(edit meter: Meter, change: pure fn(edit Meter) -> T fail
     fail error.other("a stored session doesn't match its buckets")
   }
 
-  change(edit meter)
+  change(edit meter, now)
 }
 
 spec fn unexpired(meter: Meter, now: Moment) -> [Bucket] {

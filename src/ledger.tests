@@ -2,13 +2,13 @@
 import error
 import tasks
 import server/db
-import server/scenarios { becomes_true, move_clock, wait }
+import server/scenarios { Reply, becomes_true, move_clock, wait }
 import server/test_db
-import ./buckets { balance, load }
-import ./charging { open, send_end, send_report, set_up }
+import ./buckets { balance, load, try_loading }
+import ./charging { ask_for_more, in_each_bucket, open, send_end, send_report, set_up }
 import ./gateways { connect_gateway }
 import ./main { with_server }
-import ./subscribers { ann }
+import ./subscribers { ann, subscribe }
 
 with scenarios
 
@@ -68,6 +68,88 @@ test "whatever fails, a gateway that retries reserves once and is charged once" 
     expect becomes_true(1m, () => open(gateway, "b", 30).end is :status(201))
     expect send_end(gateway, first, 15).status() is 200 | 409
     expect balance(root, ann) == (30, 15, 55)
+  })
+}
+
+// Makes a call while another change holds ann's lock, and runs `meanwhile` as the call waits.
+fn held_up(call: concurrent fn() -> Reply, meanwhile: concurrent fn()) -> Reply {
+  with db.Pool = db.new_pool(), db.Db = test_db.of_scene() {
+    (_, reply, _) = tasks.all(
+      () => db.transaction(tx => {
+        (key, empty) = (buckets_key(ann), Map<Int, Bucket>())
+        _ = db_group.update(edit tx, key, empty, bucket_tables, none_is_overdrawn, _ => {})
+
+        // A transaction may not sleep, so it keeps busy.
+        until = Clock.monotonic() + 2s
+        while Clock.monotonic() < until { _ = tx.one<Int>("select 1") }
+      }),
+      () => {
+        wait(300ms)
+        call()
+      },
+      () => {
+        wait(1500ms)
+        meanwhile()
+      },
+    )
+
+    reply
+  }
+}
+
+// Makes a call at 09:01, and holds it up on ann's lock until after 09:02.
+fn held_past_expiry(call: concurrent fn() -> Reply) -> Reply {
+  move_clock(1m)
+  held_up(call, () => move_clock(1m))
+}
+
+const soon: Str = "2027-03-01T09:02:00Z"
+
+test "an opening that waits for the lock gets nothing from a bucket that expires meanwhile" {
+  with_server(() => {
+    (root, gateway) = set_up()
+    load(root, ann, 100, soon)
+    expect held_past_expiry(() => open(gateway, "a", 50)).status() == 402
+    expect in_each_bucket(root, "reserved") == [0]
+  })
+}
+
+test "a slice or a report that waits for the lock goes by the time when it gets it" {
+  with_server(() => {
+    (root, gateway) = set_up()
+    load(root, ann, 100, soon)
+    load(root, ann, 100)
+    id = open(gateway, "a", 30).int_at("id")
+    if each(true, false) {
+      expect held_past_expiry(() => ask_for_more(gateway, id, "b", 20)).int_at("granted") == 20
+      expect in_each_bucket(root, "reserved") == [30, 20]
+    } else {
+      expect held_past_expiry(() => send_report(gateway, id, 10)).is_time_near("report_by", 5m)
+      expect in_each_bucket(root, "reserved") == [0, 0]
+    }
+  })
+}
+
+test "a purchase is refused if it expires while it waits for the lock" {
+  with_server(() => {
+    (root, _) = set_up()
+    expect held_past_expiry(() => try_loading(root, ann, 100, soon, "a")).status() == 400
+    expect in_each_bucket(root, "size") == []
+  })
+}
+
+test "a grant that waits for the lock keeps to a cap that's lowered meanwhile" {
+  with_server(() => {
+    (root, gateway) = set_up()
+    load(root, ann, 100)
+    id = open(gateway, "a", 10).int_at("id")
+    is_opening = each(true, false)
+    reply = held_up(
+      () => if is_opening { open(gateway, "b", 50) } else { ask_for_more(gateway, id, "b", 50) },
+      () => subscribe(root, ann, 5),
+    )
+
+    expect reply.int_at("granted") == 5
   })
 }
 

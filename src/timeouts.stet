@@ -10,6 +10,5 @@ pub fn run() { access.session_timeouts().when_due(time_out) }
 fn time_out(_: Text, edit tx: Tx, key: Str) {
   id = key.to_int() else panic("a session's id is an integer")
   session = ledger.lock_for_timeout(edit tx, id)
-  now = ledger.current_time(edit tx)
-  _ = ledger.update(edit tx, session, meter => meter.time_out(now))
+  _ = ledger.update(edit tx, session, (meter, now) => meter.time_out(now))
 }
