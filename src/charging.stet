@@ -57,6 +57,13 @@ fn grant(
   session: LockedSession,
   requested: PositiveUnits,
 ) -> Standing {
+  // The cap is read here, where the subscriber is already locked.
+  claim before Meter.grant(_, asked, limit, time, _) {
+    asked == requested
+      and last access.slice_cap(subscriber: session.subscriber_id) returned some(limit)
+      and last ledger.current_time returned time
+  }
+
   cap = access.slice_cap(edit tx, gateway, session.subscriber_id)
     else panic("a session has a subscriber, who has a plan")
   wait = timeout()

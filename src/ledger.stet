@@ -170,6 +170,11 @@ fn keep_rules<T: Owned>(
     every _, reservation in meter.quota.reservations { reservation.reserved == 0 }
   }
 
+  // No change reserves units that have expired.
+  claim every id, bucket in (old meter).quota.buckets {
+    if succeeds and bucket.expires_at <= now { meter.quota.buckets[id].reserved <= bucket.reserved }
+  }
+
   // A closed session accepts nothing.
   claim if (old meter).session.state != :open { fails }
 

@@ -15,9 +15,24 @@ import ./charging
 import ./database
 import ./disputes
 import ./gateways
+import ./ledger
 import ./staff
 import ./subscribers
 import ./timeouts
+
+// Every change to a subscriber's units is made under their lock, and goes by a time that was read
+// once that lock was held.
+claim before ledger.current_time(_) inside db.change, timeouts.time_out {
+  ledger.lock_subscriber returned _
+}
+
+claim before ledger.update(_, session, _) inside db.change, timeouts.time_out {
+  last ledger.lock_subscriber(_, id) returned _ and id == session.subscriber_id
+}
+
+claim before ledger.keep_rules(_, now, _) inside ledger.update {
+  last ledger.current_time returned now
+}
 
 fn add_routes(edit router: http.Router<Text>) {
   staff.add_routes(edit router)
