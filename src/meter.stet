@@ -4,7 +4,8 @@ must only panic explicitly
 import json { Json }
 import sql { Row }
 import ./quota {
-  Bucket, PositiveUnits, Quota, Units, is_refunded, is_soonest_first, moved_together,
+  Bucket, PositiveUnits, Quota, Units, is_consumed_in_order, is_refunded, is_soonest_first,
+  moved_together, only_adds,
 }
 
 pub type State = open | ended | timed_out
@@ -53,6 +54,8 @@ pub fn Meter.grant(
   claim fails == (old @session.state != :open or balance(old @quota, now) == 0)
   claim if succeeds { result == min(min(requested, cap), balance(old @quota, now)) }
   claim if succeeds { @quota.reserved() == (old @quota).reserved() + result }
+  claim if fails { identical(self, old self) }
+  claim only_adds(old @quota, @quota)
   claim if succeeds { is_soonest_first(old @quota, @quota, now) }
   claim if succeeds {
     @session == Session { ..old @session, times_out_at: now + timeout }
@@ -119,12 +122,13 @@ pub fn Meter.time_out(edit self, now: Moment) {
   @close(:timed_out, now)
 }
 
-// The new usage was charged, as far as the session held units. Each bucket's part of what it held
-// is still held, or was consumed or refunded.
+// The new usage was charged, in order, as far as the session held units. Each bucket's part of
+// what it held is still held, or was consumed or refunded.
 spec fn is_charged(was: Meter, now: Meter, used: Int) -> Bool {
   now.session.used == used
     and now.quota.consumed() - was.quota.consumed()
       == min(used - was.session.used, was.quota.reserved())
+    and is_consumed_in_order(was.quota, now.quota)
     and every id: Int {
       (before, after) = (was.quota.reservation(id), now.quota.reservation(id))
       after.reserved <= before.reserved
@@ -152,6 +156,20 @@ inline fn Meter.close(edit self, state: State, now: Moment) {
 // When the gateway has to report next: before the session times out, and when any unit that it
 // holds expires. A closed session has no such time.
 pub fn Meter.report_by(self) -> Moment? {
+  claim (result is none) == (@session.times_out_at is none)
+  claim if result is some(time) and @session.times_out_at is some(timeout) {
+    time <= timeout and every id, bucket in @quota.buckets {
+      if @quota.reservation(id).reserved > 0 { time <= bucket.expires_at }
+    }
+  }
+
+  // It's no earlier than it has to be.
+  claim if result is some(time) and result != @session.times_out_at {
+    any id, bucket in @quota.buckets {
+      @quota.reservation(id).reserved > 0 and time == bucket.expires_at
+    }
+  }
+
   var earliest = try @session.times_out_at
   for id, bucket in @quota.buckets {
     if @quota.reservation(id).reserved > 0 { earliest = min(earliest, bucket.expires_at) }

@@ -80,14 +80,43 @@ pub spec fn moved_together(was: Quota, now: Quota) -> Bool {
   }
 }
 
-// A bucket gave units only if it hadn't expired, and no unexpired one that expires sooner has any
+// The first bucket expires sooner, or is the older purchase of two that expire together.
+pub spec fn goes_before(id: Int, bucket: Bucket, other_id: Int, other: Bucket) -> Bool {
+  bucket.expires_at < other.expires_at or (bucket.expires_at == other.expires_at and id < other_id)
+}
+
+// A bucket gave units only if it hadn't expired, and no unexpired one that goes before it has any
 // left.
 pub spec fn is_soonest_first(before: Quota, after: Quota, now: Moment) -> Bool {
   every id, bucket in after.buckets {
     if after.reservation(id).reserved > before.reservation(id).reserved {
-      now < bucket.expires_at and every _, other in after.buckets {
-        if now < other.expires_at < bucket.expires_at {
+      now < bucket.expires_at and every other_id, other in after.buckets {
+        if now < other.expires_at and goes_before(other_id, other, id, bucket) {
           other.reserved + other.consumed == other.size
+        }
+      }
+    }
+  }
+}
+
+// Nothing that the session held was taken away, consumed or refunded.
+pub spec fn only_adds(was: Quota, now: Quota) -> Bool {
+  every id: Int {
+    (before, after) = (was.reservation(id), now.reservation(id))
+    after.reserved >= before.reserved
+      and after.consumed == before.consumed
+      and after.refunded == before.refunded
+  }
+}
+
+// A bucket's units were consumed only if so were all that the session held in those before it.
+pub spec fn is_consumed_in_order(was: Quota, now: Quota) -> Bool {
+  every id, bucket in was.buckets {
+    if now.reservation(id).consumed > was.reservation(id).consumed {
+      every other_id, other in was.buckets {
+        (before, after) = (was.reservation(other_id), now.reservation(other_id))
+        if goes_before(other_id, other, id, bucket) {
+          after.consumed == before.consumed + before.reserved
         }
       }
     }
@@ -99,7 +128,7 @@ fn soonest(buckets: Map<Int, Bucket>, is_wanted: fn(Int, Bucket) -> Bool) -> Int
   claim if result is some(id) { buckets.has(id) and is_wanted(id, buckets[id]) }
   claim every id, bucket in buckets {
     if is_wanted(id, bucket) {
-      result is some(chosen) and buckets[chosen].expires_at <= bucket.expires_at
+      result is some(chosen) and not goes_before(id, bucket, chosen, buckets[chosen])
     }
   }
 
@@ -113,7 +142,7 @@ fn soonest(buckets: Map<Int, Bucket>, is_wanted: fn(Int, Bucket) -> Bool) -> Int
 
     invariant every seen, other in buckets {
       if not _rest.has(seen) and is_wanted(seen, other) {
-        first is some((expiry, _)) and expiry <= other.expires_at
+        first is some((_, found)) and not goes_before(seen, other, found, buckets[found])
       }
     }
 
@@ -132,14 +161,7 @@ pub fn Quota.reserve(edit self, wanted: Units, now: Moment) -> Units {
   claim result == min(wanted, (old self).available(now))
   claim @reserved() == (old self).reserved() + result and @consumed() == (old self).consumed()
   claim is_soonest_first(old self, self, now)
-
-  // It only adds to reservations.
-  claim every id: Int {
-    (before, after) = ((old self).reservation(id), @reservation(id))
-    after.reserved >= before.reserved
-      and after.consumed == before.consumed
-      and after.refunded == before.refunded
-  }
+  claim only_adds(old self, self)
 
   var left: Units = wanted
   while left > 0 {
@@ -163,6 +185,7 @@ pub fn Quota.consume(edit self, used: Units) -> Units {
   claim result == min(used, (old self).reserved())
   claim @consumed() == (old self).consumed() + result
   claim @reserved() == (old self).reserved() - result
+  claim is_consumed_in_order(old self, self)
 
   // Units only go from reserved to consumed.
   claim every id: Int {
