@@ -1,5 +1,6 @@
 import server/scenarios { Reply, TestClient, day, move_clock }
 import server/test_db
+import ./charging { open, send_end, send_report, set_up }
 import ./main { with_server }
 import ./staff { hire, logged_in }
 import ./subscribers { ann, subscribe }
@@ -66,5 +67,28 @@ test "an expired bucket leaves the balance, is retired at the next purchase, and
     load(root, ann, 100)
     expect test_db.rows("select size from bucket where is_retired") == [[some("30")]]
     expect root.get("/subscribers/{ann}/buckets").int_at("items.size") == 2
+  })
+}
+
+test "a purchase retires just that subscriber's spent buckets, and the rest can still be granted" {
+  with_server(() => {
+    (root, gateway) = set_up()
+    subscribe(root, "2", 50)
+    load(root, "2", 1, "2027-03-01T09:02:00Z")
+    for size in [10, 20, 30, 40] { load(root, ann, size) }
+    id = open(gateway, "a", 50).int_at("id")
+    _ = send_report(gateway, id, 15)
+    move_clock(3m)
+
+    // The first is used up, the second is all held or used, and the third is partly held.
+    load(root, ann, 5)
+    expect test_db.rows("select size from bucket where is_retired") == [[some("10")]]
+    _ = send_end(gateway, id, 15)
+    load(root, ann, 6)
+    expect test_db.rows("select size from bucket where is_retired") == [[some("10")]]
+
+    expect balance(root, ann) == (0, 15, 96)
+    expect [open(gateway, "b", 50), open(gateway, "c", 50)].map(reply => reply.int_at("granted"))
+      == [50, 46]
   })
 }

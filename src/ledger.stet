@@ -56,27 +56,84 @@ pub fn add_bucket(
   size: PositiveUnits,
   expires_at: Moment,
 ) -> Int {
+  claim before add_purchase(_, _, units, expiry, time) {
+    units == size
+      and expiry == expires_at
+      and lock_subscriber(id: subscriber) returned _
+      and last current_time returned time
+  }
+
+  claim before retire(_, _, ids) { last add_purchase returned spent and ids == spent }
+
   lock_subscriber(edit tx, subscriber)
   now = current_time(edit tx)
+  id = db_group.next_id(edit tx, "bucket (id)")
+  key = buckets_key(subscriber)
+  empty = Map<Int, Bucket>()
+  (spent, _) = db_group.update(edit tx, key, empty, bucket_tables, none_is_overdrawn, buckets => {
+    add_purchase(edit buckets, id, size, expires_at, now)
+  })
+
+  retire(edit tx, billing, spent)
+  id
+}
+
+// Adds a bucket to the subscriber's others, and returns the ids of those that can be retired.
+fn add_purchase(
+  edit buckets: Map<Int, Bucket>,
+  id: Int,
+  size: PositiveUnits,
+  expires_at: Moment,
+  now: Moment,
+) -> List<Int> {
+  claim fails
+    == (expires_at <= now
+      or (old buckets).has(id)
+      or (old buckets).values().count(bucket => is_live(bucket, now)) >= 1_000)
+
+  claim if succeeds {
+    buckets.get(id) == some(Bucket { size, expires_at, reserved: 0, consumed: 0 })
+  }
+
+  claim every other: Int {
+    if fails or other != id { buckets.get(other) == (old buckets).get(other) }
+  }
+
+  claim every each: Int {
+    if succeeds {
+      result.has(each) == (buckets.has(each) and not is_live(buckets[each], now))
+    }
+  }
+
+  // Retiring them strands nothing that a session holds, or that could ever be granted.
+  claim every each: Int {
+    if succeeds and result.has(each) {
+      bucket = buckets[each]
+      bucket.reserved == 0 and every later: Moment {
+        if now <= later < bucket.expires_at { bucket.size - bucket.consumed == 0 }
+      }
+    }
+  }
+
   if expires_at <= now {
     fail error.bad_request("That expiry has passed.", code: "past_expiry")
   }
 
-  id = db_group.next_id(edit tx, "bucket (id)")
-  key = buckets_key(subscriber)
-  empty = Map<Int, Bucket>()
-  (_, saved) = db_group.update(edit tx, key, empty, bucket_tables, none_is_overdrawn, buckets => {
-    if buckets.count((_, bucket) => not bucket.is_spent(now)) >= max_live_buckets {
-      fail error.conflict("That subscriber has too many live buckets.", code: "too_many_buckets")
-    }
+  if buckets.count((_, bucket) => not bucket.is_spent(now)) >= max_live_buckets {
+    fail error.conflict("That subscriber has too many live buckets.", code: "too_many_buckets")
+  }
 
-    maps.insert(edit buckets, id, Bucket { size, expires_at })
-  })
+  maps.insert(edit buckets, id, Bucket { size, expires_at })
+  buckets.keys().filter(each => buckets[each].is_spent(now))
+}
 
-  spent = saved.keys().filter(each => saved[each].is_spent(now))
-  rows = access.buckets_to_edit(billing)
-  tx.execute("update {rows} set is_retired = true where id = any({spent})")
-  id
+// In NOTES.md's words, it isn't used up, and hasn't expired with nothing reserved in it.
+spec fn is_live(bucket: Bucket, now: Moment) -> Bool {
+  bucket.reserved > 0 or (now < bucket.expires_at and bucket.consumed != bucket.size)
+}
+
+fn retire(edit tx: Tx, billing: Billing, ids: List<Int>) {
+  tx.execute("update {access.buckets_to_edit(billing)} set is_retired = true where id = any({ids})")
 }
 
 // A session whose row and subscriber this transaction has locked. Every change takes the locks in
