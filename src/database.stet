@@ -104,5 +104,42 @@ pub Migrations is db.Schema {
         create index data_session_by_subscriber on data_session (subscriber_id, opened_at, id)
         """,
     ),
+    // A rule that added up a bucket's charges would read every session that it has ever served, on
+    // each call. So the database keeps their total itself, and the program never writes to it.
+    db.step(
+      "create_bucket_charge",
+      """
+        create table bucket_charge (bucket_id bigint primary key, units bigint not null);
+        create function add_to_bucket_charge() returns trigger language plpgsql as $$
+          begin
+            insert into bucket_charge (bucket_id, units)
+            select bucket_id, sum(units)
+            from (values (new.bucket_id, new.consumed), (old.bucket_id, -old.consumed))
+              as change (bucket_id, units)
+            where units <> 0 group by bucket_id
+            on conflict (bucket_id) do update set units = bucket_charge.units + excluded.units;
+            return null;
+          end $$;
+        create trigger keep_bucket_charge
+          after insert or delete or update of bucket_id, consumed on reservation
+          for each row execute function add_to_bucket_charge();
+        insert into bucket_charge select bucket_id, sum(consumed) from reservation group by bucket_id
+        """,
+    ).ignorable(),
+    db_rules.always(
+      "bucket_matches_charges",
+      "bucket",
+      "consumed = (select coalesce(sum(units), 0) from bucket_charge where bucket_id = bucket.id)",
+    ).ignorable(),
+    // Its charges and overrun add up to what it reported, and once it's closed it holds nothing.
+    db_rules.always(
+      "session_matches_reservations",
+      "data_session",
+      """
+        (select data_session.used = data_session.overrun + coalesce(sum(reservation.consumed), 0)
+            and (data_session.state = 'open' or coalesce(sum(reservation.reserved), 0) = 0)
+          from reservation where reservation.session_id = data_session.id)
+        """,
+    ).ignorable(),
   ]
 }

@@ -1,5 +1,4 @@
 // Whatever races or fails, the stored units add up.
-import error
 import tasks
 import server/db
 import server/scenarios { Reply, becomes_true, move_clock, wait }
@@ -150,34 +149,5 @@ test "a grant that waits for the lock keeps to a cap that's lowered meanwhile" {
     )
 
     expect reply.int_at("granted") == 5
-  })
-}
-
-type BadWrite = overdraw | go_negative | drop_hold | leak_hold | retire_held
-
-fn send(bad: BadWrite, edit tx: db.Tx) {
-  match bad {
-    :overdraw => tx.execute("update bucket set consumed = 61")
-    :go_negative => tx.execute("update bucket set consumed = -1")
-    :drop_hold => tx.execute("update bucket set reserved = 0")
-    :leak_hold => tx.execute("update reservation set reserved = 0")
-    :retire_held => tx.execute("update bucket set is_retired = true")
-  }
-}
-
-test "the database itself refuses units that don't add up" {
-  with_server(() => {
-    (root, gateway) = set_up()
-    load(root, ann, 100)
-    _ = open(gateway, "a", 40)
-    with db.Pool = db.new_pool(), db.Db = test_db.of_scene() {
-      for bad in BadWrite.all {
-        expect db.transaction(tx => send(bad, edit tx)) fails error.Error { .. }
-      }
-
-      db.transaction(tx => tx.execute("update bucket set consumed = 60"))  // This one fits.
-    }
-
-    expect balance(root, ann) == (40, 60, 0)
   })
 }

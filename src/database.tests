@@ -1,0 +1,101 @@
+// The database refuses a write that doesn't add up, whoever sends it.
+import error
+import sql
+import server/db
+import server/scenarios
+import server/test_db
+import ./buckets { balance, load }
+import ./charging { all_charging_rows, open, send_end, send_report, set_up }
+import ./gateways { connect_gateway }
+import ./main { with_first_release, with_server }
+import ./staff { logged_in }
+import ./subscribers { ann }
+
+with scenarios
+
+type BadWrite =
+  | overdraw
+  | go_negative
+  | drop_hold
+  | leak_hold
+  | retire_held
+  | consume_without_usage
+  | charge_no_bucket
+  | charge_unreported_usage
+  | leave_usage_uncharged
+  | count_usage_twice
+  | erase_charge
+  | close_while_holding
+
+// There's one bucket. Session 1 holds 40 of its units, and session 2 used 10 and has ended.
+fn send(bad: BadWrite, edit tx: db.Tx) {
+  match bad {
+    :overdraw => charge(edit tx, bucket: 61, reservation: 61, reported: 61)
+    :go_negative => tx.execute("update bucket set consumed = -1")
+    :drop_hold => tx.execute("update bucket set reserved = 0")
+    :leak_hold => tx.execute("update reservation set reserved = 0")
+    :retire_held => tx.execute("update bucket set is_retired = true")
+    :consume_without_usage => charge(edit tx, bucket: 60, reservation: 0, reported: 0)
+    :charge_no_bucket => charge(edit tx, bucket: 0, reservation: 5, reported: 5)
+    :charge_unreported_usage => charge(edit tx, bucket: 5, reservation: 5, reported: 0)
+    :leave_usage_uncharged => charge(edit tx, bucket: 0, reservation: 0, reported: 5)
+    :count_usage_twice => tx.execute("update data_session set overrun = 1 where id = 2")
+    :erase_charge => {
+      tx.execute("delete from reservation where session_id = 2")
+      tx.execute("update data_session set used = 0 where id = 2")
+    }
+    :close_while_holding => tx.execute(
+      "update data_session set state = 'ended', times_out_at = null, closed_at = now() where id = 1"
+    )
+  }
+}
+
+// Adds usage for session 1, in each of the three places that count it.
+fn charge(edit tx: db.Tx, bucket: Int, reservation: Int, reported: Int) {
+  tx.execute("update bucket set consumed = consumed + {bucket}")
+  tx.execute("update reservation set consumed = consumed + {reservation} where session_id = 1")
+  tx.execute("update data_session set used = used + {reported} where id = 1")
+}
+
+test "the database itself refuses units that don't add up" {
+  with_server(() => {
+    (root, gateway) = set_up()
+    load(root, ann, 110)
+    _ = open(gateway, "a", 40)
+    _ = send_end(gateway, open(gateway, "b", 30).int_at("id"), 10)
+
+    before = all_charging_rows()
+    with db.Pool = db.new_pool(), db.Db = test_db.of_scene() {
+      for bad in BadWrite.all {
+        expect db.transaction(tx => send(bad, edit tx)) fails error.Error { .. }
+      }
+
+      expect all_charging_rows() == before
+
+      // This fits.
+      db.transaction(tx => charge(edit tx, bucket: 60, reservation: 60, reported: 60))
+    }
+
+    expect balance(root, ann) == (40, 70, 0)
+  })
+}
+
+const rows_of_first_release: Sql = """
+  insert into plan values ('basic', 50);
+  insert into subscriber values ('447700900001', 'basic');
+  insert into gateway (name) values ('pgw-0');
+  insert into bucket (subscriber_id, size, reserved, consumed, expires_at)
+    values ('447700900001', 100, 0, 25, '2028-01-01');
+  insert into data_session (subscriber_id, gateway_id, state, used, overrun, closed_at)
+    values ('447700900001', 1, 'ended', 12, 2, now()), ('447700900001', 1, 'timed_out', 15, 0, now());
+  insert into reservation values ('447700900001', 1, 1, 0, 10, 0), ('447700900001', 2, 1, 0, 15, 5)
+  """
+
+test "usage from before the database counted charges is carried over" {
+  with_first_release(rows_of_first_release, () => {
+    root = logged_in("root")
+    gateway = connect_gateway(root, "pgw-1")
+    expect send_report(gateway, open(gateway, "a", 40).int_at("id"), 5).status() == 200
+    expect balance(root, ann) == (35, 30, 35)
+  })
+}
