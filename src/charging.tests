@@ -1,5 +1,6 @@
-import server/scenarios { Reply, TestClient, move_clock }
+import server/scenarios { Reply, TestClient, anonymous, move_clock, wait }
 import server/test_db
+import server/two_worlds
 import ./buckets { balance, load }
 import ./gateways { connect_gateway }
 import ./main { with_server }
@@ -161,5 +162,90 @@ test "a bucket that expires in a session pays for one more report, and can then 
     expect test_db.rows("select size from bucket where is_retired") == [[some("30")]]
     expect send_end(gateway, id, 15).int_at("overrun") == 0
     expect in_each_bucket(root, "consumed") == [10, 5, 0, 0]
+  })
+}
+
+test "a new cap or plan applies to an open session's next slice, and takes back nothing" {
+  with_server(() => {
+    (root, gateway) = set_up()
+    load(root, ann, 500)
+    id = open(gateway, "a", 99).int_at("id")
+
+    subscribe(root, ann, 20)
+    lowered = ask_for_more(gateway, id, "b", 99)
+    expect lowered.int_at("granted") == 20 and lowered.int_at("reserved") == 70
+
+    expect root.put("/plans/gold", `{"slice_cap":80}`).status() == 204
+    expect root.put("/subscribers/{ann}", `{"plan":"gold"}`).status() == 204
+    expect ask_for_more(gateway, id, "c", 99).int_at("granted") == 80
+  })
+}
+
+test "a call that's repeated within a day gets its first reply, even once the session has closed" {
+  with_server(() => {
+    (root, gateway) = set_up()
+    load(root, ann, 100)
+    is_ended = each(true, false)
+    first = run_session(gateway, is_ended)
+    move_clock(23h + 59m)
+    wait(3s)
+    expect test_db.rows("select state from data_session")
+      == [[some(if is_ended { "ended" } else { "timed_out" })]]
+
+    before = all_charging_rows()
+    expect run_session(gateway, is_ended) == first
+    expect open(gateway, "open", 41).text_at("code") == "key_reused"
+    expect all_charging_rows() == before
+  })
+}
+
+// Makes each call under a key of its own, and returns the replies.
+fn run_session(gateway: TestClient, is_ended: Bool) -> List<Text> {
+  var replies: List<Reply> = [
+    open(gateway, "open", 40),
+    ask_for_more(gateway, 1, "more", 5),
+    send_report(gateway.with_header("idempotency-key", "report"), 1, 10),
+  ]
+
+  if is_ended {
+    replies.push(send_end(gateway.with_header("idempotency-key", "end"), 1, 20))
+  }
+
+  expect replies.map(reply => reply.status()) == [201, 200, 200, 200][..replies.size]
+  replies.map(reply => copy reply.body)
+}
+
+test "an opening or a slice is refused without an idempotency key" {
+  with_server(() => {
+    (root, gateway) = set_up()
+    load(root, ann, 100)
+    id = open(gateway, "a", 10).int_at("id")
+    expect gateway.post("/sessions", `{"subscriber":"447700900001","requested":5}`).status() == 400
+    expect gateway.post("/sessions/{id}/slices", `{"requested":5}`).status() == 400
+    expect balance(root, ann) == (10, 0, 90)
+  })
+}
+
+// Both uses leave the subscriber's unreserved balance, which any gateway can learn, the same.
+test "a gateway can't tell what another's session has used, or whether it's open" {
+  set_time_limit(5m)
+  two_worlds.run(with_server, worlds => {
+    (root, gateway) = set_up()
+    other = connect_gateway(root, "pgw-2")
+    load(root, ann, 100)
+    id = open(gateway, "a", 40).int_at("id")
+    _ = worlds.secretly_either(
+      owner: root,
+      outsiders: [other, anonymous()],
+      () => send_report(gateway, id, 10),
+      () => send_end(gateway, id, 45),
+    )
+
+    for used in [5, 20, 50] {
+      _ = (send_report(other, id, used), send_end(other, id, used))
+    }
+
+    _ = ask_for_more(other, id, "b", 5)
+    _ = open(other, "a", 99)
   })
 }

@@ -1,6 +1,9 @@
 import server/scenarios { Reply, TestClient, as_user, move_clock }
+import ./buckets { balance, load }
+import ./charging { ask_for_more, open, send_end, send_report, set_up }
 import ./main { with_server }
 import ./staff { hire, logged_in, password_of }
+import ./subscribers { ann }
 
 with scenarios
 
@@ -59,11 +62,66 @@ test "a revoked key stops at once, and a replaced one after an hour" {
     issued = try_issuing(root, 1, password_of("root"), replaces: first_id)
     second = holder_of("pgw-1", issued)
     expect is_live(first) and is_live(second)
-    move_clock(61m)
+    move_clock(59m)
+    expect is_live(first)
+    move_clock(2m)
     expect not is_live(first) and is_live(second)
 
     expect root.delete("/gateways/2/keys/{issued.text_at("id")}").status() == 404
     expect root.delete("/gateways/1/keys/{issued.text_at("id")}").status() == 204
     expect not is_live(second)
+  })
+}
+
+test "a replaced key shares its idempotency keys with the new one" {
+  with_server(() => {
+    (root, first) = set_up()
+    load(root, ann, 100)
+    opened = open(first, "a", 40)
+    first_id = root.get("/gateways/1/keys").text_at("0.id")
+    second = holder_of("pgw-1", try_issuing(root, 1, password_of("root"), replaces: first_id))
+    expect open(second, "a", 40).body == opened.body
+
+    more = ask_for_more(second, opened.int_at("id"), "b", 5)
+    expect ask_for_more(first, opened.int_at("id"), "b", 5).body == more.body
+    expect balance(root, ann) == (45, 0, 55)
+
+    move_clock(61m)
+    expect not is_live(first) and open(second, "a", 40).body == opened.body
+  })
+}
+
+test "a revoked key's sessions go on under the gateway's other key" {
+  with_server(() => {
+    (root, first) = set_up()
+    load(root, ann, 100)
+    id = open(first, "a", 40).int_at("id")
+    first_id = root.get("/gateways/1/keys").text_at("0.id")
+    second = holder_of("pgw-1", try_issuing(root, 1, password_of("root")))
+    expect root.delete("/gateways/1/keys/{first_id}").status() == 204
+
+    tries = [
+      open(first, "a", 40),
+      ask_for_more(first, id, "b", 5),
+      send_report(first, id, 9),
+      send_end(first, id, 9),
+    ]
+    expect tries.all(reply => reply.status() == 401)
+    expect balance(root, ann) == (40, 0, 60)
+
+    expect send_report(second, id, 10).int_at("reserved") == 30
+    expect ask_for_more(second, id, "c", 5).int_at("reserved") == 35
+    expect send_end(second, id, 20).text_at("state") == "ended"
+    expect balance(root, ann) == (0, 20, 80)
+  })
+}
+
+test "a key outlasts the account of the admin who issued it" {
+  with_server(() => {
+    (root, _) = set_up()
+    load(root, ann, 100)
+    gateway = holder_of("pgw-1", try_issuing(hire(root, "ada", :admin), 1, password_of("ada")))
+    expect root.post("/staff/{root.get("/staff").text_at("1.id")}/disable", "").status() == 204
+    expect open(gateway, "a", 40).status() == 201
   })
 }

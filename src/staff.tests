@@ -1,4 +1,4 @@
-import server/scenarios { Reply, TestClient, anonymous, as_user }
+import server/scenarios { Reply, TestClient, anonymous, as_user, move_clock }
 import ./main { with_server }
 
 with scenarios
@@ -59,5 +59,33 @@ test "a new password ends the old one and its logins" {
     expect root.get("/staff").status() == 401
     expect try_password("root", password_of("root")).status() == 401
     expect try_password("root", "quite new").status() == 200
+  })
+}
+
+test "a login ends after 12 hours, whether it's busy or idle" {
+  with_server(() => {
+    (busy, idle) = (logged_in("root"), logged_in("root"))
+    for _ in 0..11 {
+      move_clock(1h)
+      expect busy.get("/staff").status() == 200
+    }
+
+    move_clock(59m)
+    expect [busy, idle].all(login => login.get("/staff").status() == 200)
+    move_clock(2m)
+    expect [busy, idle].all(login => login.get("/staff").status() == 401)
+    expect logged_in("root").get("/staff").status() == 200
+  })
+}
+
+test "an admin can't disable another, but the admin from the settings can" {
+  with_server(() => {
+    root = logged_in("root")
+    (ada, bea) = (hire(root, "ada", :admin), hire(root, "bea", :admin))
+    bea_id = root.get("/staff").text_at("2.id")
+    expect ada.post("/staff/{bea_id}/disable", "").status() == 403
+    expect bea.get("/staff").status() == 200
+    expect root.post("/staff/{bea_id}/disable", "").status() == 204
+    expect bea.get("/staff").status() == 401
   })
 }

@@ -39,3 +39,21 @@ test "a bad cap, plan or number is refused" {
     expect root.get("/subscribers/{ann}").status() == 404
   })
 }
+
+test "an id has up to 15 digits, a plan's name up to 64 characters, and a cap is up to 10^14" {
+  with_server(() => {
+    root = logged_in("root")
+    terms = `{"slice_cap":100000000000000}`
+    for name in ["gold", "a-1".repeat(21) + "z"] {
+      expect root.put("/plans/{name}", terms).status() == 204
+    }
+
+    for name in ["Gold", "a_1", "a".repeat(65)] {
+      expect root.put("/plans/{name}", terms).status() == 404
+    }
+
+    expect root.put("/plans/gold", `{"slice_cap":100000000000001}`).status() == 400
+    expect root.put("/subscribers/{"9".repeat(15)}", `{"plan":"gold"}`).status() == 204
+    expect root.put("/subscribers/{"9".repeat(16)}", `{"plan":"gold"}`).status() == 404
+  })
+}

@@ -1,7 +1,10 @@
 import server/scenarios { becomes_true, kill, move_clock, start, wait }
 import server/test_db
 import ./buckets { balance, load }
-import ./charging { all_charging_rows, ask_for_more, in_each_bucket, open, send_report, set_up }
+import ./charging {
+  all_charging_rows, ask_for_more, in_each_bucket, open, send_end, send_report, set_up,
+}
+import ./gateways { connect_gateway }
 import ./main { with_server }
 import ./subscribers { ann }
 
@@ -59,5 +62,29 @@ test "the timeout is a setting, and one that passes while the server is down sti
     wait(30s)
     start([])
     expect becomes_true(5s, () => balance(root, ann) == (0, 0, 100))
+  })
+}
+
+test "a refused report or slice doesn't put the timeout off, and nor does a repeat under its key" {
+  with_server(() => {
+    (root, gateway) = set_up()
+    other = connect_gateway(root, "pgw-2")
+    load(root, ann, 40)
+    id = open(gateway, "a", 40).int_at("id")
+    _ = send_report(gateway.with_header("idempotency-key", "b"), id, 10)
+
+    move_clock(4m)
+    before = all_charging_rows()
+    expect send_report(gateway, id, 9).text_at("code") == "usage_went_back"
+    expect send_end(gateway, id, 9).text_at("code") == "usage_went_back"
+    expect ask_for_more(gateway, id, "c", 5).text_at("code") == "no_balance"
+    expect send_report(other, id, 20).status() == 404
+    expect send_report(gateway.with_header("idempotency-key", "b"), id, 10).status() == 200
+    expect all_charging_rows() == before
+
+    move_clock(1m)
+    wait(3s)
+    expect root.get("/sessions/{id}").text_at("state") == "timed_out"
+    expect balance(root, ann) == (0, 10, 30)
   })
 }
