@@ -113,6 +113,9 @@ test "a revoked key's sessions go on under the gateway's other key" {
     expect ask_for_more(second, id, "c", 5).int_at("reserved") == 35
     expect send_end(second, id, 20).text_at("state") == "ended"
     expect balance(root, ann) == (0, 20, 80)
+
+    // It didn't replace the first, so it has idempotency keys of its own.
+    expect open(second, "a", 40).int_at("id") != id
   })
 }
 

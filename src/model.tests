@@ -1,135 +1,353 @@
 // Compares the whole server with a model that follows each unit by itself. The model is written
 // from the spec and NOTES.md, and calls none of the program's code.
-import server/scenarios { Reply, move_clock, wait }
+import json
+import server/scenarios { Reply, TestClient, move_clock, wait }
 import ./buckets { load }
-import ./charging { ask_for_more, in_each_bucket, open, send_end, send_report, set_up }
+import ./charging { ask_for_more, open, send_end, send_report }
+import ./gateways { connect_gateway }
 import ./main { with_server }
-import ./subscribers { ann, subscribe }
+import ./staff { logged_in }
 
 with scenarios
 
-// Time passes in ticks of two minutes, so a session times out at its third silent one.
+// There are two subscribers, two gateways and two plans.
+type Which = Int where 0 <= it <= 1
 type Few = Int where 1 <= it <= 9
+
+// How far a session's total has moved since its last report.
+type Usage = Int where -1 <= it <= 9
+
+// Time passes in ticks of two minutes, so a session times out at its third silent one.
 type Lifetime = Int where 1 <= it <= 4
 
+type Call = slice(Few) | report(Usage) | end(Usage)
+
 type Action =
-  | buy(Few, Lifetime)
-  | open_session(Few)
-  | more(Few, Few)
-  | report(Few, Few)
-  | end(Few, Few)
+  | buy(subscriber: Which, size: Few, lifetime: Lifetime)
+  | set_plan(subscriber: Which, plan: Which, cap: Few)
+  | open_session(subscriber: Which, gateway: Which, requested: Few)
+  | more(pick: Few, requested: Few)
+  | report(pick: Few, usage: Usage)
+  | end(pick: Few, usage: Usage)
+  | intrude(pick: Few, call: Call)
   | tick
 
 // A generated list is seldom long enough for a bucket to expire while a session holds it.
-type Actions = [Action; 24]
+type Actions = [Action; 32]
 
-const cap = 6
+// ## The model
+// A unit that's held or used names its visit, which is a session's place in `visits`.
+type Fate = free | held(Int) | used(Int)
+data Unit { subscriber: Int, bucket: Int, expiry: Int, fate: Fate = :free }
 
-type Fate = free | held(Int) | used
-data Unit { bucket: Int, expiry: Int, fate: Fate = :free }
-data Visit { is_open: Bool = true, used: Int = 0, heard_at: Int }
-data Model { now: Int = 0, buckets: Int = 0, units: List<Unit> = [], visits: List<Visit> = [] }
+data Visit {
+  subscriber: Int,
+  gateway: Int,
+  heard_at: Int,
+  state: Text = "open",
+  used: Int = 0,
+  overrun: Int = 0,
+  refunds: List<Int> = [],  // The bucket of each unit that it gave back.
+}
 
-// Changes the fate of up to `most` units, soonest to expire first, and returns how many it changed.
-fn Model.shift(edit self, most: Int, was: Fate, becomes: Fate, is_fit: fn(Unit) -> Bool) -> Int {
+data Model {
+  now: Int = 0,
+  caps: [Int; 2] = [0, 0],
+  plans: [Int; 2] = [0, 0],
+  owners: List<Int> = [],  // The subscriber of each bucket.
+  units: List<Unit> = [],
+  visits: List<Visit> = [],
+}
+
+// Changes the fate of up to `most` units, soonest to expire first, and returns the bucket of each.
+fn Model.shift(
+  edit self,
+  most: Int,
+  was: Fate,
+  becomes: Fate,
+  is_fit: fn(Unit) -> Bool,
+) -> List<Int> {
   @units.sort_by(unit => (unit.expiry, unit.bucket))
-  var count = 0
+  var buckets = List<Int>()
   for edit unit in @units {
-    if count < most and unit.fate == was and is_fit(unit) {
+    if buckets.size < most and unit.fate == was and is_fit(unit) {
       unit.fate = becomes
-      count += 1
+      buckets.push(unit.bucket)
     }
   }
 
-  count
+  buckets
 }
 
 fn Model.grant(edit self, visit: Int, requested: Int) -> Int {
+  (now, subscriber) = (@now, @visits[visit].subscriber)
+  most = min(requested, @caps[@plans[subscriber]])
+  @shift(
+    most,
+    :free,
+    :held(visit),
+    unit => unit.subscriber == subscriber and unit.expiry > now,
+  ).size
+}
+
+fn Model.refund(edit self, visit: Int, is_fit: fn(Unit) -> Bool) {
+  buckets = @shift(999, :held(visit), :free, is_fit)
+  @visits[visit].refunds += buckets
+}
+
+fn Model.charge(edit self, visit: Int, usage: Int) {
   now = @now
-  @shift(min(requested, cap), :free, :held(visit), unit => unit.expiry > now)
+  charged = @shift(usage, :held(visit), :used(visit), _ => true).size
+  @refund(visit, unit => unit.expiry <= now)
+  @visits[visit].used += usage
+  @visits[visit].overrun += usage - charged
 }
 
-fn Model.charge(edit self, visit: Int, more: Int) {
-  now = @now
-  _ = @shift(more, :held(visit), :used, _ => true)
-  _ = @shift(999, :held(visit), :free, unit => unit.expiry <= now)
-  @visits[visit].used += more
-  @visits[visit].heard_at = now
+fn Model.close(edit self, visit: Int, state: Str) {
+  @refund(visit, _ => true)
+  @visits[visit].state = state
 }
 
-fn Model.close(edit self, visit: Int) {
-  _ = @shift(999, :held(visit), :free, _ => true)
-  @visits[visit].is_open = false
+type Answer = granted(Int) | accepted | refused(status: Int, code: Text)
+
+fn Model.answer(edit self, visit: Int, call: Call) -> Answer {
+  if @visits[visit].state != "open" { return :refused(409, "session_closed") }
+  answer: Answer = match call {
+    :slice(requested) => {
+      units = @grant(visit, requested)
+      if units == 0 { return :refused(402, "no_balance") }
+      :granted(units)
+    }
+    :report(usage) | :end(usage) => {
+      if usage < 0 and @visits[visit].used > 0 { return :refused(409, "usage_went_back") }
+      @charge(visit, max(usage, 0))
+      if call is :end(_) { @close(visit, "ended") }
+      :accepted
+    }
+  }
+
+  @visits[visit].heard_at = @now
+  answer
 }
 
-fn Model.in_each(self, is_counted: fn(Fate) -> Bool) -> List<Int> {
-  List.filled_by(@buckets, at => @units.count(unit => unit.bucket == at and is_counted(unit.fate)))
+fn Model.tick(edit self) {
+  @now += 1
+  for visit in 0..@visits.size {
+    if @visits[visit].state == "open" and @now - @visits[visit].heard_at >= 3 {
+      @close(visit, "timed_out")
+    }
+  }
 }
 
-fn expect_grant(reply: Reply, units: Int) {
-  if units == 0 { expect reply.status() == 402 } else { expect reply.int_at("granted") == units }
+// ## The comparison
+// `ids` has the session of each visit. A bucket's id is one more than its place in `owners`.
+data Scene {
+  root: TestClient,
+  gateways: [TestClient; 2],
+  model: Model = Model {},
+  ids: List<Int> = [],
+}
+
+// A bucket expires a minute before its tick.
+fn expiry_time(tick: Int) -> Text {
+  minutes = tick * 2 - 1
+  "2027-03-01T{(9 + minutes / 60).zero_pad(2)}:{(minutes % 60).zero_pad(2)}:00.000Z"
+}
+
+fn Scene.send(self, gateway: Int, visit: Int, call: Call, key: Str) -> Reply {
+  (client, id, used) = (@gateways[gateway], @ids[visit], @model.visits[visit].used)
+  match call {
+    :slice(requested) => ask_for_more(client, id, key, requested)
+    :report(usage) => send_report(client, id, max(used + usage, 0))
+    :end(usage) => send_end(client, id, max(used + usage, 0))
+  }
+}
+
+fn Scene.call(edit self, pick: Int, call: Call, key: Str) {
+  visit = pick % @ids.size
+  reply = @send(@model.visits[visit].gateway, visit, call, key)
+  answer = @model.answer(visit, call)
+  @check_reply(reply, visit, answer, 200)
+}
+
+fn Scene.act(edit self, action: Action, key: Str) {
+  match action {
+    :buy(subscriber, size, lifetime) => {
+      (bucket, expiry) = (@model.owners.size, @model.now + lifetime)
+      load(@root, "{subscriber}", size, expiry_time(expiry), key)
+      for _ in 0..size { @model.units.push(Unit { subscriber, bucket, expiry }) }
+      @model.owners.push(subscriber)
+    }
+    :set_plan(subscriber, plan, cap) => {
+      terms = json.object().put("slice_cap", cap).finish()
+      expect @root.put("/plans/{plan}", terms).status() == 204
+      subscription = json.object().put("plan", "{plan}").finish()
+      expect @root.put("/subscribers/{subscriber}", subscription).status() == 204
+      @model.caps[plan] = cap
+      @model.plans[subscriber] = plan
+    }
+    :open_session(subscriber, gateway, requested) => {
+      reply = open(@gateways[gateway], key, requested, "{subscriber}")
+      visit = @ids.size
+      @model.visits.push(Visit { subscriber, gateway, heard_at: @model.now })
+      answer = @model.answer(visit, :slice(requested))
+      @check_reply(reply, visit, answer, 201)
+      if answer is :granted(_) { @ids.push(reply.int_at("id")) } else { _ = @model.visits.pop() }
+    }
+    :more(pick, requested) => @call(pick, :slice(requested), key)
+    :report(pick, usage) => @call(pick, :report(usage), key)
+    :end(pick, usage) => @call(pick, :end(usage), key)
+    :intrude(pick, call) => {
+      visit = pick % @ids.size
+      expect @send(1 - @model.visits[visit].gateway, visit, call, key).status() == 404
+    }
+    :tick => {
+      move_clock(117s)
+      wait(3s)
+      @model.tick()
+    }
+  }
+}
+
+fn Scene.check_reply(self, reply: Reply, visit: Int, answer: Answer, success: Int) {
+  if answer is :refused(status, code) {
+    expect reply.status() == status and reply.text_at("code") == code
+    return
+  }
+
+  expect reply.status() == success
+  if answer is :granted(units) {
+    expect reply.int_at("granted") == units
+  } else {
+    expect not reply.contains("granted")
+  }
+
+  @check_totals(reply, visit)
+  held = @model.units.filter(unit => unit.fate == :held(visit))
+  expect reply.int_at("reserved") == held.size
+
+  // The timeout comes just after an expiry at the third tick from now.
+  if @model.visits[visit].state != "open" {
+    expect not reply.contains("report_by")
+  } else if held.map(unit => unit.expiry).min() is some(expiry) and expiry <= @model.now + 3 {
+    expect reply.text_at("report_by") == expiry_time(expiry)
+  } else {
+    expect reply.is_time_near("report_by", 5m)
+  }
+}
+
+fn Scene.check_totals(self, shown: Reply, visit: Int) {
+  expected = @model.visits[visit]
+  expect shown.text_at("state") == expected.state
+  expect (shown.int_at("used"), shown.int_at("overrun")) == (expected.used, expected.overrun)
+}
+
+// Some fields of each item in a reply's list.
+fn columns(shown: Reply, list: Str, fields: [Str]) -> List<List<Int>> {
+  List.filled_by(
+    shown.int_at("{list}.size"),
+    at => fields.map(field => shown.int_at("{list}.{at}.{field}")),
+  )
+}
+
+// How many of the units there are, and how many are reserved, consumed and free.
+fn tally(units: [Unit]) -> List<Int> {
+  [
+    units.size,
+    units.count(unit => unit.fate is :held(_)),
+    units.count(unit => unit.fate is :used(_)),
+    units.count(unit => unit.fate is :free),
+  ]
+}
+
+fn Scene.check_subscriber(self, subscriber: Int) {
+  var buckets = List<List<Int>>()
+  for bucket, owner in @model.owners {
+    if owner != subscriber { continue }
+    buckets.push(copy tally(@model.units.filter(unit => unit.bucket == bucket))[..3])
+  }
+
+  listed = @root.get("/subscribers/{subscriber}/buckets")
+  expect columns(listed, "items", ["size", "reserved", "consumed"]) == buckets
+
+  shown = @root.get("/subscribers/{subscriber}/balance")
+  fields: [Str] = ["purchased", "reserved", "consumed", "available"]
+  unexpired =
+    @model.units.filter(unit => unit.subscriber == subscriber and unit.expiry > @model.now)
+  expect fields.map(field => shown.int_at(field)) == tally(unexpired)
+}
+
+fn Scene.check_session(self, visit: Int) {
+  var reservations = List<List<Int>>()
+  for bucket in 0..@model.owners.size {
+    reserved = @model.units.count(unit => unit.bucket == bucket and unit.fate == :held(visit))
+    consumed = @model.units.count(unit => unit.bucket == bucket and unit.fate == :used(visit))
+    refunded = @model.visits[visit].refunds.count(each => each == bucket)
+    granted = reserved + consumed + refunded
+    if granted > 0 {
+      reservations.push([bucket + 1, granted, reserved, consumed, refunded])
+    }
+  }
+
+  shown = @root.get("/sessions/{@ids[visit]}")
+  @check_totals(shown, visit)
+  expect shown.text_at("subscriber") == "{@model.visits[visit].subscriber}"
+  expect shown.int_at("gateway_id") == @model.visits[visit].gateway + 1
+  fields: [Str] = ["bucket_id", "granted", "reserved", "consumed", "refunded"]
+  expect columns(shown, "reservations", fields) == reservations
+}
+
+fn compare_with_model(actions: [Action]) {
+  with_server(() => {
+    root = logged_in("root")
+    var scene = Scene {
+      root,
+      gateways: [connect_gateway(root, "pgw-1"), connect_gateway(root, "pgw-2")],
+    }
+
+    opening: [Action] = [
+      :set_plan(0, 0, 6),
+      :set_plan(1, 1, 3),
+      :buy(0, 7, 4),
+      :buy(1, 9, 4),
+      :buy(0, 4, 1),
+      :open_session(0, 0, 5),
+    ]
+
+    for step, action in opening { scene.act(action, "opening-{step}") }
+    for step, action in actions {
+      scene.act(action, "{step}")
+      for subscriber in 0..2 { scene.check_subscriber(subscriber) }
+      for visit in 0..scene.ids.size { scene.check_session(visit) }
+    }
+
+    // A refused opening left no session.
+    expect root.get("/sessions").int_at("items.size") == scene.ids.size
+  })
 }
 
 test "the server agrees with a model of each unit" (actions: Actions) {
   set_time_limit(10m)
-  with_server(() => {
-    (root, gateway) = set_up()
-    subscribe(root, ann, cap)
-    var model = Model {}, ids = List<Int>()
-    opening: List<Action> = [:buy(7, 4), :buy(4, 1), :open_session(5)]
-    for step, action in opening + copy actions[..] {
-      match action {
-        :buy(size, lifetime) => {
-          expiry = model.now + lifetime
-          load(root, ann, size, "2027-03-01T09:{(expiry * 2 - 1).zero_pad(2)}:00Z", key: "{step}")
-          for _ in 0..size { model.units.push(Unit { bucket: model.buckets, expiry }) }
-          model.buckets += 1
-        }
-        :open_session(requested) => {
-          (reply, units) = (open(gateway, "{step}", requested), model.grant(ids.size, requested))
-          expect_grant(reply, units)
-          if units > 0 {
-            ids.push(reply.int_at("id"))
-            model.visits.push(Visit { heard_at: model.now })
-          }
-        }
-        :more(pick, requested) => {
-          visit = pick % ids.size
-          reply = ask_for_more(gateway, ids[visit], "{step}", requested)
-          if model.visits[visit].is_open {
-            units = model.grant(visit, requested)
-            expect_grant(reply, units)
-            if units > 0 { model.visits[visit].heard_at = model.now }
-          } else {
-            expect reply.status() == 409
-          }
-        }
-        :report(pick, more) | :end(pick, more) => {
-          visit = pick % ids.size
-          (id, total) = (ids[visit], model.visits[visit].used + more)
-          is_end = action is :end(_, _)
-          reply = if is_end {
-            send_end(gateway, id, total)
-          } else {
-            send_report(gateway, id, total)
-          }
+  compare_with_model(actions)
+}
 
-          expect reply.status() == if model.visits[visit].is_open { 200 } else { 409 }
-          if model.visits[visit].is_open { model.charge(visit, more) }
-          if is_end { model.close(visit) }
-        }
-        :tick => {
-          move_clock(117s)
-          wait(3s)
-          model.now += 1
-          for visit in 0..ids.size {
-            if model.now - model.visits[visit].heard_at >= 3 { model.close(visit) }
-          }
-        }
-      }
-
-      expect in_each_bucket(root, "reserved") == model.in_each(fate => fate is :held(_))
-      expect in_each_bucket(root, "consumed") == model.in_each(fate => fate is :used)
-    }
-  })
+test "the server agrees with the model on a tie, an expiry, an overrun and a timeout" {
+  compare_with_model([
+    :buy(0, 5, 4),
+    :open_session(1, 1, 9),
+    :set_plan(1, 0, 8),
+    :more(1, 9),
+    :more(1, 1),
+    :tick,
+    :more(2, 9),
+    :report(2, 2),
+    :report(2, -1),
+    :report(2, 7),
+    :intrude(2, :end(1)),
+    :tick,
+    :report(2, 9),
+    :tick,
+    :report(1, 1),
+    :end(2, 0),
+  ])
 }
