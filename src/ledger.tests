@@ -53,6 +53,24 @@ test "reports, an end, a purchase and the timeout race, and only accepted usage 
   })
 }
 
+test "a slice and a report that race their own repeats each count once" {
+  set_time_limit(5m)
+  with_server(() => {
+    (root, gateway) = set_up()
+    load(root, ann, 100)
+    id = open(gateway, "a", 40).int_at("id")
+    simulate(only: [], () => {
+      replies = tasks.map_index(4, i => {
+        if i < 2 { ask_for_more(gateway, id, "b", 30) } else { send_report(gateway, id, 15) }
+      })
+
+      expect replies.all(reply => reply.status() == 200) and replies[0].body == replies[1].body
+    })
+
+    expect balance(root, ann) == (55, 15, 30)
+  })
+}
+
 test "whatever fails, a gateway that retries reserves once and is charged once" {
   set_time_limit(10m)
   with_server(() => {
