@@ -24,10 +24,10 @@
 - An opening that would be granted nothing leaves no session. A refused further slice leaves the session open, with what it held.
 - A new cap or plan applies from the next grant, even in an open session.
 - Calls for one subscriber take turns. One that has to wait goes by the time and the cap as they are when its turn comes.
-- Each accepted report or slice starts the timeout again, and a refused one doesn't. A session is open until the background job closes it, about a second after its time. Time while the service is down counts as silence.
+- Each accepted report or slice starts the timeout again, and a refused one doesn't, nor does a repeat under its idempotency key. A session is open until the background job closes it, about a second after its time. Time while the service is down counts as silence.
 - A timeout charges only what had been reported.
 - An end that's sent again gets `session_closed`. But any call that's repeated within a day under its idempotency key gets its first reply and changes nothing, even if the session has since closed.
 - Any gateway may open a session for any subscriber. Another gateway's session gets 404.
 - A search's `from` and `to` are the first and last days, in UTC, on which a session was opened. The newest come first. Sessions and buckets are never deleted.
-- A replaced gateway key works for another hour, and shares its idempotency keys with the new one. A revoked key stops at once, and the gateway's sessions stay open for its other keys.
+- A replaced gateway key works for another hour, and shares its idempotency keys with the new one. Keys that were issued separately don't share them. A key outlasts the account of the admin who issued it. A revoked key stops at once, and the gateway's sessions stay open for its other keys.
 - A staff login lasts 12 hours. An admin chooses a new account's first password, and can disable only those of a lower rank. The admin from the settings outranks the others.

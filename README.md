@@ -15,6 +15,8 @@ It needs Postgres 14 or later. Build it with `stet build`, and then:
 | `SESSION_TIMEOUT_SECONDS` | How long a session may be silent, from a second to a year. It's 300 if unset |
 | `HOST`, `PORT`, `HOSTS` | Where it listens (127.0.0.1:8080 if unset), and the names that it answers to |
 
+A start that adds a database check reads the stored rows, and holds up writes meanwhile. That takes about 5 s for a million sessions, so with that many, stop the older build first.
+
 Once it prints `ready`, set up a subscriber and a gateway, and run a session:
 
     field() { python3 -c "import json, sys; print(json.load(sys.stdin)['$1'])"; }
@@ -69,12 +71,30 @@ Anyone may call `GET /healthz`.
 ## What's proved, and what isn't
 **Proved,** of the code that changes a session and its subscriber's buckets once they've been loaded (src/quota.stet, src/meter.stet and `keep_rules` in src/ledger.stet):
 - After any change to a session, the units reserved and consumed in unexpired buckets are within those purchased in them, and no bucket is below zero or above its size.
-- A grant is exactly the least of the request, the cap and the unreserved balance. It's refused only if the session is closed or that balance is zero.
-- A grant takes nothing from an expired bucket, or from one while another that expires sooner has units left.
-- A report charges just the usage that's new since the last, as far as the session holds units. So a repeat charges nothing.
+- A grant is exactly the least of the request, the cap and the unreserved balance. It's refused only if the session is closed or that balance is zero. It only adds to what the session holds in each bucket.
+- A grant takes nothing from an expired bucket, or from one while another that expires sooner has units left. Of two that expire together, the one with the lower id goes first.
+- A report charges just the usage that's new since the last, as far as the session holds units. So a repeat charges nothing. Held units are consumed in the same order as they're granted in: soonest expiry, then lowest id.
 - An end or a timeout gives back exactly the session's unused units, each to its own bucket, and leaves other sessions' units alone.
 - A closed session refuses every report and slice.
+- `report_by` is worked out as the earliest of the session's timeout and the expiries of the units that it holds.
 
-**Checked by the database at each commit:** a bucket stays within its size, and its reserved units equal what all sessions hold in it.
+**Proved,** of a purchase once the buckets have been loaded (`add_purchase` in src/ledger.stet):
+- It adds one unused bucket of the given size and expiry, and leaves the others as they were. It's refused only if that expiry has passed, the subscriber has 1,000 live buckets, or its id is taken.
+- The buckets that it picks to retire, which are never loaded again, are exactly those in which nothing is reserved and nothing more can be granted.
 
-**Only tested:** finding the cap and the time that those rules are given, loading buckets, locking and saving (which includes that a refusal saves nothing), retries under an idempotency key, when a timeout fires, `report_by`, which held units are consumed first, the searches and replies, and who may call what. The tests include races, injected faults, a model that follows each unit, and two real servers on one database.
+**Proved,** of the order of calls (src/main.stet, `add_bucket` in src/ledger.stet and `grant` in src/charging.stet):
+- Every grant, report, end, timeout and purchase asks for its subscriber's lock before it reads the clock. A grant or a purchase judges expiry by that reading.
+- A grant is given the cap that was just looked up for the session's subscriber.
+
+The proofs stop at SQL and HTTP. They don't know what a statement does, or what a request or a reply holds. A bucket can also expire in the moment between reading the clock and the gateway getting its reply.
+
+**Checked on every change to a session:** the rows that were loaded agree with each other, which the proofs rely on. If they don't, the call gets 500.
+
+**Checked by the database at each commit:**
+- A bucket stays within its size, and a retired one has nothing reserved.
+- A bucket's reserved units equal what all sessions hold in it, and its consumed units equal what they were charged to it. A trigger keeps that second total in the table `bucket_charge`, and the check trusts that nothing else writes there.
+- A session's charges and overrun add up to its `used`, and a closed session holds nothing.
+
+**Only tested:** that the lock keeps other changes out and the cap is read under it, the statements that find the cap and the time, loading, saving and retiring (which includes that a refusal saves nothing), that older purchases get lower ids, retries under an idempotency key, when a timeout fires, the balance, searches and replies, logins and keys, who may call what, and that a gateway can't tell another's usage or state from its replies. Gateways can infer a subscriber's unreserved balance from their grants, and how many sessions there are from the ids.
+
+The tests include races, calls that wait on the lock while a bucket expires, injected faults, a model that follows each unit of two subscribers through two gateways, and two real servers on one database.
