@@ -1,4 +1,4 @@
-import server/scenarios { Reply, TestClient, anonymous, as_user, move_clock }
+import server/scenarios { Reply, TestClient, anonymous, as_user, move_clock, start }
 import ./main { with_server }
 
 with scenarios
@@ -87,5 +87,21 @@ test "an admin can't disable another, but the admin from the settings can" {
     expect bea.get("/staff").status() == 200
     expect root.post("/staff/{bea_id}/disable", "").status() == 204
     expect bea.get("/staff").status() == 401
+  })
+}
+
+// Restarts the server with another admin in its settings.
+fn appoint(name: Str) -> TestClient {
+  start(["ADMIN_NAME={name}", "ADMIN_PASSWORD={password_of(name)}"])
+  logged_in(name)
+}
+
+test "a new admin from the settings can disable the first" {
+  with_server(() => {
+    root = logged_in("root")
+    root_id = root.get("/staff").text_at("0.id")
+    expect appoint("rhea").post("/staff/{root_id}/disable", "").status() == 204
+    expect root.get("/staff").status() == 401
+    expect try_password("root", password_of("root")).status() == 403
   })
 }
