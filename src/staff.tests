@@ -105,3 +105,41 @@ test "a new admin from the settings can disable the first" {
     expect try_password("root", password_of("root")).status() == 403
   })
 }
+
+type Arrival = hired(Role) | appointed
+
+test "however staff arrived, the last admin from the settings can shut each one out" (
+  arrivals: [Arrival; 4],
+) {
+  with_server(() => {
+    var chief = "root", others = List<Text>()
+    for at, arrival in arrivals {
+      name = "person{at}"
+      if arrival is :hired(role) {
+        _ = hire(logged_in(chief), name, role)
+        others.push(name)
+      } else {
+        _ = appoint(name)
+        others.push(replace(edit chief, name))
+      }
+    }
+
+    start([])
+    admin = logged_in(chief)
+    for name in others {
+      other = logged_in(name)
+      expect other.post("/staff/{id_of(admin, chief)}/disable", "").status() == 403
+      expect admin.post("/staff/{id_of(admin, name)}/disable", "").status() == 204
+      expect other.get("/plans").status() == 401
+    }
+  })
+}
+
+fn id_of(admin: TestClient, name: Str) -> Text {
+  listed = admin.get("/staff")
+  for at in 0..listed.int_at("size") {
+    if listed.text_at("{at}.name") == name { return listed.text_at("{at}.id") }
+  }
+
+  panic("{name} isn't listed")
+}
