@@ -30,4 +30,4 @@
 - Any gateway may open a session for any subscriber. Another gateway's session gets 404.
 - A search's `from` and `to` are the first and last days, in UTC, on which a session was opened. The newest come first. Sessions and buckets are never deleted.
 - A replaced gateway key works for another hour, and shares its idempotency keys with the new one. Keys that were issued separately don't share them. A key outlasts the account of the admin who issued it. A revoked key stops at once, and the gateway's sessions stay open for its other keys.
-- A staff login lasts 12 hours. An admin chooses a new account's first password, and can disable only those of a lower rank. The admin from the settings outranks the others.
+- A staff login lasts 12 hours. An admin chooses a new account's first password, and can disable only those of a lower rank. An admin from the settings outranks everyone who was there before, and everyone who's hired later. Going back to an earlier `ADMIN_NAME` changes nothing.

@@ -11,7 +11,7 @@ It needs Postgres 14 or later. Build it with `stet build`, and then:
 | Setting | Meaning |
 |-|-|
 | `DATABASE_URL` | The Postgres to use. The server creates its tables as it starts |
-| `ADMIN_NAME`, `ADMIN_PASSWORD` | The first admin, who's added once |
+| `ADMIN_NAME`, `ADMIN_PASSWORD` | An admin, who's added the first time that the name is used. To replace one who has left or lost their password, start with a new name, and have them disable the old |
 | `SESSION_TIMEOUT_SECONDS` | How long a session may be silent, from a second to a year. It's 300 if unset |
 | `HOST`, `PORT`, `HOSTS` | Where it listens (127.0.0.1:8080 if unset), and the names that it answers to |
 

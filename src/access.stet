@@ -26,9 +26,6 @@ pub table Role | rank: Int {
 
 pub Role is Json
 
-// The admin from the settings outranks the others, and so can disable them.
-pub const first_admin_rank = 40
-
 pub fn role_with_rank(rank: Int) -> Role? { Role.all.last_where(role => role.rank <= rank) }
 
 pub fn sign_in(request: http.SignInRequest) -> auth.SignIn<Text> {

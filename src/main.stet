@@ -61,7 +61,7 @@ fn main() {
   // subscriber's requests would conflict and run again, instead of waiting their turn.
   var opened = db.open_from_settings(db.all_read_committed())
   opened.migrate<database.Migrations>()
-  with Db = opened { staff.add_first_admin() }
+  with Db = opened { staff.add_admin_from_settings() }
 
   cores.each(config.core_count(port), _ => {
     with Db = opened,

@@ -22,8 +22,12 @@ pub fn add_routes(edit router: http.Router<Text>) {
   })
 }
 
-pub fn add_first_admin() {
-  members.add_admin_from_env("ADMIN_NAME", "ADMIN_PASSWORD", accounts, access.first_admin_rank)
+// A name that hasn't been used before is added above every role and every account, so that they
+// can disable anyone, even an earlier admin from the settings.
+pub fn add_admin_from_settings() {
+  var highest = Role.admin.rank
+  for member in members_sql.list().items { highest = max(highest, member.role) }
+  members.add_admin_from_env("ADMIN_NAME", "ADMIN_PASSWORD", accounts, highest + 1)
 }
 
 // server/members slows down guessers itself.
