@@ -73,6 +73,18 @@ test "a revoked key stops at once, and a replaced one after an hour" {
   })
 }
 
+test "a revocation that's repeated under its idempotency key gets its first reply" {
+  with_server(() => {
+    (root, _) = set_up()
+    path = "/gateways/1/keys/{root.get("/gateways/1/keys").text_at("0.id")}"
+    for _ in 0..2 {
+      expect root.with_header("idempotency-key", "a").delete(path).status() == 204
+    }
+
+    expect root.with_header("idempotency-key", "b").delete(path).status() == 404
+  })
+}
+
 test "a replaced key shares its idempotency keys with the new one" {
   with_server(() => {
     (root, first) = set_up()
