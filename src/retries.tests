@@ -1,0 +1,102 @@
+// A caller who loses a reply sends the same request again, under the same idempotency key.
+import json
+import server/scenarios { TestClient, served_routes }
+import server/test_db
+import ./buckets { load }
+import ./charging { all_charging_rows, open, set_up }
+import ./main { with_server }
+import ./staff { hire, password_of }
+import ./subscribers { ann }
+
+with scenarios
+
+// What a repeat gets. A request with a password has no stored reply, and one that ends the caller's
+// login leaves them no way to ask for it.
+type Repeat = first_reply | already_done | logged_out
+
+data Write { path: Text, body: Text = "", repeat: Repeat = :first_reply }
+
+// A request that succeeds. Every write is listed, so a new one fails the test until it's added.
+fn write_for(route: Str, root: TestClient) -> Write {
+  password = json.quote(password_of("root"))
+  match route {
+    "POST /sessions" => Write {
+      path: "/sessions",
+      body: `{"subscriber":"447700900001","requested":5}`,
+    }
+    "POST /sessions/:id/slices" => Write { path: "/sessions/1/slices", body: `{"requested":5}` }
+    "POST /sessions/:id/reports" => Write { path: "/sessions/1/reports", body: `{"used":5}` }
+    "POST /sessions/:id/end" => Write { path: "/sessions/1/end", body: `{"used":5}` }
+    "PUT /plans/:name" => Write { path: "/plans/gold", body: `{"slice_cap":5}` }
+    "PUT /subscribers/:id" => Write { path: "/subscribers/2", body: `{"plan":"plan-447700900001"}` }
+    "POST /subscribers/:id/buckets" => Write {
+      path: "/subscribers/{ann}/buckets",
+      body: `{"size":5,"expires_at":"2028-01-01T00:00:00Z"}`,
+    }
+    "POST /gateways" => Write { path: "/gateways", body: `{"name":"pgw-2"}` }
+    "POST /gateways/:id/keys" => Write {
+      path: "/gateways/1/keys",
+      body: "\{\"label\":\"spare\",\"password\":{password}}",
+      repeat: :already_done,
+    }
+    "DELETE /gateways/:id/keys/:key_id" => Write {
+      path: "/gateways/1/keys/{root.get("/gateways/1/keys").text_at("0.id")}",
+    }
+    "POST /staff" => Write {
+      path: "/staff",
+      body: `{"name":"bill","password":"quite new","role":"billing"}`,
+      repeat: :already_done,
+    }
+    "POST /staff/:id/disable" => Write {
+      path: "/staff/{root.get("/staff").text_at("1.id")}/disable",
+    }
+    "POST /password" => Write {
+      path: "/password",
+      body: "\{\"old_password\":{password},\"new_password\":\"quite new\"}",
+      repeat: :logged_out,
+    }
+    "POST /logout" => Write { path: "/logout", repeat: :logged_out }
+    else => panic("no request is listed for {route}")
+  }
+}
+
+fn all_rows() -> List<List<Text?>> {
+  all_charging_rows()
+    + test_db.rows("select * from plan order by name")
+    + test_db.rows("select * from subscriber order by id")
+    + test_db.rows("select * from gateway order by id")
+    + test_db.rows("select id, until from st_key order by id")
+    + test_db.rows("select * from st_member order by id")
+}
+
+test "a signed-in caller's write that's repeated is done once, and isn't reported as failed" {
+  with_server(() => {
+    (root, gateway) = set_up()
+    _ = hire(root, "sue", :support)
+    load(root, ann, 100)
+    _ = open(gateway, "a", 40)
+
+    writes = served_routes().filter(((method, pattern)) => method != "GET" and pattern != "/login")
+    expect writes.size >= 14
+    (method, pattern) = writes[each(0..writes.size)]
+    write = write_for("{method} {pattern}", root)
+    caller = if pattern.starts_with("/sessions") { gateway } else { root }
+    client = caller.with_header("idempotency-key", "lost")
+
+    untouched = all_rows()
+    first = client.call(method, write.path, write.body)
+    expect first.status() is 200..=204
+    done = all_rows()
+    expect done != untouched or pattern == "/logout"
+
+    again = client.call(method, write.path, write.body)
+    expect all_rows() == done
+    match write.repeat {
+      :first_reply => {
+        expect (pattern, again.status(), again.body) == (pattern, first.status(), first.body)
+      }
+      :already_done => expect again.status() == 409 and again.text_at("code") == "already_done"
+      :logged_out => expect again.status() == 401
+    }
+  })
+}
