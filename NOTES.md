@@ -26,7 +26,8 @@
 - Calls for one subscriber take turns. One that has to wait goes by the time and the cap as they are when its turn comes.
 - Each accepted report or slice starts the timeout again, and a refused one doesn't, nor does a repeat under its idempotency key. A session is open until the background job closes it, about a second after its time. Time while the service is down counts as silence.
 - A timeout charges only what had been reported.
-- An end that's sent again gets `session_closed`. But any call that's repeated within a day under its idempotency key gets its first reply and changes nothing, even if the session has since closed.
+- An end that's sent again gets `session_closed`. But a write that's repeated within a day under its idempotency key gets its first reply and changes nothing, even if the session has since closed.
+- Calls that carry a password or end a login keep no reply. A repeated hire or key issue gets 409 `already_done`, and a repeated logout or password change gets 401.
 - Any gateway may open a session for any subscriber. Another gateway's session gets 404.
 - A search's `from` and `to` are the first and last days, in UTC, on which a session was opened. The newest come first. Sessions and buckets are never deleted.
 - A replaced gateway key works for another hour, and shares its idempotency keys with the new one. Keys that were issued separately don't share them. A key outlasts the account of the admin who issued it. A revoked key stops at once, and the gateway's sessions stay open for its other keys.

@@ -84,11 +84,10 @@ fn issue_key(admin: Admin, request: Request, id: Int, new: NewKey) -> Response {
 
 // A mistyped id gets 404, so that a leaked key isn't taken to be revoked when it still works.
 fn revoke_key(admin: Admin, request: Request, id: Int, key_id: Str) -> Response {
-  if not api_keys_sql.list_device_keys("{id}").any(key => key.id == key_id) {
-    fail error.not_found()
-  }
-
+  is_listed = api_keys_sql.list_device_keys("{id}").any(key => key.id == key_id)
   idempotency_sql.write(request, http.caller_of_staff(admin.staff), tx => {
+    // A repeat skips this, and gets its first reply even though the key has gone.
+    if not is_listed { fail error.not_found() }
     api_keys_sql.revoke_device_keys(edit tx, "{id}", key_id)
     http.empty(204)
   })
