@@ -165,6 +165,25 @@ test "a bucket that expires in a session pays for one more report, and can then 
   })
 }
 
+test "a session can end after the clock is set back past an expiry" {
+  with_server(() => {
+    (root, gateway) = set_up()
+    subscribe(root, ann, quota.max_units)
+    load(root, ann, quota.max_units, "2027-03-01T09:02:00Z")
+    load(root, ann, 100)
+    id = open(gateway, "a", quota.max_units).int_at("id")
+    move_clock(2m)
+    expect send_report(gateway, id, 10).int_at("reserved") == 0
+
+    move_clock(-5s)
+    expect ask_for_more(gateway, id, "b", quota.max_units).int_at("granted") == quota.max_units
+    expect send_end(gateway, id, 10).text_at("state") == "ended"
+    expect in_each_bucket(root, "reserved") == [0, 0]
+    expect root.get("/sessions/{id}").int_at("reservations.0.refunded")
+      == 2 * (quota.max_units - 10)
+  })
+}
+
 test "a new cap or plan applies to an open session's next slice, and takes back nothing" {
   with_server(() => {
     (root, gateway) = set_up()
