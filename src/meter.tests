@@ -50,3 +50,36 @@ test "a closed session refuses everything" {
   expect meter.time_out(day(3)) fails :session_closed
   expect meter.quota.available(day(3)) == 100 and meter.session.closed_at == day(2)
 }
+
+// A bucket, a request or a report's new usage.
+table Amount | units: PositiveUnits {
+  few        | 7
+  over_half  | 60_000_000_000_000
+  most       | 100_000_000_000_000
+}
+
+type Day = Int where 1 <= it <= 4
+type Call = slice(Amount, Day) | report(Amount?, Day)
+
+test "whatever the clock has done, a session can close, and all that it didn't use is free again" (
+  sizes: [Amount; 2],
+  calls: [Call; 12],
+  is_silent: Bool,
+) {
+  var meter = Meter { quota: quota_of([(sizes[0].units, 2), (sizes[1].units, 4)]) }
+  for call in calls {
+    match call {
+      :slice(amount, on) => {
+        _ = meter.grant(amount.units, Amount.most.units, day(on), timeout) catch :no_balance { 0 }
+      }
+      :report(amount, on) => {
+        used = min(meter.session.used + (amount?.units else 0), Amount.most.units)
+        meter.report(used, day(on), timeout)
+      }
+    }
+  }
+
+  if is_silent { meter.time_out(day(1)) } else { meter.end(meter.session.used, day(1)) }
+  charged = meter.session.used - meter.session.overrun
+  expect meter.quota.available(day(1)) == sizes[0].units + sizes[1].units - charged
+}
