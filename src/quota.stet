@@ -21,8 +21,12 @@ pub data Bucket {
 
 pub Bucket is Row
 
+// This can pass the bucket's size. Units that were refunded at their expiry can be granted and
+// refunded again if the clock is set back.
+pub type Refunded = Int where 0 <= it
+
 // What has become of the units that one session was granted from one bucket.
-pub data Reservation { reserved: Units = 0, consumed: Units = 0, refunded: Units = 0 }
+pub data Reservation { reserved: Units = 0, consumed: Units = 0, refunded: Refunded = 0 }
 
 pub Reservation is Row
 
@@ -233,8 +237,8 @@ pub fn Quota.refund(edit self, is_chosen: fn(Bucket) -> Bool) {
     edit bucket = @buckets[id]
     if not is_chosen(bucket) { continue }
     bucket.reserved -= reservation.reserved
-    reservation.refunded = Units.of(reservation.refunded + reservation.reserved)
-      else panic("units are refunded at their expiry or the session's close, so only once")
+    reservation.refunded = reservation.refunded.checked_add(reservation.reserved)
+      else panic("the clock isn't set back past one expiry 90,000 times in a session")
     reservation.reserved = 0
   }
 }
