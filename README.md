@@ -70,7 +70,7 @@ Anyone may call `GET /healthz`.
 
 ## What's proved, and what isn't
 **Proved,** of the code that changes a session and its subscriber's buckets once they've been loaded (src/quota.stet, src/meter.stet and `keep_rules` in src/ledger.stet):
-- After any change to a session, the units reserved and consumed in unexpired buckets are within those purchased in them, and no bucket is below zero or above its size.
+- After any change to a session, the units reserved and consumed in unexpired buckets are within those purchased in them, and no bucket is below zero or above its size. Units that a session still holds in an expired bucket are outside that sum.
 - A grant is exactly the least of the request, the cap and the unreserved balance. It's refused only if the session is closed or that balance is zero. It only adds to what the session holds in each bucket.
 - A grant takes nothing from an expired bucket, or from one while another that expires sooner has units left. Of two that expire together, the one with the lower id goes first.
 - A report charges just the usage that's new since the last, as far as the session holds units. So a repeat charges nothing. Held units are consumed in the same order as they're granted in: soonest expiry, then lowest id.
@@ -86,7 +86,7 @@ Anyone may call `GET /healthz`.
 - Every grant, report, end, timeout and purchase asks for its subscriber's lock before it reads the clock. A grant or a purchase judges expiry by that reading.
 - A grant is given the cap that was just looked up for the session's subscriber.
 
-The proofs stop at SQL and HTTP. They don't know what a statement does, or what a request or a reply holds. A bucket can also expire in the moment between reading the clock and the gateway getting its reply.
+The proofs stop at SQL and HTTP. They don't know what a statement does, or what a request or a reply holds. So it's only tested that a report, an end or a timeout makes the right change, with the total that the gateway sent and the current time. A bucket can also expire in the moment between reading the clock and the gateway getting its reply.
 
 **Checked on every change to a session:** the rows that were loaded agree with each other, which the proofs rely on. If they don't, the call gets 500.
 
@@ -97,4 +97,4 @@ The proofs stop at SQL and HTTP. They don't know what a statement does, or what 
 
 **Only tested:** that the lock keeps other changes out and the cap is read under it, the statements that find the cap and the time, loading, saving and retiring (which includes that a refusal saves nothing), that older purchases get lower ids, retries under an idempotency key, when a timeout fires, the balance, searches and replies, logins and keys, who may call what, and that a gateway can't tell another's usage or state from its replies. Gateways can infer a subscriber's unreserved balance from their grants, and how many sessions there are from the ids.
 
-The tests include races, calls that wait on the lock while a bucket expires, injected faults, a model that follows each unit of two subscribers through two gateways, and two real servers on one database.
+The tests include races, calls that wait on the lock while a bucket expires, injected faults, a clock that's set back, a repeat of each signed-in write, a model that follows each unit of two subscribers through two gateways, and two real servers on one database.
