@@ -1,9 +1,13 @@
 # Notes
 
 ## Open questions
-- **What becomes of reserved units when their bucket expires?** Taken to the letter, "reserved plus consumed never exceed the units purchased in unexpired buckets" breaks whenever a used bucket expires. So an expired bucket drops out of both sides. The gateway is told to report by the first expiry among the units that it holds. That report is still charged to those units, since the data was used while they were good, and the rest of them go back to the expired bucket.
-- **Who pays for usage beyond a grant?** Nobody. The report is accepted, the session's reserved units are consumed, and the rest is recorded as its `overrun`. Refusing the report would let the session time out and refund units that were really used.
+- **What becomes of reserved units when their bucket expires?** Taken to the letter, "reserved plus consumed never exceed the units purchased in unexpired buckets" breaks whenever a used bucket expires. So an expired bucket drops out of both sides. The gateway is told to report by the first expiry among the units that it holds. That report is still charged to those units, since the data was used while they were good, and the rest of them go back to the expired bucket. Nothing makes the gateway keep to that time. One that only asks for slices holds the expired units for as long as it likes, sees them in `reserved`, and has later usage charged to them. The alternative is to refuse slices until it reports.
+- **Who pays for usage beyond a grant?** Nobody. The report is accepted, the session's reserved units are consumed, and the rest is recorded as its `overrun`. Refusing the report would let the session time out and refund units that were really used. So a session that was granted 1 unit and reports 900 pays for 1, even if the balance could cover it all.
 - **Is the plan's cap for a grant or for a session?** For each grant. A session may ask for further slices, which add to what it holds.
+- **Should an outage of this service time sessions out?** It does. After one that's longer than the timeout, every open session is refunded, its report is refused, and the usage since its last report is free. The alternative is to give each a fresh timeout on starting.
+- **Should a late retry of a grant be refused?** It gets its first reply, which says `open` and `granted`, even if the session has timed out and another now holds those units. Only its `report_by`, which has passed, shows that. The alternative is `session_closed`.
+- **Should a purchase carry a reference of its own, and can a mistaken one be undone?** Neither, today. One that's sent again after a day, or by a colleague, is credited twice even under the same idempotency key, and a purchase can't be changed or withdrawn.
+- **Should disabling an admin end what they set up?** It doesn't. The gateway keys that they issued go on working, and so do the passwords that they chose for new staff, until those are revoked or changed.
 
 ## What must always hold
 1. Nobody gets more data than they paid for: a subscriber's reserved plus consumed units never exceed the units purchased in unexpired buckets.
@@ -18,17 +22,17 @@
 - Units are whole numbers, of whatever the operator counts in. A size, a cap, a request or a session's usage is at most 10^14.
 - A subscriber's id is 1 to 15 digits. A plan's name is 1 to 64 lower-case letters, digits and hyphens.
 - A bucket's expiry is an instant, which has to be in the future when it's loaded. From that instant it gives nothing. Of two that expire together, the older purchase goes first.
-- A subscriber has at most 1,000 live buckets. One doesn't count once it's used up, or has expired with nothing reserved in it. A purchase can't be changed or withdrawn.
+- A subscriber has at most 1,000 live buckets. One doesn't count once it's used up, or has expired with nothing reserved in it.
 - A balance leaves out expired buckets altogether, even while a session still holds units in one.
 - Usage consumes the session's held units that expire soonest.
 - An opening that would be granted nothing leaves no session. A refused further slice leaves the session open, with what it held.
 - A new cap or plan applies from the next grant, even in an open session.
 - Calls for one subscriber take turns. One that has to wait goes by the time and the cap as they are when its turn comes.
-- Each accepted report or slice starts the timeout again, and a refused one doesn't, nor does a repeat under its idempotency key. A session is open until the background job closes it, about a second after its time. Time while the service is down counts as silence.
+- Each accepted report or slice starts the timeout again, and a refused one doesn't, nor does a repeat under its idempotency key. A session is open until the background job closes it, about a second after its time, or later if thousands fall silent together.
 - A timeout charges only what had been reported.
 - An end that's sent again gets `session_closed`. But a write that's repeated within a day under its idempotency key gets its first reply and changes nothing, even if the session has since closed.
 - Calls that carry a password or end a login keep no reply. A repeated hire or key issue gets 409 `already_done`, and a repeated logout or password change gets 401.
 - Any gateway may open a session for any subscriber. Another gateway's session gets 404.
-- A search's `from` and `to` are the first and last days, in UTC, on which a session was opened. The newest come first. Sessions and buckets are never deleted.
-- A replaced gateway key works for another hour, and shares its idempotency keys with the new one. Keys that were issued separately don't share them. A key outlasts the account of the admin who issued it. A revoked key stops at once, and the gateway's sessions stay open for its other keys.
+- A search's `from` and `to` are the first and last days, in UTC, on which a session was opened. The newest come first. A filter that's blank or misspelled is ignored. Sessions and buckets are never deleted.
+- A replaced gateway key works for another hour, and shares its idempotency keys with the new one. Keys that were issued separately don't share them. A revoked key stops at once, and the gateway's sessions stay open for its other keys.
 - A staff login lasts 12 hours. An admin chooses a new account's first password, and can disable only those of a lower rank. An admin from the settings outranks everyone who was there before, and everyone who's hired later. Going back to an earlier `ADMIN_NAME` changes nothing.
