@@ -34,6 +34,10 @@ pub fn send_end(gateway: TestClient, id: Int, used: Int) -> Reply {
   gateway.post("/sessions/{id}/end", json.object().put("used", used).finish())
 }
 
+pub fn is_refused(reply: Reply, code: Str) -> Bool {
+  reply.status() == 409 and reply.text_at("code") == code
+}
+
 pub fn all_charging_rows() -> List<List<Text?>> {
   test_db.rows("select * from bucket order by id")
     + test_db.rows("select * from data_session order by id")
@@ -113,7 +117,7 @@ test "a closed session refuses reports and slices, and nothing changes" {
       send_end(gateway, id, 20),
       ask_for_more(gateway, id, "b", 5),
     ]
-    expect late.all(reply => reply.status() == 409 and reply.text_at("code") == "session_closed")
+    expect late.all(reply => is_refused(reply, "session_closed"))
     expect all_charging_rows() == before
   })
 }

@@ -1,12 +1,12 @@
 // A caller who loses a reply sends the same request again, under the same idempotency key.
 import json
-import server/scenarios { TestClient, served_routes }
+import server/scenarios { TestClient, move_clock, served_routes, wait }
 import server/test_db
-import ./buckets { load }
-import ./charging { all_charging_rows, open, set_up }
+import ./buckets { balance, load }
+import ./charging { all_charging_rows, ask_for_more, is_refused, open, send_end, set_up }
 import ./main { with_server }
 import ./staff { hire, password_of }
-import ./subscribers { ann }
+import ./subscribers { ann, subscribe }
 
 with scenarios
 
@@ -98,5 +98,42 @@ test "a signed-in caller's write that's repeated is done once, and isn't reporte
       :already_done => expect again.status() == 409 and again.text_at("code") == "already_done"
       :logged_out => expect again.status() == 401
     }
+  })
+}
+
+test "an opening that's repeated after its timeout isn't granted units that another session holds" {
+  with_server(() => {
+    (root, gateway) = set_up()
+    subscribe(root, ann, 500)
+    load(root, ann, 50)
+    expect open(gateway, "K", 50).int_at("granted") == 50
+    move_clock(5m)
+    wait(3s)
+    expect open(gateway, "second", 50).int_at("granted") == 50
+
+    before = all_rows()
+    expect is_refused(open(gateway, "K", 50), "session_closed")
+    expect all_rows() == before
+    expect root.get("/sessions").int_at("items.size") == 2 and balance(root, ann) == (50, 0, 0)
+  })
+}
+
+test "a repeated slice gets its first reply until the session ends, and a repeated end after that" {
+  with_server(() => {
+    (root, gateway) = set_up()
+    subscribe(root, ann, 500)
+    load(root, ann, 100)
+    id = open(gateway, "K", 10).int_at("id")
+    for _ in 0..2 {
+      more = ask_for_more(gateway, id, "S", 20)
+      expect more.int_at("granted") == 20 and more.int_at("reserved") == 30
+    }
+
+    ending = gateway.with_header("idempotency-key", "E")
+    ended = send_end(ending, id, 5)
+    expect is_refused(ask_for_more(gateway, id, "S", 20), "session_closed")
+    again = send_end(ending, id, 5)
+    expect (again.status(), again.body) == (200, ended.body)
+    expect balance(root, ann) == (0, 5, 95)
   })
 }
