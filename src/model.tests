@@ -3,7 +3,6 @@
 import json
 import server/scenarios { Reply, TestClient, move_clock, wait }
 import ./buckets { load }
-import ./charging { ask_for_more, open, send_end, send_report }
 import ./gateways { connect_gateway }
 import ./main { with_server }
 import ./staff { logged_in }
@@ -30,6 +29,7 @@ type Action =
   | report(pick: Few, usage: Usage)
   | end(pick: Few, usage: Usage)
   | intrude(pick: Few, call: Call)
+  | repeat(pick: Few)
   | tick
 
 // A generated list is seldom long enough for a bucket to expire while a session holds it.
@@ -140,12 +140,16 @@ fn Model.tick(edit self) {
 }
 
 // ## The comparison
+// A call that was accepted under an idempotency key.
+data Accepted { visit: Int, path: Text, body: Text, key: Text, is_grant: Bool, reply: Reply }
+
 // `ids` has the session of each visit. A bucket's id is one more than its place in `owners`.
 data Scene {
   root: TestClient,
   gateways: [TestClient; 2],
   model: Model = Model {},
   ids: List<Int> = [],
+  accepted: List<Accepted> = [],
 }
 
 // A bucket expires a minute before its tick.
@@ -154,20 +158,41 @@ fn expiry_time(tick: Int) -> Text {
   "2027-03-01T{(9 + minutes / 60).zero_pad(2)}:{(minutes % 60).zero_pad(2)}:00.000Z"
 }
 
-fn Scene.send(self, gateway: Int, visit: Int, call: Call, key: Str) -> Reply {
-  (client, id, used) = (@gateways[gateway], @ids[visit], @model.visits[visit].used)
-  match call {
-    :slice(requested) => ask_for_more(client, id, key, requested)
-    :report(usage) => send_report(client, id, max(used + usage, 0))
-    :end(usage) => send_end(client, id, max(used + usage, 0))
+// A call's path and body.
+fn Scene.request(self, visit: Int, call: Call) -> (Text, Text) {
+  (action, field, units) = match call {
+    :slice(requested) => ("slices", "requested", Int(requested))
+    :report(usage) => ("reports", "used", max(@model.visits[visit].used + usage, 0))
+    :end(usage) => ("end", "used", max(@model.visits[visit].used + usage, 0))
   }
+
+  ("/sessions/{@ids[visit]}/{action}", json.object().put(field, units).finish())
+}
+
+fn Scene.send(self, gateway: Int, path: Str, body: Str, key: Str) -> Reply {
+  @gateways[gateway].with_header("idempotency-key", key).post(path, body)
 }
 
 fn Scene.call(edit self, pick: Int, call: Call, key: Str) {
   visit = pick % @ids.size
-  reply = @send(@model.visits[visit].gateway, visit, call, key)
+  (path, body) = @request(visit, call)
+  reply = @send(@model.visits[visit].gateway, path, body, key)
   answer = @model.answer(visit, call)
   @check_reply(reply, visit, answer, 200)
+  if answer is not :refused(_, _) {
+    @accepted.push(Accepted { visit, path, body, key, is_grant: call is :slice(_), reply })
+  }
+}
+
+// The model doesn't change, and a session that has closed is never told of a grant.
+fn Scene.repeat(self, first: Accepted) {
+  visit = @model.visits[first.visit]
+  again = @send(visit.gateway, first.path, first.body, first.key)
+  if first.is_grant and visit.state != "open" {
+    expect again.status() == 409 and again.text_at("code") == "session_closed"
+  } else {
+    expect (again.status(), again.body) == (first.reply.status(), first.reply.body)
+  }
 }
 
 fn Scene.act(edit self, action: Action, key: Str) {
@@ -187,20 +212,28 @@ fn Scene.act(edit self, action: Action, key: Str) {
       @model.plans[subscriber] = plan
     }
     :open_session(subscriber, gateway, requested) => {
-      reply = open(@gateways[gateway], key, requested, "{subscriber}")
+      body = json.object().put("subscriber", "{subscriber}").put("requested", requested).finish()
+      reply = @send(gateway, "/sessions", body, key)
       visit = @ids.size
       @model.visits.push(Visit { subscriber, gateway, heard_at: @model.now })
       answer = @model.answer(visit, :slice(requested))
       @check_reply(reply, visit, answer, 201)
-      if answer is :granted(_) { @ids.push(reply.int_at("id")) } else { _ = @model.visits.pop() }
+      if answer is :granted(_) {
+        @ids.push(reply.int_at("id"))
+        @accepted.push(Accepted { visit, path: "/sessions", body, key, is_grant: true, reply })
+      } else {
+        _ = @model.visits.pop()
+      }
     }
     :more(pick, requested) => @call(pick, :slice(requested), key)
     :report(pick, usage) => @call(pick, :report(usage), key)
     :end(pick, usage) => @call(pick, :end(usage), key)
     :intrude(pick, call) => {
       visit = pick % @ids.size
-      expect @send(1 - @model.visits[visit].gateway, visit, call, key).status() == 404
+      (path, body) = @request(visit, call)
+      expect @send(1 - @model.visits[visit].gateway, path, body, key).status() == 404
     }
+    :repeat(pick) => @repeat(@accepted[(@accepted.size - pick).floor_mod(@accepted.size)])
     :tick => {
       move_clock(117s)
       wait(3s)
@@ -297,6 +330,11 @@ fn Scene.check_session(self, visit: Int) {
   expect columns(shown, "reservations", fields) == reservations
 }
 
+fn Scene.check_all(self) {
+  for subscriber in 0..2 { @check_subscriber(subscriber) }
+  for visit in 0..@ids.size { @check_session(visit) }
+}
+
 fn compare_with_model(actions: [Action]) {
   with_server(() => {
     root = logged_in("root")
@@ -317,9 +355,11 @@ fn compare_with_model(actions: [Action]) {
     for step, action in opening { scene.act(action, "opening-{step}") }
     for step, action in actions {
       scene.act(action, "{step}")
-      for subscriber in 0..2 { scene.check_subscriber(subscriber) }
-      for visit in 0..scene.ids.size { scene.check_session(visit) }
+      scene.check_all()
     }
+
+    for first in scene.accepted { scene.repeat(first) }
+    scene.check_all()
 
     // A refused opening left no session.
     expect root.get("/sessions").int_at("items.size") == scene.ids.size
