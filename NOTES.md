@@ -5,7 +5,6 @@
 - **Who pays for usage beyond a grant?** Nobody. The report is accepted, the session's reserved units are consumed, and the rest is recorded as its `overrun`. Refusing the report would let the session time out and refund units that were really used. So a session that was granted 1 unit and reports 900 pays for 1, even if the balance could cover it all.
 - **Is the plan's cap for a grant or for a session?** For each grant. A session may ask for further slices, which add to what it holds.
 - **Should an outage of this service time sessions out?** It does. After one that's longer than the timeout, every open session is refunded, its report is refused, and the usage since its last report is free. The alternative is to give each a fresh timeout on starting.
-- **Should a late retry of a grant be refused?** It gets its first reply, which says `open` and `granted`, even if the session has timed out and another now holds those units. Only its `report_by`, which has passed, shows that. The alternative is `session_closed`.
 - **Should a purchase carry a reference of its own, and can a mistaken one be undone?** Neither, today. One that's sent again after a day, or by a colleague, is credited twice even under the same idempotency key, and a purchase can't be changed or withdrawn.
 - **Should disabling an admin end what they set up?** It doesn't. The gateway keys that they issued go on working, and so do the passwords that they chose for new staff, until those are revoked or changed.
 
@@ -17,6 +16,7 @@
 5. A usage report for a closed session is refused and changes nothing.
 6. Nobody is charged twice for the same usage, however often it's reported.
 7. A gateway reaches only its own sessions, and only billing staff add units.
+8. No reply grants units to a session that has closed.
 
 ## Other rules
 - Units are whole numbers, of whatever the operator counts in. A size, a cap, a request or a session's usage is at most 10^14.
@@ -30,7 +30,7 @@
 - Calls for one subscriber take turns. One that has to wait goes by the time and the cap as they are when its turn comes.
 - Each accepted report or slice starts the timeout again, and a refused one doesn't, nor does a repeat under its idempotency key. A session is open until the background job closes it, about a second after its time, or later if thousands fall silent together.
 - A timeout charges only what had been reported.
-- An end that's sent again gets `session_closed`. But a write that's repeated within a day under its idempotency key gets its first reply and changes nothing, even if the session has since closed.
+- An end that's sent again gets `session_closed`. But a write that's repeated within a day under its idempotency key changes nothing and gets its first reply. Once the session has closed, that's still so of a report or an end, while a repeated opening or slice gets `session_closed`.
 - Calls that carry a password or end a login keep no reply. A repeated hire or key issue gets 409 `already_done`, and a repeated logout or password change gets 401.
 - Any gateway may open a session for any subscriber. Another gateway's session gets 404.
 - A search's `from` and `to` are the first and last days, in UTC, on which a session was opened. The newest come first. A filter that's blank or misspelled is ignored. Sessions and buckets are never deleted.

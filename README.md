@@ -36,7 +36,7 @@ Once it prints `ready`, set up a subscriber and a gateway, and run a session:
     call $staff GET /subscribers/447700900001/balance                              # 1580 available
 
 ## Routes
-Callers send a bearer token, which is a gateway's key or what `POST /login` gave for a `name` and `password`. A route marked † needs an `Idempotency-Key` header, and a retry under the same key gets the first reply. An error is `{"error", "code"}`, where the code may be missing. A list with `items` is paged by `limit` and `after`, which takes the last page's `next`.
+Callers send a bearer token, which is a gateway's key or what `POST /login` gave for a `name` and `password`. A route marked † needs an `Idempotency-Key` header, and a retry under the same key gets the first reply, or `session_closed` if that was a grant and the session has since closed. An error is `{"error", "code"}`, where the code may be missing. A list with `items` is paged by `limit` and `after`, which takes the last page's `next`.
 
 | A gateway calls | With | To |
 |-|-|-|

@@ -113,6 +113,12 @@ pub fn own_sessions(gateway: Gateway) -> Table<Sessions> {
   Sessions.rows().restrict_to("gateway_id = {gateway.id}")
 }
 
+// Whether the calling gateway has this session, and it's open. It takes no lock.
+pub fn is_open(caller: http.SignedIn<Text>, id: Int) -> Bool {
+  sessions = own_sessions(Gateway { id: gateway_id(api_keys_sql.device_of(caller)) })
+  db.one<Int>("select id from {sessions} where id = {id} and state = 'open'") is not none
+}
+
 // Any gateway may serve any subscriber. Returns none if there's no such subscriber.
 pub fn slice_cap(edit tx: Tx, _: Gateway, subscriber: Str) -> PositiveUnits? {
   tx.one<PositiveUnits>("""

@@ -3,12 +3,14 @@ import error
 import json { Json }
 import settings
 import server/db { Tx }
-import server/http { Created, SignedIn }
+import server/http { Request, Response, SignedIn }
+import server/repeats
 import server/verbs { Verbs }
 import ./access { Gateway }
 import ./ledger { LockedSession }
 import ./meter { Meter, State }
 import ./quota { PositiveUnits, Units }
+import ./retries
 import ./subscribers { SubscriberId }
 
 // How long a session may be silent before it's refunded.
@@ -18,9 +20,9 @@ fn timeout() -> Duration { settings.Given<Timeout>.get().duration }
 
 pub fn add_routes(edit router: http.Router<Text>) {
   router.with(access.for_gateways, group => {
-    // Without a key, a retry would reserve a second slice.
-    group.change("POST /sessions", open_session, key: :required)
-    group.change("POST /sessions/:id/slices", add_slice, key: :required)
+    // These require an idempotency key, since a retry without one would reserve a second slice.
+    group.write("POST /sessions", open_session)
+    group.write("POST /sessions/:id/slices", add_slice)
 
     // These carry the total so far, so a retry charges nothing even without a key.
     group.change("POST /sessions/:id/reports", report)
@@ -75,22 +77,26 @@ fn grant(
 data NewSession is Json { subscriber: SubscriberId, requested: PositiveUnits }
 
 // If there's nothing to grant, no session is kept.
-fn open_session(caller: SignedIn<Text>, edit tx: Tx, new: NewSession) -> Created<Standing> {
-  gateway = access.admit_gateway(edit tx, caller)
-  if access.slice_cap(edit tx, gateway, new.subscriber) is none {
-    fail error.new(404, "There's no such subscriber.", code: "unknown_subscriber")
-  }
+fn open_session(caller: SignedIn<Text>, request: Request, new: NewSession) -> Response {
+  repeats.require_key(request)
+  retries.once(caller, request, (tx, gateway) => {
+    if access.slice_cap(edit tx, gateway, new.subscriber) is none {
+      fail error.new(404, "There's no such subscriber.", code: "unknown_subscriber")
+    }
 
-  session = ledger.add_session(edit tx, gateway, new.subscriber)
-  Created(grant(edit tx, gateway, session, new.requested))
+    session = ledger.add_session(edit tx, gateway, new.subscriber)
+    http.json(201, json.encode(grant(edit tx, gateway, session, new.requested)))
+  })
 }
 
 data SliceRequest is Json { requested: PositiveUnits }
 
-fn add_slice(caller: SignedIn<Text>, edit tx: Tx, id: Int, slice: SliceRequest) -> Standing {
-  gateway = access.admit_gateway(edit tx, caller)
-  session = ledger.lock_session(edit tx, gateway, id)
-  grant(edit tx, gateway, session, slice.requested)
+fn add_slice(caller: SignedIn<Text>, request: Request, id: Int, slice: SliceRequest) -> Response {
+  repeats.require_key(request)
+  retries.once(caller, request, (tx, gateway) => {
+    session = ledger.lock_session(edit tx, gateway, id)
+    http.json(200, json.encode(grant(edit tx, gateway, session, slice.requested)))
+  })
 }
 
 // `used` counts from the start of the session.

@@ -204,26 +204,30 @@ test "a new cap or plan applies to an open session's next slice, and takes back 
   })
 }
 
-test "a call that's repeated within a day gets its first reply, even once the session has closed" {
+test "for a day after a session closes, a repeated report or end gets its first reply, but no grant" {
   with_server(() => {
     (root, gateway) = set_up()
     load(root, ann, 100)
     is_ended = each(true, false)
     first = run_session(gateway, is_ended)
+    expect first.map(reply => reply.status()) == [201, 200, 200, 200][..first.size]
     move_clock(23h + 59m)
     wait(3s)
     expect test_db.rows("select state from data_session")
       == [[some(if is_ended { "ended" } else { "timed_out" })]]
 
     before = all_charging_rows()
-    expect run_session(gateway, is_ended) == first
+    again = run_session(gateway, is_ended)
+    expect again[..2].all(reply => is_refused(reply, "session_closed"))
+    expect again[2..].map(reply => (reply.status(), copy reply.body))
+      == first[2..].map(reply => (200, copy reply.body))
     expect open(gateway, "open", 41).text_at("code") == "key_reused"
     expect all_charging_rows() == before
   })
 }
 
 // Makes each call under a key of its own, and returns the replies.
-fn run_session(gateway: TestClient, is_ended: Bool) -> List<Text> {
+fn run_session(gateway: TestClient, is_ended: Bool) -> List<Reply> {
   var replies: List<Reply> = [
     open(gateway, "open", 40),
     ask_for_more(gateway, 1, "more", 5),
@@ -234,8 +238,7 @@ fn run_session(gateway: TestClient, is_ended: Bool) -> List<Text> {
     replies.push(send_end(gateway.with_header("idempotency-key", "end"), 1, 20))
   }
 
-  expect replies.map(reply => reply.status()) == [201, 200, 200, 200][..replies.size]
-  replies.map(reply => copy reply.body)
+  replies
 }
 
 test "an opening or a slice is refused without an idempotency key" {
@@ -243,8 +246,14 @@ test "an opening or a slice is refused without an idempotency key" {
     (root, gateway) = set_up()
     load(root, ann, 100)
     id = open(gateway, "a", 10).int_at("id")
-    expect gateway.post("/sessions", `{"subscriber":"447700900001","requested":5}`).status() == 400
-    expect gateway.post("/sessions/{id}/slices", `{"requested":5}`).status() == 400
+    for client in [copy gateway, gateway.with_header("idempotency-key", "")] {
+      tries = [
+        client.post("/sessions", `{"subscriber":"447700900001","requested":5}`),
+        client.post("/sessions/{id}/slices", `{"requested":5}`),
+      ]
+      expect tries.all(reply => reply.status() == 400 and reply.text_at("code") == "key_required")
+    }
+
     expect balance(root, ann) == (10, 0, 90)
   })
 }

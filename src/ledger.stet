@@ -246,7 +246,7 @@ spec fn unexpired(meter: Meter, now: Moment) -> [Bucket] {
   meter.quota.buckets.values().filter(bucket => now < bucket.expires_at)
 }
 
-fn explain(refusal: Refusal) -> error.Error {
+pub fn explain(refusal: Refusal) -> error.Error {
   match refusal {
     :no_balance => error.new(402, "The subscriber has no units left.", code: "{refusal}")
     :session_closed => error.conflict("That session is closed.", code: "{refusal}")
