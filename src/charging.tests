@@ -50,6 +50,20 @@ pub fn in_each_bucket(staff: TestClient, field: Str) -> List<Int> {
   List.filled_by(listed.int_at("items.size"), at => listed.int_at("items.{at}.{field}"))
 }
 
+// The first admin and a gateway, for a plan with a cap of 500.
+pub fn set_up_large_cap() -> (TestClient, TestClient) {
+  (root, gateway) = set_up()
+  subscribe(root, ann, 500)
+  (root, gateway)
+}
+
+// What one of a session's buckets granted, gave as extra, was charged and got back.
+fn bucket_row(staff: TestClient, id: Int, at: Int) -> List<Int> {
+  shown = staff.get("/sessions/{id}")
+  fields: [Str] = ["granted", "extra", "consumed", "refunded"]
+  fields.map(field => shown.int_at("reservations.{at}.{field}"))
+}
+
 test "a session is granted the least of its request, the cap and the balance, soonest first" {
   with_server(() => {
     (root, gateway) = set_up()
@@ -145,6 +159,51 @@ test "an overrun takes nothing from another session or the balance" {
     _ = open(gateway, "b", 50)
     expect send_end(gateway, id, quota.max_units).int_at("overrun") == quota.max_units - 40
     expect balance(root, ann) == (50, 40, 10)
+  })
+}
+
+test "usage beyond a grant is charged to the balance, whatever the cap" {
+  with_server(() => {
+    (root, gateway) = set_up_large_cap()
+    load(root, ann, 1_000)
+    id = open(gateway, "a", 1).int_at("id")
+    expect send_end(gateway, id, 900).int_at("overrun") == 0
+    expect balance(root, ann) == (0, 900, 100)
+    expect bucket_row(root, id, 0) == [1, 899, 900, 0]
+  })
+}
+
+test "overrun is what the balance couldn't cover, and a top-up pays only for later usage" {
+  with_server(() => {
+    (root, gateway) = set_up_large_cap()
+    load(root, ann, 100)
+    id = open(gateway, "x", 20).int_at("id")
+    other = open(gateway, "y", 50).int_at("id")
+    expect send_report(gateway, id, 70).int_at("overrun") == 20
+    expect balance(root, ann) == (50, 50, 0)
+    expect root.get("/sessions/{other}").int_at("reservations.0.reserved") == 50
+
+    load(root, ann, 100, "2027-05-01T00:00:00Z")
+    expect send_report(gateway, id, 70).int_at("overrun") == 20
+    expect balance(root, ann) == (50, 50, 100)
+    expect send_report(gateway, id, 75).int_at("overrun") == 20
+    expect balance(root, ann) == (50, 55, 95)
+    expect bucket_row(root, id, 1) == [0, 5, 5, 0]
+  })
+}
+
+test "usage beyond a grant skips an expired bucket, and takes the others soonest first" {
+  with_server(() => {
+    (root, gateway) = set_up_large_cap()
+    load(root, ann, 100, "2027-03-01T09:02:00Z")
+    load(root, ann, 30, "2027-03-05T00:00:00Z")
+    load(root, ann, 100)
+    id = open(gateway, "a", 60).int_at("id")
+    move_clock(3m)
+    expect send_report(gateway, id, 100).int_at("overrun") == 0
+    expect List.filled_by(3, at => bucket_row(root, id, at))
+      == [[60, 0, 60, 0], [0, 30, 30, 0], [0, 10, 10, 0]]
+    expect balance(root, ann) == (0, 40, 90)
   })
 }
 

@@ -3,10 +3,12 @@ import json
 import server/scenarios { TestClient, move_clock, served_routes, wait }
 import server/test_db
 import ./buckets { balance, load }
-import ./charging { all_charging_rows, ask_for_more, is_refused, open, send_end, set_up }
+import ./charging {
+  all_charging_rows, ask_for_more, is_refused, open, send_end, set_up, set_up_large_cap,
+}
 import ./main { with_server }
 import ./staff { hire, password_of }
-import ./subscribers { ann, subscribe }
+import ./subscribers { ann }
 
 with scenarios
 
@@ -103,8 +105,7 @@ test "a signed-in caller's write that's repeated is done once, and isn't reporte
 
 test "an opening that's repeated after its timeout isn't granted units that another session holds" {
   with_server(() => {
-    (root, gateway) = set_up()
-    subscribe(root, ann, 500)
+    (root, gateway) = set_up_large_cap()
     load(root, ann, 50)
     expect open(gateway, "K", 50).int_at("granted") == 50
     move_clock(5m)
@@ -120,8 +121,7 @@ test "an opening that's repeated after its timeout isn't granted units that anot
 
 test "a repeated slice gets its first reply until the session ends, and a repeated end after that" {
   with_server(() => {
-    (root, gateway) = set_up()
-    subscribe(root, ann, 500)
+    (root, gateway) = set_up_large_cap()
     load(root, ann, 100)
     id = open(gateway, "K", 10).int_at("id")
     for _ in 0..2 {
