@@ -222,6 +222,17 @@ fn keep_rules<T: Owned>(
     meter.quota.reservations.values().sum(each => each.consumed) <= meter.session.used
   }
 
+  // Usage goes unpaid only when there's nothing left to pay with.
+  claim if succeeds and meter.session.overrun > (old meter).session.overrun {
+    meter.quota.reservations.values().sum(each => each.reserved) == 0
+      and every _, bucket in meter.quota.buckets {
+        if now < bucket.expires_at { bucket.reserved + bucket.consumed == bucket.size }
+      }
+  }
+
+  // What went unpaid is never charged later.
+  claim if succeeds { meter.session.overrun >= (old meter).session.overrun }
+
   // Once it's closed, none of their units are left tied up in it.
   claim if succeeds and meter.session.state != :open {
     every _, reservation in meter.quota.reservations { reservation.reserved == 0 }

@@ -48,6 +48,7 @@ data Visit {
   used: Int = 0,
   overrun: Int = 0,
   refunds: List<Int> = [],  // The bucket of each unit that it gave back.
+  extras: List<Int> = [],   // The bucket of each unit that it used without a grant.
 }
 
 data Model {
@@ -96,11 +97,18 @@ fn Model.refund(edit self, visit: Int, is_fit: fn(Unit) -> Bool) {
 }
 
 fn Model.charge(edit self, visit: Int, usage: Int) {
-  now = @now
-  charged = @shift(usage, :held(visit), :used(visit), _ => true).size
+  (now, subscriber) = (@now, @visits[visit].subscriber)
+  held = @shift(usage, :held(visit), :used(visit), _ => true).size
+  extras = @shift(
+    usage - held,
+    :free,
+    :used(visit),
+    unit => unit.subscriber == subscriber and unit.expiry > now,
+  )
   @refund(visit, unit => unit.expiry <= now)
   @visits[visit].used += usage
-  @visits[visit].overrun += usage - charged
+  @visits[visit].overrun += usage - held - extras.size
+  @visits[visit].extras += extras
 }
 
 fn Model.close(edit self, visit: Int, state: Str) {
@@ -316,9 +324,10 @@ fn Scene.check_session(self, visit: Int) {
     reserved = @model.units.count(unit => unit.bucket == bucket and unit.fate == :held(visit))
     consumed = @model.units.count(unit => unit.bucket == bucket and unit.fate == :used(visit))
     refunded = @model.visits[visit].refunds.count(each => each == bucket)
-    granted = reserved + consumed + refunded
-    if granted > 0 {
-      reservations.push([bucket + 1, granted, reserved, consumed, refunded])
+    extra = @model.visits[visit].extras.count(each => each == bucket)
+    granted = reserved + consumed - extra + refunded
+    if granted + extra > 0 {
+      reservations.push([bucket + 1, granted, extra, reserved, consumed, refunded])
     }
   }
 
@@ -326,7 +335,7 @@ fn Scene.check_session(self, visit: Int) {
   @check_totals(shown, visit)
   expect shown.text_at("subscriber") == "{@model.visits[visit].subscriber}"
   expect shown.int_at("gateway_id") == @model.visits[visit].gateway + 1
-  fields: [Str] = ["bucket_id", "granted", "reserved", "consumed", "refunded"]
+  fields: [Str] = ["bucket_id", "granted", "extra", "reserved", "consumed", "refunded"]
   expect columns(shown, "reservations", fields) == reservations
 }
 
