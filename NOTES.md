@@ -2,7 +2,6 @@
 
 ## Open questions
 - **What becomes of reserved units when their bucket expires?** Taken to the letter, "reserved plus consumed never exceed the units purchased in unexpired buckets" breaks whenever a used bucket expires. So an expired bucket drops out of both sides. The gateway is told to report by the first expiry among the units that it holds. That report is still charged to those units, since the data was used while they were good, and the rest of them go back to the expired bucket. Nothing makes the gateway keep to that time. One that only asks for slices holds the expired units for as long as it likes, sees them in `reserved`, and has later usage charged to them. The alternative is to refuse slices until it reports.
-- **Who pays for usage beyond a grant?** Nobody. The report is accepted, the session's reserved units are consumed, and the rest is recorded as its `overrun`. Refusing the report would let the session time out and refund units that were really used. So a session that was granted 1 unit and reports 900 pays for 1, even if the balance could cover it all.
 - **Is the plan's cap for a grant or for a session?** For each grant. A session may ask for further slices, which add to what it holds.
 - **Should an outage of this service time sessions out?** It does. After one that's longer than the timeout, every open session is refunded, its report is refused, and the usage since its last report is free. The alternative is to give each a fresh timeout on starting.
 - **Should a purchase carry a reference of its own, and can a mistaken one be undone?** Neither, today. One that's sent again after a day, or by a colleague, is credited twice even under the same idempotency key, and a purchase can't be changed or withdrawn.
@@ -17,6 +16,8 @@
 6. Nobody is charged twice for the same usage, however often it's reported.
 7. A gateway reaches only its own sessions, and only billing staff add units.
 8. No reply grants units to a session that has closed.
+9. A report adds to `overrun` only if it leaves its session holding nothing and the subscriber with nothing available.
+10. Each unit of reported usage is charged to one bucket or counted as overrun, exactly once, and never at the cost of what another session holds.
 
 ## Other rules
 - Units are whole numbers, of whatever the operator counts in. A size, a cap, a request or a session's usage is at most 10^14.
@@ -24,7 +25,9 @@
 - A bucket's expiry is an instant, which has to be in the future when it's loaded. From that instant it gives nothing. Of two that expire together, the older purchase goes first.
 - A subscriber has at most 1,000 live buckets. One doesn't count once it's used up, or has expired with nothing reserved in it.
 - A balance leaves out expired buckets altogether, even while a session still holds units in one.
-- Usage consumes the session's held units that expire soonest.
+- New usage in a report or an end consumes the session's held units, those that expire soonest first. The rest is charged as `extra` to the subscriber's unreserved units in unexpired buckets, in the order that grants take them, whatever the cap.
+- What's still uncovered is added to `overrun`, and the report is accepted. No later report, top-up or refund charges it.
+- In a session's row for a bucket, `consumed` includes `extra`, and `granted` doesn't. A bucket that gave only extra units has a row too.
 - An opening that would be granted nothing leaves no session. A refused further slice leaves the session open, with what it held.
 - A new cap or plan applies from the next grant, even in an open session.
 - Calls for one subscriber take turns. One that has to wait goes by the time and the cap as they are when its turn comes.

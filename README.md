@@ -53,7 +53,7 @@ Each staff role can also do what the ones above it in this table can.
 | Role | Route | With |
 |-|-|-|
 | support | `GET /sessions` | Any of `subscriber`, `state` (`open`, `ended` or `timed_out`), and the dates `from` and `to` |
-| | `GET /sessions/:id`, with what each bucket gave and got back | |
+| | `GET /sessions/:id`, with each bucket's `granted`, `extra`, `reserved`, `consumed` and `refunded` | |
 | | `GET /subscribers/:id`, and its `/balance` and `/buckets` | |
 | | `GET /plans`, `GET /gateways`, `POST /logout` | |
 | | `POST /password` | `old_password`, `new_password` |
@@ -73,7 +73,8 @@ Anyone may call `GET /healthz`.
 - After any change to a session, the units reserved and consumed in unexpired buckets are within those purchased in them, and no bucket is below zero or above its size. Units that a session still holds in an expired bucket are outside that sum.
 - A grant is exactly the least of the request, the cap and the unreserved balance. It's refused only if the session is closed or that balance is zero. It only adds to what the session holds in each bucket.
 - A grant takes nothing from an expired bucket, or from one while another that expires sooner has units left. Of two that expire together, the one with the lower id goes first.
-- A report charges just the usage that's new since the last, as far as the session holds units. So a repeat charges nothing. Held units are consumed in the same order as they're granted in: soonest expiry, then lowest id.
+- A report or an end charges just the usage that's new since the last, so a repeat charges nothing. It takes the units that the session holds first, and then the unreserved ones in unexpired buckets, which it counts as `extra`. Each kind is taken in the order of grants: soonest expiry, then lowest id. What other sessions hold is left alone.
+- A session's charges and its `overrun` add up to what it reported. The overrun never shrinks, and grows only in a change that leaves the session holding nothing and the subscriber with nothing available.
 - An end or a timeout gives back exactly the session's unused units, each to its own bucket, and leaves other sessions' units alone.
 - A closed session refuses every report and slice.
 - `report_by` is worked out as the earliest of the session's timeout and the expiries of the units that it holds.
@@ -93,7 +94,7 @@ The proofs stop at SQL and HTTP. They don't know what a statement does, or what 
 **Checked by the database at each commit:**
 - A bucket stays within its size, and a retired one has nothing reserved.
 - A bucket's reserved units equal what all sessions hold in it, and its consumed units equal what they were charged to it. A trigger keeps that second total in the table `bucket_charge`, and the check trusts that nothing else writes there.
-- A session's charges and overrun add up to its `used`, and a closed session holds nothing.
+- A session's charges and overrun add up to its `used`, and a closed session holds nothing. Its `extra` in a bucket is within what it was charged there.
 
 **Only tested:** that the lock keeps other changes out and the cap is read under it, the statements that find the cap and the time, loading, saving and retiring (which includes that a refusal saves nothing), that older purchases get lower ids, retries under an idempotency key, when a timeout fires, the balance, searches and replies, logins and keys, who may call what, and that a gateway can't tell another's usage or state from its replies. Gateways can infer a subscriber's unreserved balance from their grants, and how many sessions there are from the ids.
 

@@ -151,14 +151,14 @@ test "a gateway can't reach another's session" {
   })
 }
 
-test "an overrun takes nothing from another session or the balance" {
+test "an overrun takes the balance, and nothing from another session" {
   with_server(() => {
     (root, gateway) = set_up()
     load(root, ann, 100)
     id = open(gateway, "a", 40).int_at("id")
     _ = open(gateway, "b", 50)
-    expect send_end(gateway, id, quota.max_units).int_at("overrun") == quota.max_units - 40
-    expect balance(root, ann) == (50, 40, 10)
+    expect send_end(gateway, id, quota.max_units).int_at("overrun") == quota.max_units - 50
+    expect balance(root, ann) == (50, 50, 0)
   })
 }
 
@@ -329,7 +329,7 @@ test "a gateway can't tell what another's session has used, or whether it's open
       owner: root,
       outsiders: [other, anonymous()],
       () => send_report(gateway, id, 10),
-      () => send_end(gateway, id, 45),
+      () => send_end(gateway, id, 40),
     )
 
     for used in [5, 20, 50] {

@@ -141,5 +141,13 @@ pub Migrations is db.Schema {
           from reservation where reservation.session_id = data_session.id)
         """,
     ).ignorable(),
+    // This isn't ignorable, since an older build would show these units as granted.
+    db.step(
+      "add_reservation_extra",
+      """
+        alter table reservation
+        add column extra bigint not null default 0 check (extra between 0 and consumed)
+        """,
+    ),
   ]
 }

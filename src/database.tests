@@ -24,6 +24,7 @@ type BadWrite =
   | charge_unreported_usage
   | leave_usage_uncharged
   | count_usage_twice
+  | count_extra_uncharged
   | erase_charge
   | close_while_holding
 
@@ -40,6 +41,7 @@ fn send(bad: BadWrite, edit tx: db.Tx) {
     :charge_unreported_usage => charge(edit tx, bucket: 5, reservation: 5, reported: 0)
     :leave_usage_uncharged => charge(edit tx, bucket: 0, reservation: 0, reported: 5)
     :count_usage_twice => tx.execute("update data_session set overrun = 1 where id = 2")
+    :count_extra_uncharged => tx.execute("update reservation set extra = 11 where session_id = 2")
     :erase_charge => {
       tx.execute("delete from reservation where session_id = 2")
       tx.execute("update data_session set used = 0 where id = 2")
@@ -97,5 +99,16 @@ test "usage from before the database counted charges is carried over" {
     gateway = connect_gateway(root, "pgw-1")
     expect send_report(gateway, open(gateway, "a", 40).int_at("id"), 5).status() == 200
     expect balance(root, ann) == (35, 30, 35)
+  })
+}
+
+test "an older release's sessions have no extra units, and their overrun stays uncharged" {
+  with_first_release(rows_of_first_release, () => {
+    root = logged_in("root")
+    shown = root.get("/sessions/1")
+    expect shown.int_at("overrun") == 2
+      and shown.json_at("reservations.0")
+        == `{"bucket_id":1,"granted":10,"extra":0,"reserved":0,"consumed":10,"refunded":0}`
+    expect balance(root, ann) == (0, 25, 75)
   })
 }

@@ -83,6 +83,7 @@ fn search_sessions(staff: Support, search: Search, paging: owned.Wanted<100>) ->
 data ReservationView is Json, Row {
   bucket_id: Int,
   granted: Int,
+  extra: Int,
   reserved: Int,
   consumed: Int,
   refunded: Int,
@@ -99,7 +100,7 @@ fn show_session(staff: Support, edit tx: Tx, id: Int) -> SessionDetail {
     """))
 
   reservations = tx.all<ReservationView>("""
-    select *, reserved + consumed + refunded as granted from {access.reservations(staff)}
+    select *, reserved + consumed - extra + refunded as granted from {access.reservations(staff)}
     where session_id = {id} order by bucket_id
     """)
 

@@ -53,9 +53,9 @@ test "a session shows what became of each bucket's units" {
     shown = root.get("/sessions/1")
     expect shown.text_at("subscriber") == ann and shown.int_at("used") == 35
     expect shown.json_at("reservations.0")
-      == `{"bucket_id":1,"granted":20,"reserved":0,"consumed":5,"refunded":15}`
+      == `{"bucket_id":1,"granted":20,"extra":0,"reserved":0,"consumed":5,"refunded":15}`
     expect shown.json_at("reservations.1")
-      == `{"bucket_id":2,"granted":30,"reserved":0,"consumed":30,"refunded":0}`
+      == `{"bucket_id":2,"granted":30,"extra":0,"reserved":0,"consumed":30,"refunded":0}`
     expect root.get("/sessions/2").status() == 404
   })
 }

@@ -53,6 +53,23 @@ test "reports, an end, a purchase and the timeout race, and only accepted usage 
   })
 }
 
+test "sessions that overshoot at once share the balance, and leave what another holds" {
+  set_time_limit(5m)
+  with_server(() => {
+    (root, gateway) = set_up()
+    load(root, ann, 100)
+    ids = ["a", "b", "c"].map(key => open(gateway, key, 20).int_at("id"))
+    simulate(only: [], () => {
+      (reported, ended) =
+        tasks.all(() => send_report(gateway, ids[0], 50), () => send_end(gateway, ids[1], 50))
+
+      expect [reported.int_at("overrun"), ended.int_at("overrun")].sorted() == [0, 20]
+    })
+
+    expect balance(root, ann) == (20, 80, 0)
+  })
+}
+
 test "a slice and a report that race their own repeats each count once" {
   set_time_limit(5m)
   with_server(() => {

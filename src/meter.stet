@@ -4,8 +4,8 @@ must only panic explicitly
 import json { Json }
 import sql { Row }
 import ./quota {
-  Bucket, PositiveUnits, Quota, Units, is_consumed_in_order, is_refunded, is_soonest_first,
-  moved_together, only_adds,
+  Bucket, PositiveUnits, Quota, Units, is_consumed_in_order, is_drained, is_refunded,
+  is_soonest_first, moved_together, only_adds, used_of_grants,
 }
 
 pub type State = open | ended | timed_out
@@ -14,7 +14,7 @@ pub State is Json, Row
 pub data Session {
   state: State = :open,
   used: Units = 0,     // The total that the gateway last reported.
-  overrun: Units = 0,  // The part of `used` that went beyond the grants, and wasn't charged.
+  overrun: Units = 0,  // The part of `used` that neither its grants nor the balance covered.
   times_out_at: Moment? = none,
   closed_at: Moment? = none,
 }
@@ -73,7 +73,7 @@ pub fn Meter.report(edit self, used: Units, now: Moment, timeout: Duration) {
   claim @is_sound() and moved_together(old @quota, @quota)
   claim fails == (old @session.state != :open or used < old @session.used)
   claim if fails { identical(self, old self) }
-  claim if succeeds { is_charged(old self, self, used) }
+  claim if succeeds { is_charged(old self, self, used, now) }
   claim if succeeds {
     @session.state is :open and @session.times_out_at == now + timeout
   }
@@ -86,7 +86,7 @@ pub fn Meter.report(edit self, used: Units, now: Moment, timeout: Duration) {
     }
   }
 
-  @charge(used)
+  @charge(used, now)
 
   // Units that have expired paid for this report, but mustn't pay for a later one.
   @quota.refund(bucket => bucket.is_expired(now))
@@ -100,10 +100,10 @@ pub fn Meter.end(edit self, used: Units, now: Moment) {
   claim fails == (old @session.state != :open or used < old @session.used)
   claim if fails { identical(self, old self) }
   claim if succeeds {
-    is_charged(old self, self, used) and @session.state is :ended
+    is_charged(old self, self, used, now) and @session.state is :ended
   }
 
-  @charge(used)
+  @charge(used, now)
   @close(:ended, now)
 }
 
@@ -122,29 +122,60 @@ pub fn Meter.time_out(edit self, now: Moment) {
   @close(:timed_out, now)
 }
 
-// The new usage was charged, in order, as far as the session held units. Each bucket's part of
-// what it held is still held, or was consumed or refunded.
-spec fn is_charged(was: Meter, now: Meter, used: Int) -> Bool {
-  now.session.used == used
-    and now.quota.consumed() - was.quota.consumed()
-      == min(used - was.session.used, was.quota.reserved())
-    and is_consumed_in_order(was.quota, now.quota)
+// The new usage was charged to the units that the session held, and then to the balance, each in
+// order and as far as it went. Each bucket's part of what it held is still held, or was consumed or
+// refunded.
+spec fn is_charged(was: Meter, meter: Meter, used: Int, now: Moment) -> Bool {
+  meter.session.used == used
+    and meter.quota.consumed() - was.quota.consumed()
+      == min(used - was.session.used, was.quota.reserved() + balance(was.quota, now))
+    and is_consumed_in_order(was.quota, meter.quota)
+    and is_extra_last(was.quota, meter.quota)
+    and is_soonest_first(was.quota, meter.quota, now)
+    and (meter.session.overrun == was.session.overrun
+      or (meter.quota.reserved() == 0 and is_drained(meter.quota, now)))
     and every id: Int {
-      (before, after) = (was.quota.reservation(id), now.quota.reservation(id))
+      (before, after) = (was.quota.reservation(id), meter.quota.reservation(id))
       after.reserved <= before.reserved
-        and after.consumed >= before.consumed
+        and used_of_grants(after) >= used_of_grants(before)
+        and after.extra >= before.extra
         and after.refunded >= before.refunded
-        and after.reserved + after.consumed + after.refunded
-          == before.reserved + before.consumed + before.refunded
+        and after.reserved + used_of_grants(after) + after.refunded
+          == before.reserved + used_of_grants(before) + before.refunded
     }
 }
 
-inline fn Meter.charge(edit self, used: Units) {
+// Extra units were charged only if all that the session held was consumed.
+spec fn is_extra_last(was: Quota, now: Quota) -> Bool {
+  every id: Int {
+    if now.reservation(id).extra > was.reservation(id).extra {
+      every other: Int {
+        (before, after) = (was.reservation(other), now.reservation(other))
+        used_of_grants(after) == used_of_grants(before) + before.reserved
+      }
+    }
+  }
+}
+
+fn Meter.charge(edit self, used: Units, now: Moment) {
+  proved require @is_sound()
+  claim @is_sound() and moved_together(old @quota, @quota)
+  claim fails == (old @session.state != :open or used < old @session.used)
+  claim if fails { identical(self, old self) }
+  claim if succeeds {
+    is_charged(old self, self, used, now) and @session.state is :open
+  }
+
+  claim every id: Int {
+    @quota.reservation(id).refunded == (old @quota).reservation(id).refunded
+  }
+
   if @session.state != :open { fail Refusal.session_closed }
   if used < @session.used { fail Refusal.usage_went_back }
   new_usage = used - @session.used
-  charged = @quota.consume(new_usage)
-  @session.overrun += new_usage - charged
+  ungranted = new_usage - @quota.consume(new_usage)
+  unpaid = ungranted - @quota.consume_extra(ungranted, now)
+  @session.overrun += unpaid
   @session.used = used
 }
 

@@ -18,13 +18,17 @@ test "a report charges what's new since the last, and can't go back" {
   expect meter.quota.consumed() == 25 and meter.quota.reserved() == 25
 }
 
-test "usage beyond the grants is recorded, and isn't charged to the balance or a later slice" {
-  var meter = Meter { quota: quota_of([(100, 9)]) }
+test "usage beyond the balance is recorded, and isn't charged to a refund or a later slice" {
+  var meter = Meter { quota: quota_of([(110, 9)]) }
+  meter.quota.buckets[1].reserved = 55  // Another session holds these, and then gives them back.
   _ = meter.grant(50, 50, day(1), timeout)
-  meter.report(60, day(1), timeout)
+  meter.report(65, day(1), timeout)
+  meter.quota.buckets[1].reserved = 0
+  meter.report(65, day(1), timeout)
   _ = meter.grant(50, 50, day(1), timeout)
-  meter.end(65, day(1))
-  expect meter.session.overrun == 10 and meter.quota.available(day(1)) == 45
+  meter.end(70, day(1))
+  expect meter.session.overrun == 10 and meter.quota.available(day(1)) == 50
+  expect meter.quota.reservation(1).extra == 5
 }
 
 test "units that expire in a session pay for the next report, and no later one" {

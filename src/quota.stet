@@ -25,8 +25,13 @@ pub Bucket is Row
 // refunded again if the clock is set back.
 pub type Refunded = Int where 0 <= it
 
-// What has become of the units that one session was granted from one bucket.
-pub data Reservation { reserved: Units = 0, consumed: Units = 0, refunded: Refunded = 0 }
+// What has become of the units that one session has had from one bucket.
+pub data Reservation {
+  reserved: Units = 0,
+  consumed: Units = 0,
+  extra: Units = 0,  // The part of `consumed` that was charged without a grant.
+  refunded: Refunded = 0,
+}
 
 pub Reservation is Row
 
@@ -63,7 +68,8 @@ pub fn Quota.is_sound(self) -> Bool {
   @buckets.all((_, bucket) => bucket.reserved + bucket.consumed <= bucket.size)
     and @reservations.all((id, reservation) => {
       bucket = @buckets.get(id) else return reservation.reserved == 0
-      reservation.reserved <= bucket.reserved and reservation.consumed <= bucket.consumed
+      reservation.reserved <= bucket.reserved
+        and reservation.extra <= reservation.consumed <= bucket.consumed
     })
 }
 
@@ -89,11 +95,12 @@ pub spec fn goes_before(id: Int, bucket: Bucket, other_id: Int, other: Bucket) -
   bucket.expires_at < other.expires_at or (bucket.expires_at == other.expires_at and id < other_id)
 }
 
-// A bucket gave units only if it hadn't expired, and no unexpired one that goes before it has any
-// left.
+// A bucket gave units, as a grant or as extra, only if it hadn't expired, and no unexpired one that
+// goes before it has any left.
 pub spec fn is_soonest_first(before: Quota, after: Quota, now: Moment) -> Bool {
   every id, bucket in after.buckets {
-    if after.reservation(id).reserved > before.reservation(id).reserved {
+    if after.reservation(id).reserved > before.reservation(id).reserved
+        or after.reservation(id).extra > before.reservation(id).extra {
       now < bucket.expires_at and every other_id, other in after.buckets {
         if now < other.expires_at and goes_before(other_id, other, id, bucket) {
           other.reserved + other.consumed == other.size
@@ -109,21 +116,34 @@ pub spec fn only_adds(was: Quota, now: Quota) -> Bool {
     (before, after) = (was.reservation(id), now.reservation(id))
     after.reserved >= before.reserved
       and after.consumed == before.consumed
+      and after.extra == before.extra
       and after.refunded == before.refunded
   }
 }
 
-// A bucket's units were consumed only if so were all that the session held in those before it.
+// The units that were granted, and then consumed.
+pub spec fn used_of_grants(reservation: Reservation) -> Int {
+  reservation.consumed - reservation.extra
+}
+
+// Units that it held in a bucket were consumed only if so were all that it held in those before it.
 pub spec fn is_consumed_in_order(was: Quota, now: Quota) -> Bool {
   every id, bucket in was.buckets {
-    if now.reservation(id).consumed > was.reservation(id).consumed {
+    if used_of_grants(now.reservation(id)) > used_of_grants(was.reservation(id)) {
       every other_id, other in was.buckets {
         (before, after) = (was.reservation(other_id), now.reservation(other_id))
         if goes_before(other_id, other, id, bucket) {
-          after.consumed == before.consumed + before.reserved
+          used_of_grants(after) == used_of_grants(before) + before.reserved
         }
       }
     }
+  }
+}
+
+// Every unexpired unit is reserved or consumed.
+pub spec fn is_drained(quota: Quota, now: Moment) -> Bool {
+  every _, bucket in quota.buckets {
+    if now < bucket.expires_at { bucket.reserved + bucket.consumed == bucket.size }
   }
 }
 
@@ -190,12 +210,17 @@ pub fn Quota.consume(edit self, used: Units) -> Units {
   claim @consumed() == (old self).consumed() + result
   claim @reserved() == (old self).reserved() - result
   claim is_consumed_in_order(old self, self)
+  claim every now: Moment { @available(now) == (old self).available(now) }
+  claim every id: Int {
+    if result < used { @reservation(id).reserved == 0 }
+  }
 
   // Units only go from reserved to consumed.
   claim every id: Int {
     (before, after) = ((old self).reservation(id), @reservation(id))
     after.reserved <= before.reserved
       and after.reserved + after.consumed == before.reserved + before.consumed
+      and after.extra == before.extra
       and after.refunded == before.refunded
   }
 
@@ -203,6 +228,7 @@ pub fn Quota.consume(edit self, used: Units) -> Units {
   while left > 0 {
     invariant left <= used and @reserved() == (old self).reserved() - (used - left)
     invariant @consumed() == (old self).consumed() + (used - left)
+    invariant every now: Moment { @available(now) == (old self).available(now) }
 
     id = soonest(@buckets, (each, _) => @reservation(each).reserved > 0) else break
     edit reservation = @reservations[id]
@@ -212,6 +238,43 @@ pub fn Quota.consume(edit self, used: Units) -> Units {
     reservation.consumed += units
     bucket.reserved -= units
     bucket.consumed += units
+    left -= units
+  }
+
+  used - left
+}
+
+// Consumes as many of the used units as the unreserved balance has, and returns how many that is.
+pub fn Quota.consume_extra(edit self, used: Units, now: Moment) -> Units {
+  proved require @is_sound()
+  claim @is_sound() and moved_together(old self, self)
+  claim result == min(used, (old self).available(now))
+  claim if result < used { is_drained(self, now) }
+  claim @consumed() == (old self).consumed() + result and @reserved() == (old self).reserved()
+  claim is_soonest_first(old self, self, now)
+  claim if used == 0 { identical(self, old self) }
+
+  // They're all counted as extra, and what was granted is left alone.
+  claim every id: Int {
+    (before, after) = ((old self).reservation(id), @reservation(id))
+    after.extra >= before.extra
+      and used_of_grants(after) == used_of_grants(before)
+      and after.reserved == before.reserved
+      and after.refunded == before.refunded
+  }
+
+  var left: Units = used
+  while left > 0 {
+    invariant left <= used and @available(now) == (old self).available(now) - (used - left)
+    invariant @consumed() == (old self).consumed() + (used - left)
+
+    id = soonest(@buckets, (_, bucket) => bucket.available(now) > 0) else break
+    edit reservation = @reservations.get_or_insert(id, Reservation {})
+    edit bucket = @buckets[id]
+    units = min(left, bucket.available(now))
+    bucket.consumed += units
+    reservation.consumed += units
+    reservation.extra += units
     left -= units
   }
 
@@ -247,5 +310,6 @@ pub fn Quota.refund(edit self, is_chosen: fn(Bucket) -> Bool) {
 pub spec fn is_refunded(before: Reservation, after: Reservation) -> Bool {
   after.reserved == 0
     and after.consumed == before.consumed
+    and after.extra == before.extra
     and after.refunded == before.refunded + before.reserved
 }

@@ -53,6 +53,15 @@ test "usage is taken from the held units that expire soonest, whenever they were
   expect quota.consume(50) == 35
 }
 
+test "extra units are taken as a slice would be, and never from another session" {
+  var quota = quota_of([(100, 9), (30, 5), (30, 5), (10, 3)])
+  quota.buckets[2].reserved = 7
+  expect quota.consume_extra(40, day(3)) == 40
+  expect [1, 2, 3, 4].map(id => Int(quota.reservation(id).extra)) == [0, 23, 17, 0]
+  expect quota.consume_extra(max_units, day(3)) == 113
+  expect reserved_in_each(quota) == [0, 7, 0, 0]
+}
+
 test "a refund goes to the buckets that it came from, and leaves another session's units" {
   var quota = quota_of([(30, 5), (100, 9)])
   quota.buckets[2].reserved = 7

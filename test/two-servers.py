@@ -77,6 +77,19 @@ def largest_slice_spans_the_most_buckets(root, key):
     call(root, "POST", "/subscribers/1/buckets", purchase(size))
 
 
+def largest_overshoot_spans_the_most_buckets(root, key):
+    subscribe(root, 4)
+    size = MAX_UNITS // MAX_LIVE_BUCKETS - 1
+    for _ in range(MAX_LIVE_BUCKETS):
+        call(root, "POST", "/subscribers/4/buckets", purchase(size))
+
+    path = f"/sessions/{call(key, 'POST', '/sessions', {'subscriber': '4', 'requested': 1})['id']}"
+    assert call(key, "POST", f"{path}/reports", {"used": MAX_UNITS})["overrun"] == MAX_LIVE_BUCKETS
+    extras = [row["extra"] for row in call(root, "GET", path)["reservations"]]
+    assert extras == [size - 1] + [size] * (MAX_LIVE_BUCKETS - 1)
+    assert balance(root, 4) == (0, MAX_UNITS - MAX_LIVE_BUCKETS, 0)
+
+
 def crowd_uses_exactly_the_balance(root, key):
     subscribe(root, 2)
     for size in [300, 500, 201]:
@@ -128,5 +141,6 @@ def run_servers(timeout_seconds, checks):
             server.wait()
 
 
-run_servers(300, [largest_slice_spans_the_most_buckets, crowd_uses_exactly_the_balance])
+run_servers(300, [largest_slice_spans_the_most_buckets, largest_overshoot_spans_the_most_buckets,
+                  crowd_uses_exactly_the_balance])
 run_servers(1, [silent_sessions_are_all_refunded])
