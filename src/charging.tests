@@ -228,6 +228,25 @@ test "a bucket that expires in a session pays for one more report, and can then 
   })
 }
 
+test "a session that holds expired units gets no slice until it reports" {
+  with_server(() => {
+    (root, gateway) = set_up_large_cap()
+    load(root, ann, 100, "2027-03-01T09:02:00Z")
+    load(root, ann, 100)
+    id = open(gateway, "a", 100).int_at("id")
+    move_clock(3m)
+
+    before = all_charging_rows()  // These have the time at which it times out.
+    expect is_refused(ask_for_more(gateway, id, "b", 100), "report_due")
+    expect all_charging_rows() == before and balance(root, ann) == (0, 0, 100)
+
+    expect send_report(gateway, id, 30).status() == 200
+    expect bucket_row(root, id, 0) == [100, 0, 30, 70]
+    more = ask_for_more(gateway, id, "b", 100)
+    expect more.int_at("granted") == 100 and more.int_at("reserved") == 100
+  })
+}
+
 test "a session can end after the clock is set back past an expiry" {
   with_server(() => {
     (root, gateway) = set_up()
