@@ -243,6 +243,11 @@ fn keep_rules<T: Owned>(
     if succeeds and bucket.expires_at <= now { meter.quota.buckets[id].reserved <= bucket.reserved }
   }
 
+  // Nor does one leave the session holding any, so it can't put off its timeout and keep them.
+  claim every id, bucket in meter.quota.buckets {
+    if succeeds and bucket.expires_at <= now { meter.quota.reservation(id).reserved == 0 }
+  }
+
   // A closed session accepts nothing.
   claim if (old meter).session.state != :open { fails }
 

@@ -122,6 +122,10 @@ fn Model.answer(edit self, visit: Int, call: Call) -> Answer {
   if @visits[visit].state != "open" { return :refused(409, "session_closed") }
   answer: Answer = match call {
     :slice(requested) => {
+      if @units.any(unit => unit.fate == :held(visit) and unit.expiry <= @now) {
+        return :refused(409, "report_due")
+      }
+
       units = @grant(visit, requested)
       if units == 0 { return :refused(402, "no_balance") }
       :granted(units)
