@@ -1,7 +1,6 @@
 # Notes
 
 ## Open questions
-- **What becomes of reserved units when their bucket expires?** Taken to the letter, "reserved plus consumed never exceed the units purchased in unexpired buckets" breaks whenever a used bucket expires. So an expired bucket drops out of both sides. The gateway is told to report by the first expiry among the units that it holds. That report is still charged to those units, since the data was used while they were good, and the rest of them go back to the expired bucket. Nothing makes the gateway keep to that time. One that only asks for slices holds the expired units for as long as it likes, sees them in `reserved`, and has later usage charged to them. The alternative is to refuse slices until it reports.
 - **Is the plan's cap for a grant or for a session?** For each grant. A session may ask for further slices, which add to what it holds.
 - **Should an outage of this service time sessions out?** It does. After one that's longer than the timeout, every open session is refunded, its report is refused, and the usage since its last report is free. The alternative is to give each a fresh timeout on starting.
 - **Should a purchase carry a reference of its own, and can a mistaken one be undone?** Neither, today. One that's sent again after a day, or by a colleague, is credited twice even under the same idempotency key, and a purchase can't be changed or withdrawn.
@@ -24,7 +23,8 @@
 - A subscriber's id is 1 to 15 digits. A plan's name is 1 to 64 lower-case letters, digits and hyphens.
 - A bucket's expiry is an instant, which has to be in the future when it's loaded. From that instant it gives nothing. Of two that expire together, the older purchase goes first.
 - A subscriber has at most 1,000 live buckets. One doesn't count once it's used up, or has expired with nothing reserved in it.
-- A balance leaves out expired buckets altogether, even while a session still holds units in one.
+- An expired bucket drops out of both sides of the balance and of rule 1, even while a session still holds units in it.
+- The gateway is told to report by the first expiry among the units that it holds. From that expiry until it reports, a further slice gets 409 `report_due`, which comes after `session_closed` and before `no_balance`. The report is still charged to the expired units that it holds, and the rest of them go back to their bucket.
 - New usage in a report or an end consumes the session's held units, those that expire soonest first. The rest is charged as `extra` to the subscriber's unreserved units in unexpired buckets, in the order that grants take them, whatever the cap.
 - What's still uncovered is added to `overrun`, and the report is accepted. No later report, top-up or refund charges it.
 - In a session's row for a bucket, `consumed` includes `extra`, and `granted` doesn't. A bucket that gave only extra units has a row too.

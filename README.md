@@ -46,7 +46,7 @@ Callers send a bearer token, which is a gateway's key or what `POST /login` gave
 | `POST /sessions/:id/end` | `used` | Report the final total, and refund the rest |
 | `GET /gateways/me` | | Try its key |
 
-The first four reply with the session's `id`, `state`, `reserved`, `used` and `overrun`, the slice that was `granted`, if any, and while it's open, the time to `report_by`. They refuse with 402 `no_balance`, 404 `unknown_subscriber`, 409 `session_closed` or 409 `usage_went_back`.
+The first four reply with the session's `id`, `state`, `reserved`, `used` and `overrun`, the slice that was `granted`, if any, and while it's open, the time to `report_by`. They refuse with 402 `no_balance`, 404 `unknown_subscriber`, 409 `session_closed`, 409 `report_due` or 409 `usage_went_back`.
 
 Each staff role can also do what the ones above it in this table can.
 
@@ -71,11 +71,12 @@ Anyone may call `GET /healthz`.
 ## What's proved, and what isn't
 **Proved,** of the code that changes a session and its subscriber's buckets once they've been loaded (src/quota.stet, src/meter.stet and `keep_rules` in src/ledger.stet):
 - After any change to a session, the units reserved and consumed in unexpired buckets are within those purchased in them, and no bucket is below zero or above its size. Units that a session still holds in an expired bucket are outside that sum.
-- A grant is exactly the least of the request, the cap and the unreserved balance. It's refused only if the session is closed or that balance is zero. It only adds to what the session holds in each bucket.
+- A grant is exactly the least of the request, the cap and the unreserved balance. It's refused, and changes nothing, only if the session is closed, holds expired units or has no such balance, and the reason given is the first of those. It only adds to what the session holds in each bucket.
 - A grant takes nothing from an expired bucket, or from one while another that expires sooner has units left. Of two that expire together, the one with the lower id goes first.
 - A report or an end charges just the usage that's new since the last, so a repeat charges nothing. It takes the units that the session holds first, and then the unreserved ones in unexpired buckets, which it counts as `extra`. Each kind is taken in the order of grants: soonest expiry, then lowest id. What other sessions hold is left alone.
 - A session's charges and its `overrun` add up to what it reported. The overrun never shrinks, and grows only in a change that leaves the session holding nothing and the subscriber with nothing available.
 - An end or a timeout gives back exactly the session's unused units, each to its own bucket, and leaves other sessions' units alone.
+- No accepted change leaves its session holding units that have expired.
 - A closed session refuses every report and slice.
 - `report_by` is worked out as the earliest of the session's timeout and the expiries of the units that it holds.
 

@@ -266,6 +266,8 @@ pub fn explain(refusal: Refusal) -> error.Error {
   match refusal {
     :no_balance => error.new(402, "The subscriber has no units left.", code: "{refusal}")
     :session_closed => error.conflict("That session is closed.", code: "{refusal}")
+    :report_due =>
+      error.conflict("That session holds expired units, and has to report.", code: "{refusal}")
     :usage_went_back => error.conflict("A higher total has been reported.", code: "{refusal}")
   }
 }

@@ -4,7 +4,7 @@ import server/db
 import server/scenarios { Reply, becomes_true, move_clock, wait }
 import server/test_db
 import ./buckets { balance, load, try_loading }
-import ./charging { ask_for_more, in_each_bucket, open, send_end, send_report, set_up }
+import ./charging { ask_for_more, in_each_bucket, is_refused, open, send_end, send_report, set_up }
 import ./gateways { connect_gateway }
 import ./main { with_server }
 import ./subscribers { ann, subscribe }
@@ -155,11 +155,27 @@ test "a slice or a report that waits for the lock goes by the time when it gets 
     load(root, ann, 100)
     id = open(gateway, "a", 30).int_at("id")
     if each(true, false) {
-      expect held_past_expiry(() => ask_for_more(gateway, id, "b", 20)).int_at("granted") == 20
-      expect in_each_bucket(root, "reserved") == [30, 20]
+      expect is_refused(held_past_expiry(() => ask_for_more(gateway, id, "b", 20)), "report_due")
+      expect in_each_bucket(root, "reserved") == [30, 0]
     } else {
       expect held_past_expiry(() => send_report(gateway, id, 10)).is_time_near("report_by", 5m)
       expect in_each_bucket(root, "reserved") == [0, 0]
+    }
+  })
+}
+
+test "a slice or an overshoot that waits for the lock skips a bucket that expires meanwhile" {
+  with_server(() => {
+    (root, gateway) = set_up()
+    load(root, ann, 100)
+    id = open(gateway, "a", 30).int_at("id")
+    load(root, ann, 100, soon)
+    if each(true, false) {
+      expect held_past_expiry(() => ask_for_more(gateway, id, "b", 20)).int_at("granted") == 20
+      expect in_each_bucket(root, "reserved") == [50, 0]
+    } else {
+      expect held_past_expiry(() => send_end(gateway, id, 50)).int_at("overrun") == 0
+      expect in_each_bucket(root, "consumed") == [50, 0]
     }
   })
 }

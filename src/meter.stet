@@ -24,7 +24,7 @@ pub Session is Row
 // One session, with the buckets that it draws on.
 pub data Meter { session: Session = Session {}, quota: Quota = Quota {} }
 
-pub type Refusal = session_closed | no_balance | usage_went_back
+pub type Refusal = session_closed | report_due | no_balance | usage_went_back
 
 // The session has been charged for just what it reported, less its overrun, and if it's closed it
 // holds nothing.
@@ -41,6 +41,13 @@ spec fn balance(quota: Quota, now: Moment) -> Int {
   })
 }
 
+// The session holds units in a bucket that has expired.
+spec fn is_report_due(quota: Quota, now: Moment) -> Bool {
+  any id, bucket in quota.buckets {
+    bucket.expires_at <= now and quota.reservation(id).reserved > 0
+  }
+}
+
 // Reserves a slice, on top of what the session holds, and returns its size.
 pub fn Meter.grant(
   edit self,
@@ -51,7 +58,16 @@ pub fn Meter.grant(
 ) -> Units {
   proved require @is_sound()
   claim @is_sound() and moved_together(old @quota, @quota)
-  claim fails == (old @session.state != :open or balance(old @quota, now) == 0)
+  claim if old @session.state != :open {
+    fails Refusal.session_closed
+  } else if is_report_due(old @quota, now) {
+    fails Refusal.report_due
+  } else if balance(old @quota, now) == 0 {
+    fails Refusal.no_balance
+  } else {
+    succeeds
+  }
+
   claim if succeeds { result == min(min(requested, cap), balance(old @quota, now)) }
   claim if succeeds { @quota.reserved() == (old @quota).reserved() + result }
   claim if fails { identical(self, old self) }
@@ -62,6 +78,7 @@ pub fn Meter.grant(
   }
 
   if @session.state != :open { fail Refusal.session_closed }
+  if @quota.holds_expired(now) { fail Refusal.report_due }
   if @quota.available(now) == 0 { fail Refusal.no_balance }
   @session.times_out_at = now + timeout
   @quota.reserve(min(requested, cap), now)

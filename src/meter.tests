@@ -43,6 +43,15 @@ test "units that expire in a session pay for the next report, and no later one" 
   expect meter.quota.available(day(6)) == 95 and meter.report_by() is none
 }
 
+test "from the moment that held units expire, a slice needs a report, even with no balance" {
+  var meter = Meter { quota: quota_of([(30, 5)]) }
+  _ = meter.grant(20, 50, day(1), timeout)
+  expect meter.grant(1, 50, day(5) - 1us, timeout) == 1
+  expect meter.grant(1, 50, day(5), timeout) fails :report_due
+  meter.report(0, day(5), timeout)
+  expect meter.grant(1, 50, day(5), timeout) fails :no_balance
+}
+
 test "a closed session refuses everything" {
   var meter = Meter { quota: quota_of([(100, 9)]) }
   _ = meter.grant(50, 50, day(1), timeout)
@@ -74,7 +83,10 @@ test "whatever the clock has done, a session can close, and all that it didn't u
   for call in calls {
     match call {
       :slice(amount, on) => {
-        _ = meter.grant(amount.units, Amount.most.units, day(on), timeout) catch :no_balance { 0 }
+        _ = meter.grant(amount.units, Amount.most.units, day(on), timeout) catch :no_balance
+            | :report_due {
+          0
+        }
       }
       :report(amount, on) => {
         used = min(meter.session.used + (amount?.units else 0), Amount.most.units)

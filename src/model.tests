@@ -394,6 +394,7 @@ test "the server agrees with the model on a tie, an expiry, an overrun and a tim
     :tick,
     :more(2, 9),
     :report(2, 2),
+    :more(2, 9),
     :report(2, -1),
     :report(2, 7),
     :intrude(2, :end(1)),

@@ -62,6 +62,10 @@ pub fn Quota.consumed(self) -> i128 { maps.sum(@reservations, each => each.consu
 
 pub fn Quota.reservation(self, id: Int) -> Reservation { @reservations.get(id) else Reservation {} }
 
+pub fn Quota.holds_expired(self, now: Moment) -> Bool {
+  @buckets.any((id, bucket) => bucket.is_expired(now) and @reservation(id).reserved > 0)
+}
+
 // No bucket is overdrawn, and each of the session's units is counted in its bucket. A bucket may be
 // missing only if the session holds nothing in it.
 pub fn Quota.is_sound(self) -> Bool {
