@@ -1,6 +1,6 @@
 import server/scenarios { Reply, TestClient, as_user, move_clock }
 import ./buckets { balance, load }
-import ./charging { ask_for_more, open, send_end, send_report, set_up }
+import ./charging { ask_for_more, open, send_end, send_report, set_up, set_up_large_cap }
 import ./main { with_server }
 import ./staff { hire, logged_in, password_of }
 import ./subscribers { ann }
@@ -21,6 +21,11 @@ fn holder_of(name: Str, issued: Reply) -> TestClient {
 pub fn connect_gateway(root: TestClient, name: Str) -> TestClient {
   id = root.post("/gateways", json.object().put("name", name).finish()).int_at("id")
   holder_of(name, try_issuing(root, id, password_of("root")))
+}
+
+// Returns the gateway, signed in with a new key that replaces none.
+pub fn with_spare_key(root: TestClient, id: Int) -> TestClient {
+  holder_of("spare-{id}", try_issuing(root, id, password_of("root")))
 }
 
 fn is_live(gateway: TestClient) -> Bool {
@@ -100,6 +105,19 @@ test "a replaced key shares its idempotency keys with the new one" {
 
     move_clock(61m)
     expect not is_live(first) and open(second, "a", 40).body == opened.body
+  })
+}
+
+test "keys that were issued separately share their idempotency keys, and gateways don't" {
+  with_server(() => {
+    (root, first) = set_up_large_cap()
+    load(root, ann, 1_000)
+    id = open(first, "K", 100).int_at("id")
+    expect open(with_spare_key(root, 1), "K", 100).int_at("id") == id
+    expect balance(root, ann) == (100, 0, 900)
+
+    expect open(connect_gateway(root, "pgw-2"), "K", 100).int_at("id") != id
+    expect balance(root, ann) == (200, 0, 800)
   })
 }
 
