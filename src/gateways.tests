@@ -23,9 +23,25 @@ pub fn connect_gateway(root: TestClient, name: Str) -> TestClient {
   holder_of(name, try_issuing(root, id, password_of("root")))
 }
 
-// Returns the gateway, signed in with a new key that replaces none.
-pub fn with_spare_key(root: TestClient, id: Int) -> TestClient {
-  holder_of("spare-{id}", try_issuing(root, id, password_of("root")))
+// How gateway 1 came by another key than its first.
+pub type Issue = separately | by_another_admin | as_replacement | as_spares_replacement | after_revocation
+
+pub fn with_key_issued(root: TestClient, how: Issue) -> TestClient {
+  password = password_of("root")
+  first_id = root.get("/gateways/1/keys").text_at("0.id")
+  holder_of("pgw-1", match how {
+    :separately => try_issuing(root, 1, password)
+    :by_another_admin => try_issuing(hire(root, "ada", :admin), 1, password_of("ada"))
+    :as_replacement => try_issuing(root, 1, password, replaces: first_id)
+    :as_spares_replacement => {
+      spare_id = try_issuing(root, 1, password).text_at("id")
+      try_issuing(root, 1, password, replaces: spare_id)
+    }
+    :after_revocation => {
+      expect root.delete("/gateways/1/keys/{first_id}").status() == 204
+      try_issuing(root, 1, password)
+    }
+  })
 }
 
 fn is_live(gateway: TestClient) -> Bool {
@@ -113,7 +129,7 @@ test "keys that were issued separately share their idempotency keys, and gateway
     (root, first) = set_up_large_cap()
     load(root, ann, 1_000)
     id = open(first, "K", 100).int_at("id")
-    expect open(with_spare_key(root, 1), "K", 100).int_at("id") == id
+    expect open(with_key_issued(root, :separately), "K", 100).int_at("id") == id
     expect balance(root, ann) == (100, 0, 900)
 
     expect open(connect_gateway(root, "pgw-2"), "K", 100).int_at("id") != id

@@ -1,11 +1,12 @@
 // A caller who loses a reply sends the same request again, under the same idempotency key.
-import json
+import tasks
 import server/scenarios { TestClient, move_clock, served_routes, wait }
 import server/test_db
 import ./buckets { balance, load }
 import ./charging {
   all_charging_rows, ask_for_more, is_refused, open, send_end, set_up, set_up_large_cap,
 }
+import ./gateways { Issue, connect_gateway, with_key_issued }
 import ./main { with_server }
 import ./staff { hire, password_of }
 import ./subscribers { ann }
@@ -100,6 +101,53 @@ test "a signed-in caller's write that's repeated is done once, and isn't reporte
       :already_done => expect again.status() == 409 and again.text_at("code") == "already_done"
       :logged_out => expect again.status() == 401
     }
+  })
+}
+
+test "a gateway's write is done once whichever of its keys repeats it, and apart from another's" {
+  with_server(() => {
+    (root, gateway) = set_up()
+    load(root, ann, 100)
+    _ = open(gateway, "a", 40)
+
+    writes = served_routes()
+      .filter(((method, pattern)) => method != "GET" and pattern.starts_with("/sessions"))
+    expect writes.size >= 4
+    (method, pattern) = writes[each(0..writes.size)]
+    write = write_for("{method} {pattern}", root)
+    first = gateway.with_header("idempotency-key", "lost").call(method, write.path, write.body)
+    expect first.status() is 200 | 201
+
+    same = with_key_issued(root, each(Issue.all)).with_header("idempotency-key", "lost")
+    done = all_charging_rows()
+    again = same.call(method, write.path, write.body)
+    expect (again.status(), again.body) == (first.status(), first.body)
+    expect again.header("x-already-done") == "1"
+    expect is_refused(same.call(method, write.path, write.body.replace("5}", "6}")), "key_reused")
+    expect all_charging_rows() == done
+
+    other = connect_gateway(root, "pgw-2").with_header("idempotency-key", "lost")
+    apart = other.call(method, write.path, write.body)
+    if pattern == "/sessions" {
+      expect apart.status() == 201 and apart.int_at("id") != first.int_at("id")
+    } else {
+      expect apart.status() == 404
+    }
+  })
+}
+
+test "an opening that races its repeat under the gateway's other key reserves once" {
+  set_time_limit(5m)
+  with_server(() => {
+    (root, first) = set_up()
+    keys = [first, with_key_issued(root, :separately)]
+    load(root, ann, 100)
+    simulate(only: [], () => {
+      replies = tasks.map_index(2, i => open(keys[i], "a", 30))
+      expect replies.all(reply => reply.status() == 201) and replies[0].body == replies[1].body
+    })
+
+    expect balance(root, ann) == (30, 0, 70)
   })
 }
 
