@@ -37,5 +37,6 @@
 - Calls that carry a password or end a login keep no reply. A repeated hire or key issue gets 409 `already_done`, and a repeated logout or password change gets 401.
 - Any gateway may open a session for any subscriber. Another gateway's session gets 404.
 - A search's `from` and `to` are the first and last days, in UTC, on which a session was opened. The newest come first. A filter that's blank or misspelled is ignored. Sessions and buckets are never deleted.
-- A replaced gateway key works for another hour, and shares its idempotency keys with the new one. Keys that were issued separately don't share them. A revoked key stops at once, and the gateway's sessions stay open for its other keys.
+- All of a gateway's keys share their idempotency keys, however they were issued, and different gateways never do. A reply from a build before that rule is found only by the key that got it, or by that key's replacement.
+- A replaced gateway key works for another hour. A revoked key stops at once, and the gateway's sessions stay open for its other keys.
 - A staff login lasts 12 hours. An admin chooses a new account's first password, and can disable only those of a lower rank. An admin from the settings outranks everyone who was there before, and everyone who's hired later. Going back to an earlier `ADMIN_NAME` changes nothing.

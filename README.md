@@ -15,7 +15,7 @@ It needs Postgres 14 or later. Build it with `stet build`, and then:
 | `SESSION_TIMEOUT_SECONDS` | How long a session may be silent, from a second to a year. It's 300 if unset |
 | `HOST`, `PORT`, `HOSTS` | Where it listens (127.0.0.1:8080 if unset), and the names that it answers to |
 
-A start that adds a database check reads the stored rows, and holds up writes meanwhile. That takes about 5 s for a million sessions, so with that many, stop the older build first.
+A start that adds a database check reads the stored rows, and holds up writes meanwhile. That takes about 5 s for a million sessions, so with that many, stop the older build first. Always stop it first if it's from before `extra`, since it can't see the newer one's idempotency keys. The replies that it kept are honored for a day after the upgrade.
 
 Once it prints `ready`, set up a subscriber and a gateway, and run a session:
 
@@ -36,7 +36,7 @@ Once it prints `ready`, set up a subscriber and a gateway, and run a session:
     call $staff GET /subscribers/447700900001/balance                              # 1580 available
 
 ## Routes
-Callers send a bearer token, which is a gateway's key or what `POST /login` gave for a `name` and `password`. A route marked † needs an `Idempotency-Key` header, and a retry under the same key gets the first reply, or `session_closed` if that was a grant and the session has since closed. An error is `{"error", "code"}`, where the code may be missing. A list with `items` is paged by `limit` and `after`, which takes the last page's `next`.
+Callers send a bearer token, which is a gateway's key or what `POST /login` gave for a `name` and `password`. A route marked † needs an `Idempotency-Key` header, which all of a gateway's keys share, and a retry under the same one gets the first reply, or `session_closed` if that was a grant and the session has since closed. An error is `{"error", "code"}`, where the code may be missing. A list with `items` is paged by `limit` and `after`, which takes the last page's `next`.
 
 | A gateway calls | With | To |
 |-|-|-|

@@ -3,7 +3,7 @@ import error
 import json { Json }
 import settings
 import server/db { Tx }
-import server/http { Request, Response, SignedIn }
+import server/http { Body, Request, Response, SignedIn }
 import server/repeats
 import server/verbs { Verbs }
 import ./access { Gateway }
@@ -25,8 +25,8 @@ pub fn add_routes(edit router: http.Router<Text>) {
     group.write("POST /sessions/:id/slices", add_slice)
 
     // These carry the total so far, so a retry charges nothing even without a key.
-    group.change("POST /sessions/:id/reports", report)
-    group.change("POST /sessions/:id/end", end)
+    group.write("POST /sessions/:id/reports", report)
+    group.write("POST /sessions/:id/end", end)
   })
 }
 
@@ -40,6 +40,8 @@ data Standing is Json {
   overrun: Int,
   report_by: Moment?,
 }
+
+fn Standing.reply(self, status: u16) -> Response { http.json(status, json.encode(self)) }
 
 fn standing(session: LockedSession, saved: Meter, granted: Int? = none) -> Standing {
   Standing {
@@ -77,42 +79,51 @@ fn grant(
 data NewSession is Json { subscriber: SubscriberId, requested: PositiveUnits }
 
 // If there's nothing to grant, no session is kept.
-fn open_session(caller: SignedIn<Text>, request: Request, new: NewSession) -> Response {
+fn open_session(caller: SignedIn<Text>, request: Request, body: Body, new: NewSession) -> Response {
   repeats.require_key(request)
-  retries.once(caller, request, (tx, gateway) => {
+  retries.once(caller, request, body, (tx, gateway) => {
     if access.slice_cap(edit tx, gateway, new.subscriber) is none {
       fail error.new(404, "There's no such subscriber.", code: "unknown_subscriber")
     }
 
     session = ledger.add_session(edit tx, gateway, new.subscriber)
-    http.json(201, json.encode(grant(edit tx, gateway, session, new.requested)))
+    grant(edit tx, gateway, session, new.requested).reply(201)
   })
 }
 
 data SliceRequest is Json { requested: PositiveUnits }
 
-fn add_slice(caller: SignedIn<Text>, request: Request, id: Int, slice: SliceRequest) -> Response {
+fn add_slice(
+  caller: SignedIn<Text>,
+  request: Request,
+  body: Body,
+  id: Int,
+  slice: SliceRequest,
+) -> Response {
   repeats.require_key(request)
-  retries.once(caller, request, (tx, gateway) => {
+  retries.once(caller, request, body, (tx, gateway) => {
     session = ledger.lock_session(edit tx, gateway, id)
-    http.json(200, json.encode(grant(edit tx, gateway, session, slice.requested)))
+    grant(edit tx, gateway, session, slice.requested).reply(200)
   })
 }
 
 // `used` counts from the start of the session.
 data Usage is Json { used: Units }
 
-fn report(caller: SignedIn<Text>, edit tx: Tx, id: Int, usage: Usage) -> Standing {
-  gateway = access.admit_gateway(edit tx, caller)
-  session = ledger.lock_session(edit tx, gateway, id)
-  wait = timeout()
-  (_, saved) = ledger.update(edit tx, session, (meter, now) => meter.report(usage.used, now, wait))
-  standing(session, saved)
+fn report(caller: SignedIn<Text>, request: Request, body: Body, id: Int, usage: Usage) -> Response {
+  retries.once(caller, request, body, (tx, gateway) => {
+    session = ledger.lock_session(edit tx, gateway, id)
+    wait = timeout()
+    (_, saved) =
+      ledger.update(edit tx, session, (meter, now) => meter.report(usage.used, now, wait))
+    standing(session, saved).reply(200)
+  })
 }
 
-fn end(caller: SignedIn<Text>, edit tx: Tx, id: Int, usage: Usage) -> Standing {
-  gateway = access.admit_gateway(edit tx, caller)
-  session = ledger.lock_session(edit tx, gateway, id)
-  (_, saved) = ledger.update(edit tx, session, (meter, now) => meter.end(usage.used, now))
-  standing(session, saved)
+fn end(caller: SignedIn<Text>, request: Request, body: Body, id: Int, usage: Usage) -> Response {
+  retries.once(caller, request, body, (tx, gateway) => {
+    session = ledger.lock_session(edit tx, gateway, id)
+    (_, saved) = ledger.update(edit tx, session, (meter, now) => meter.end(usage.used, now))
+    standing(session, saved).reply(200)
+  })
 }

@@ -149,5 +149,14 @@ pub Migrations is db.Schema {
         add column extra bigint not null default 0 check (extra between 0 and consumed)
         """,
     ),
+    // A gateway's replies used to be kept under its API key, for a day. See retries.stet.
+    db.step(
+      "create_older_replies",
+      """
+        create table older_replies (until timestamptz not null);
+        insert into older_replies select now() + interval '24 hours'
+        where exists (select from data_session)
+        """,
+    ),
   ]
 }

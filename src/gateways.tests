@@ -1,6 +1,8 @@
 import server/scenarios { Reply, TestClient, as_user, move_clock }
 import ./buckets { balance, load }
-import ./charging { ask_for_more, open, send_end, send_report, set_up, set_up_large_cap }
+import ./charging {
+  ask_for_more, is_refused, open, send_end, send_report, set_up, set_up_large_cap,
+}
 import ./main { with_server }
 import ./staff { hire, logged_in, password_of }
 import ./subscribers { ann }
@@ -20,11 +22,20 @@ fn holder_of(name: Str, issued: Reply) -> TestClient {
 // Returns a new gateway that's signed in.
 pub fn connect_gateway(root: TestClient, name: Str) -> TestClient {
   id = root.post("/gateways", json.object().put("name", name).finish()).int_at("id")
+  with_new_key(root, id, name)
+}
+
+pub fn with_new_key(root: TestClient, id: Int, name: Str) -> TestClient {
   holder_of(name, try_issuing(root, id, password_of("root")))
 }
 
 // How gateway 1 came by another key than its first.
-pub type Issue = separately | by_another_admin | as_replacement | as_spares_replacement | after_revocation
+pub type Issue =
+  | separately
+  | by_another_admin
+  | as_replacement
+  | as_spares_replacement
+  | after_revocation
 
 pub fn with_key_issued(root: TestClient, how: Issue) -> TestClient {
   password = password_of("root")
@@ -160,8 +171,7 @@ test "a revoked key's sessions go on under the gateway's other key" {
     expect send_end(second, id, 20).text_at("state") == "ended"
     expect balance(root, ann) == (0, 20, 80)
 
-    // It didn't replace the first, so it has idempotency keys of its own.
-    expect open(second, "a", 40).int_at("id") != id
+    expect is_refused(open(second, "a", 40), "session_closed")
   })
 }
 

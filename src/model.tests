@@ -3,7 +3,7 @@
 import json
 import server/scenarios { Reply, TestClient, move_clock, wait }
 import ./buckets { load }
-import ./gateways { connect_gateway }
+import ./gateways { connect_gateway, with_new_key }
 import ./main { with_server }
 import ./staff { logged_in }
 
@@ -29,7 +29,7 @@ type Action =
   | report(pick: Few, usage: Usage)
   | end(pick: Few, usage: Usage)
   | intrude(pick: Few, call: Call)
-  | repeat(pick: Few)
+  | repeat(pick: Few, api_key: Which)
   | tick
 
 // A generated list is seldom long enough for a bucket to expire while a session holds it.
@@ -158,7 +158,7 @@ data Accepted { visit: Int, path: Text, body: Text, key: Text, is_grant: Bool, r
 // `ids` has the session of each visit. A bucket's id is one more than its place in `owners`.
 data Scene {
   root: TestClient,
-  gateways: [TestClient; 2],
+  gateways: [[TestClient; 2]; 2],  // Each has two keys, which were issued separately.
   model: Model = Model {},
   ids: List<Int> = [],
   accepted: List<Accepted> = [],
@@ -181,8 +181,8 @@ fn Scene.request(self, visit: Int, call: Call) -> (Text, Text) {
   ("/sessions/{@ids[visit]}/{action}", json.object().put(field, units).finish())
 }
 
-fn Scene.send(self, gateway: Int, path: Str, body: Str, key: Str) -> Reply {
-  @gateways[gateway].with_header("idempotency-key", key).post(path, body)
+fn Scene.send(self, gateway: Int, path: Str, body: Str, key: Str, api_key: Int = 0) -> Reply {
+  @gateways[gateway][api_key].with_header("idempotency-key", key).post(path, body)
 }
 
 fn Scene.call(edit self, pick: Int, call: Call, key: Str) {
@@ -197,9 +197,9 @@ fn Scene.call(edit self, pick: Int, call: Call, key: Str) {
 }
 
 // The model doesn't change, and a session that has closed is never told of a grant.
-fn Scene.repeat(self, first: Accepted) {
+fn Scene.repeat(self, first: Accepted, api_key: Int) {
   visit = @model.visits[first.visit]
-  again = @send(visit.gateway, first.path, first.body, first.key)
+  again = @send(visit.gateway, first.path, first.body, first.key, api_key)
   if first.is_grant and visit.state != "open" {
     expect again.status() == 409 and again.text_at("code") == "session_closed"
   } else {
@@ -245,7 +245,9 @@ fn Scene.act(edit self, action: Action, key: Str) {
       (path, body) = @request(visit, call)
       expect @send(1 - @model.visits[visit].gateway, path, body, key).status() == 404
     }
-    :repeat(pick) => @repeat(@accepted[(@accepted.size - pick).floor_mod(@accepted.size)])
+    :repeat(pick, api_key) => {
+      @repeat(@accepted[(@accepted.size - pick).floor_mod(@accepted.size)], api_key)
+    }
     :tick => {
       move_clock(117s)
       wait(3s)
@@ -353,7 +355,10 @@ fn compare_with_model(actions: [Action]) {
     root = logged_in("root")
     var scene = Scene {
       root,
-      gateways: [connect_gateway(root, "pgw-1"), connect_gateway(root, "pgw-2")],
+      gateways: [
+        [connect_gateway(root, "pgw-1"), with_new_key(root, 1, "pgw-1")],
+        [connect_gateway(root, "pgw-2"), with_new_key(root, 2, "pgw-2")],
+      ],
     }
 
     opening: [Action] = [
@@ -371,7 +376,7 @@ fn compare_with_model(actions: [Action]) {
       scene.check_all()
     }
 
-    for first in scene.accepted { scene.repeat(first) }
+    for first in scene.accepted { scene.repeat(first, 1) }
     scene.check_all()
 
     // A refused opening left no session.

@@ -1,10 +1,13 @@
-// What a gateway gets when it sends a call again, under the same idempotency key.
+// What a gateway gets when it sends a call again, under the same idempotency key. The library's own
+// keys belong to one API key, and these belong to the gateway.
 import error
 import json { Json }
+import settings
 import server/db { Tx }
-import server/http { Request, Response, SignedIn }
+import server/http { Body, Request, Response, SignedIn }
 import server/idempotency_sql
 import server/marks
+import server/repeats { SavedResponse }
 import ./access { Gateway }
 import ./ledger
 
@@ -13,11 +16,31 @@ import ./ledger
 pub fn once(
   caller: SignedIn<Text>,
   request: Request,
+  body: Body,
   change: pure fn(edit Tx, Gateway) -> Response fails error.Error allowing marks.InTx,
 ) -> Response {
-  response = idempotency_sql.write(request, caller, tx => {
+  sent = request.header("idempotency-key") else ""
+  older = if sent.is_empty() { none } else { older_reply(caller, request) }
+  response = older else db.change(tx => {
     gateway = access.admit_gateway(edit tx, caller)
-    change(edit tx, gateway).any_repeat()
+    key = if sent.is_empty() {
+      none
+    } else {
+      some(repeats.key(request, "gateway:{gateway.id}", sent, (request.target(), body.bytes)))
+    }
+
+    match tx.claim_key(key) {
+      :first | :lapsed => {}
+      :same(kept) => return json.decode<SavedResponse>(kept.text()).replay()
+      :different(conflict) => fail conflict
+      :running => fail repeats.still_running()
+      :unsettled => fail repeats.unsettled()
+    }
+
+    first = change(edit tx, gateway)
+    tx.remember(json.encode(SavedResponse.of(first)))
+    tx.record(())  // A change has to record a note, and this program keeps none.
+    first
   })
 
   if response.is_repeat { refuse_stale_grant(caller, response) }
@@ -33,4 +56,18 @@ fn refuse_stale_grant(caller: SignedIn<Text>, first: Response) {
   if kept.granted is not none and not access.is_open(caller, kept.id) {
     fail ledger.explain(:session_closed)
   }
+}
+
+// ## Replies from older builds
+// Those were kept under the library's keys, which are hashed and so can't be moved. Looking for one
+// takes a transaction, so that's only done until the last of them lapses.
+pub data OlderReplies { until: Moment? }
+
+data NotKept {}
+
+// This only looks. If there's no such reply, its transaction is rolled back and the key stays free.
+fn older_reply(caller: SignedIn<Text>, request: Request) -> Response? {
+  until = try settings.Given<OlderReplies>.get().until
+  if Clock.now() >= until { return none }
+  idempotency_sql.write(request, caller, _ => fail NotKept {}) catch NotKept(_) { return none }
 }
