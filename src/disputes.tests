@@ -43,6 +43,34 @@ test "support staff find sessions by subscriber, state and date, newest first" {
   })
 }
 
+fn is_refused_for(staff: TestClient, query: Str, name: Str) -> Bool {
+  reply = staff.get("/sessions?{query}")
+  reply.status() == 400 and reply.text_at("field") == name and reply.text_at("error").contains(name)
+}
+
+// Sessions 1 and 3 are ann's, and session 2 is another subscriber's. Returns the first admin.
+fn set_up_sessions() -> TestClient {
+  (root, gateway) = set_up()
+  subscribe(root, "2", 50)
+  for id in [ann, "2"] { load(root, id, 100) }
+  for at, id in [ann, "2", ann] { _ = open(gateway, "{at}", 10, subscriber: id) }
+  root
+}
+
+test "a misspelled or blank filter is refused by name, and the paging parameters aren't" {
+  with_server(() => {
+    root = set_up_sessions()
+    expect is_refused_for(root, "subscriber_id=3", "subscriber_id")
+    expect is_refused_for(root, "subscriber=", "subscriber")
+    expect is_refused_for(root, "state=", "state")
+
+    expect root.get("/sessions").int_at("items.size") == 3
+    next = root.get("/sessions?subscriber={ann}&limit=1").text_at("next")
+    expect found(root, "subscriber={ann}&limit=1&after={next}") == [1]
+    expect found(root, "subscriber={ann}&limit=1&after=") == [3]
+  })
+}
+
 test "a session shows what became of each bucket's units" {
   with_server(() => {
     (root, gateway) = set_up()
