@@ -71,6 +71,38 @@ test "a misspelled or blank filter is refused by name, and the paging parameters
   })
 }
 
+// Each of these matches none of the sessions.
+table Unmatched | parameter: Str | value: Str {
+  subscriber    | "subscriber"   | "9"
+  state         | "state"        | "ended"
+  first_day     | "from"         | "2027-03-02"
+  last_day      | "to"           | "2027-02-28"
+}
+
+test "however a filter is written, it's either applied or refused by name, and never skipped" {
+  with_server(() => {
+    root = set_up_sessions()
+    for filter in Unmatched.all {
+      (name, value) = (filter.parameter, filter.value)
+      for others in ["", "limit=5&", "after=&"] {
+        for spelled in ["{name}", "%{Int(name[0]).hex(2)}{name[1..]}"] {
+          expect found(root, "{others}{spelled}={value}") == []
+          for blank in ["", "=", "=+", "=%20"] {
+            expect is_refused_for(root, "{others}{spelled}{blank}", name)
+          }
+        }
+
+        typos: List<Text> = ["{name}_id", "{name}[]", "{name} ", name[1..], name.upper_ascii(), ""]
+        for typo in typos {
+          for rest in ["={value}", "=", "={value}&{name}={value}"] {
+            expect is_refused_for(root, "{others}{typo.percent_encode()}{rest}", typo)
+          }
+        }
+      }
+    }
+  })
+}
+
 test "a session shows what became of each bucket's units" {
   with_server(() => {
     (root, gateway) = set_up()
