@@ -36,7 +36,7 @@
 - An end that's sent again gets `session_closed`. But a write that's repeated within a day under its idempotency key changes nothing and gets its first reply. Once the session has closed, that's still so of a report or an end, while a repeated opening or slice gets `session_closed`.
 - Calls that carry a password or end a login keep no reply. A repeated hire or key issue gets 409 `already_done`, and a repeated logout or password change gets 401.
 - Any gateway may open a session for any subscriber. Another gateway's session gets 404.
-- A search's `from` and `to` are the first and last days, in UTC, on which a session was opened. The newest come first. A filter that's blank or misspelled is ignored. Sessions and buckets are never deleted.
+- A search's `from` and `to` are the first and last days, in UTC, on which a session was opened. The newest come first. An unknown parameter or a blank filter gets 400, with an error that names it. A blank `after` asks for the first page. Sessions and buckets are never deleted.
 - All of a gateway's keys share their idempotency keys, however they were issued, and different gateways never do. A reply from a build before that rule is found only by the key that got it, or by that key's replacement.
 - A replaced gateway key works for another hour. A revoked key stops at once, and the gateway's sessions stay open for its other keys.
 - A staff login lasts 12 hours. An admin chooses a new account's first password, and can disable only those of a lower rank. An admin from the settings outranks everyone who was there before, and everyone who's hired later. Going back to an earlier `ADMIN_NAME` changes nothing.

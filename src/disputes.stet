@@ -6,6 +6,7 @@ import format
 import json { Json }
 import sql { Row }
 import time { Date }
+import url
 import server/db { Page, Tx }
 import server/db_query
 import server/http
@@ -51,7 +52,21 @@ fn session_table(staff: Support) -> db_query.Table {
 }
 
 // `from` and `to` are the first and last days, in UTC, on which a session was opened.
-data Search is http.Query { subscriber: SubscriberId?, state: State?, from: Date?, to: Date? }
+data Search { subscriber: SubscriberId?, state: State?, from: Date?, to: Date? }
+Search is http.Query { null_is_none = false }  // A blank filter is refused.
+
+// Search's fields, and those of a page.
+const search_parameters: [Str] = ["subscriber", "state", "from", "to", "limit", "after"]
+
+// The library would skip a misspelled filter, and the search would show everyone's sessions.
+fn refuse_unknown_parameters(request: http.Request) {
+  (_, query) = request.target().cut('?')
+  for parameter in url.parse_query(query else "") {
+    if not search_parameters.has(parameter.name) {
+      fail error.with_field(error.bad_request("a search has no such parameter"), parameter.name)
+    }
+  }
+}
 
 fn Search.filter(self) -> Filter {
   var tests = List<Filter>()
@@ -71,7 +86,13 @@ fn Search.filter(self) -> Filter {
   :all_of(tests)
 }
 
-fn search_sessions(staff: Support, search: Search, paging: owned.Wanted<100>) -> Page<SessionView> {
+fn search_sessions(
+  staff: Support,
+  request: http.Request,
+  search: Search,
+  paging: owned.Wanted<100>,
+) -> Page<SessionView> {
+  refuse_unknown_parameters(request)
   newest_first = [
     Sort { path: ["opened_at"], descending: true },
     Sort { path: ["id"], descending: true },

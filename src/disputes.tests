@@ -92,7 +92,8 @@ test "however a filter is written, it's either applied or refused by name, and n
           }
         }
 
-        typos: List<Text> = ["{name}_id", "{name}[]", "{name} ", name[1..], name.upper_ascii(), ""]
+        expect root.get("/sessions?{others}={value}").status() == 400  // It has no name to give.
+        typos: List<Text> = ["{name}_id", "{name}[]", "{name} ", name[1..], name.upper_ascii()]
         for typo in typos {
           for rest in ["={value}", "=", "={value}&{name}={value}"] {
             expect is_refused_for(root, "{others}{typo.percent_encode()}{rest}", typo)
