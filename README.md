@@ -1,6 +1,6 @@
 # Prepaid Data Quota Slicer
 
-An HTTP service on Postgres that grants prepaid data to mobile sessions in slices. Staff load each subscriber's balance as buckets that expire. A charging gateway reserves slices from them and reports usage, and what's unused goes back when the session ends or goes quiet. Any number of copies can share one database. NOTES.md has the open questions and the finer rules.
+An HTTP service on Postgres that grants prepaid data to mobile sessions in slices. Staff load each subscriber's balance as buckets that expire. A charging gateway reserves slices from them and reports usage. Usage beyond its slices is charged to the balance, and what's unused goes back when the session ends or goes quiet. Any number of copies can share one database. NOTES.md has the finer rules.
 
 ## Running it
 It needs Postgres 14 or later. Build it with `stet build`, and then:
@@ -52,7 +52,7 @@ Each staff role can also do what the ones above it in this table can.
 
 | Role | Route | With |
 |-|-|-|
-| support | `GET /sessions` | Any of `subscriber`, `state` (`open`, `ended` or `timed_out`), and the dates `from` and `to` |
+| support | `GET /sessions` | Any of `subscriber`, `state` (`open`, `ended` or `timed_out`), and the dates `from` and `to`. A blank or unknown one gets 400 |
 | | `GET /sessions/:id`, with each bucket's `granted`, `extra`, `reserved`, `consumed` and `refunded` | |
 | | `GET /subscribers/:id`, and its `/balance` and `/buckets` | |
 | | `GET /plans`, `GET /gateways`, `POST /logout` | |
@@ -66,7 +66,7 @@ Each staff role can also do what the ones above it in this table can.
 | | `POST /gateways/:id/keys` | `label`, the admin's own `password`, and optionally the id of a key that it `replaces` |
 | | `GET /gateways/:id/keys`, `DELETE /gateways/:id/keys/:key_id` | |
 
-Anyone may call `GET /healthz`.
+Anyone may call `GET /healthz`. It doesn't look at the database, so it says 200 even while that's down.
 
 ## What's proved, and what isn't
 **Proved,** of the code that changes a session and its subscriber's buckets once they've been loaded (src/quota.stet, src/meter.stet and `keep_rules` in src/ledger.stet):
@@ -88,7 +88,7 @@ Anyone may call `GET /healthz`.
 - Every grant, report, end, timeout and purchase asks for its subscriber's lock before it reads the clock. A grant or a purchase judges expiry by that reading.
 - A grant is given the cap that was just looked up for the session's subscriber.
 
-The proofs stop at SQL and HTTP. They don't know what a statement does, or what a request or a reply holds. So it's only tested that a report, an end or a timeout makes the right change, with the total that the gateway sent and the current time. A bucket can also expire in the moment between reading the clock and the gateway getting its reply.
+The proofs stop at SQL and HTTP. They don't know what a statement does, or what a request or a reply holds. So it's only tested that a report, an end or a timeout makes the right change, with the total that the gateway sent and the current time. A bucket can also expire, or a session close, in the moment between the check and the gateway getting its reply.
 
 **Checked on every change to a session:** the rows that were loaded agree with each other, which the proofs rely on. If they don't, the call gets 500.
 
@@ -97,6 +97,6 @@ The proofs stop at SQL and HTTP. They don't know what a statement does, or what 
 - A bucket's reserved units equal what all sessions hold in it, and its consumed units equal what they were charged to it. A trigger keeps that second total in the table `bucket_charge`, and the check trusts that nothing else writes there.
 - A session's charges and overrun add up to its `used`, and a closed session holds nothing. Its `extra` in a bucket is within what it was charged there.
 
-**Only tested:** that the lock keeps other changes out and the cap is read under it, the statements that find the cap and the time, loading, saving and retiring (which includes that a refusal saves nothing), that older purchases get lower ids, retries under an idempotency key, when a timeout fires, the balance, searches and replies, logins and keys, who may call what, and that a gateway can't tell another's usage or state from its replies. Gateways can infer a subscriber's unreserved balance from their grants, and how many sessions there are from the ids.
+**Only tested:** that the lock keeps other changes out and the cap is read under it, the statements that find the cap and the time, loading, saving and retiring (which includes that a refusal saves nothing), that older purchases get lower ids, retries under an idempotency key (which includes that a gateway's keys share them, and that a repeat grants nothing to a closed session), when a timeout fires, the balance, searches and replies, logins and keys, who may call what, and that a gateway can't tell another's usage or state from its replies. Gateways can infer a subscriber's unreserved balance from their grants, and how many sessions there are from the ids.
 
-The tests include races, calls that wait on the lock while a bucket expires, injected faults, a clock that's set back, a repeat of each signed-in write, a model that follows each unit of two subscribers through two gateways, and two real servers on one database.
+The tests include races, calls that wait on the lock while a bucket expires, injected faults, a clock that's set back, a repeat of each signed-in write, an upgrade from older rows, a model that follows each unit of two subscribers through two gateways, and two real servers on one database.
