@@ -233,6 +233,19 @@ pub fn Quota.consume(edit self, used: Units) -> Units {
     invariant left <= used and @reserved() == (old self).reserved() - (used - left)
     invariant @consumed() == (old self).consumed() + (used - left)
     invariant every now: Moment { @available(now) == (old self).available(now) }
+    invariant moved_together(old self, self)
+    invariant every id: Int {
+      (before, after) = ((old self).reservation(id), @reservation(id))
+      after.reserved + used_of_grants(after) == before.reserved + used_of_grants(before)
+    }
+
+    invariant every id, bucket in @buckets {
+      if @reservation(id).reserved < (old self).reservation(id).reserved {
+        every other_id, other in @buckets {
+          if goes_before(other_id, other, id, bucket) { @reservation(other_id).reserved == 0 }
+        }
+      }
+    }
 
     id = soonest(@buckets, (each, _) => @reservation(each).reserved > 0) else break
     edit reservation = @reservations[id]
