@@ -8,6 +8,8 @@ import server/http
 import server/jobs_sql
 import server/members
 import server/members_sql
+import server/row
+import server/row_ids
 import server/tables
 import server/verbs
 import ./quota { PositiveUnits }
@@ -94,6 +96,14 @@ Sessions is tables.Shared { name = "data_session" }
 pub type Reservations {}
 Reservations is tables.Shared { name = "reservation" }
 
+pub type History {}
+History is tables.Shared { name = "history" }
+
+pub History is row_ids.Table {
+  Key = Int
+  fn column() -> row_ids.Column { History.whole().ids_in("id") }
+}
+
 pub fn plans(_: Support) -> sql.Rows<Plans> { Plans.rows().read_only() }
 pub fn plans_to_edit(_: Billing) -> Table<Plans> { Plans.rows() }
 
@@ -108,6 +118,14 @@ pub fn gateways_to_edit(_: Admin) -> Table<Gateways> { Gateways.rows() }
 
 pub fn sessions(_: Support) -> sql.Rows<Sessions> { Sessions.rows().read_only() }
 pub fn reservations(_: Support) -> sql.Rows<Reservations> { Reservations.rows().read_only() }
+
+pub fn history(_: Support) -> sql.Rows<History> { History.rows().read_only() }
+pub fn history_to_add_to(_: Billing) -> Table<History> { History.rows() }
+
+pub fn name_of(edit tx: Tx, billing: Billing) -> Text {
+  names = members_sql.member_names()
+  row.required(tx.one<Text>("select name from {names} member where id = {billing.staff.id}"))
+}
 
 pub fn own_sessions(gateway: Gateway) -> Table<Sessions> {
   Sessions.rows().restrict_to("gateway_id = {gateway.id}")

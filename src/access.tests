@@ -15,7 +15,11 @@ fn callers_of(route: Str) -> List<Who> {
       | "POST /sessions/:id/reports" | "POST /sessions/:id/end" => [:gateway]
     "POST /logout" | "POST /password" | "GET /plans" | "GET /gateways" | "GET /sessions"
       | "GET /sessions/:id" | "GET /subscribers/:id" | "GET /subscribers/:id/buckets"
-      | "GET /subscribers/:id/balance" => [:support, :billing, :admin]
+      | "GET /subscribers/:id/balance" | "GET /subscribers/:id/history" => [
+        :support,
+        :billing,
+        :admin,
+      ]
     "PUT /plans/:name" | "PUT /subscribers/:id" | "POST /subscribers/:id/buckets" => [
       :billing,
       :admin,
@@ -38,7 +42,7 @@ test "each route lets in just the callers that it's for" {
       root,
     ]
 
-    expect served_routes().size >= 26
+    expect served_routes().size >= 27
 
     // Logging out has to come last.
     for (method, pattern) in served_routes().sorted_by(route => route.1 == "/logout") {

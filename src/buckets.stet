@@ -1,5 +1,4 @@
 // The routes that load and show a subscriber's prepaid balance.
-import error
 import json { Json }
 import sql { Row }
 import server/db { Page, Tx }
@@ -10,17 +9,13 @@ import server/verbs { Verbs }
 import ./access { Billing, Support }
 import ./ledger
 import ./quota { PositiveUnits }
-import ./subscribers { SubscriberId }
+import ./subscribers { SubscriberId, check_exists }
 
 pub fn add_routes(edit router: http.Router<Text>) {
-  // Without a key, a retry would credit the purchase twice.
+  // Without a key, a retry would load the purchase twice.
   router.change("POST /subscribers/:id/buckets", load_bucket, key: :required)
   router.query("GET /subscribers/:id/buckets", list_buckets)
   router.query("GET /subscribers/:id/balance", show_balance)
-}
-
-fn check_exists(edit tx: Tx, rows: sql.Rows<access.Subscribers>, id: SubscriberId) {
-  _ = error.found(tx.one<Text>("select id from {rows} where id = {id}"))
 }
 
 data Purchase is Json { size: PositiveUnits, expires_at: Moment }

@@ -8,7 +8,7 @@ import ./subscribers { ann, subscribe }
 with scenarios
 
 // A scene begins on 2027-03-01, just after 09:00.
-const april: Str = "2027-04-01T00:00:00Z"
+pub const april: Str = "2027-04-01T00:00:00Z"
 
 pub fn try_loading(staff: TestClient, id: Str, size: Int, expires_at: Str, key: Str) -> Reply {
   body = json.object().put("size", size).put("expires_at", expires_at).finish()

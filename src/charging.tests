@@ -42,6 +42,7 @@ pub fn all_charging_rows() -> List<List<Text?>> {
   test_db.rows("select * from bucket order by id")
     + test_db.rows("select * from data_session order by id")
     + test_db.rows("select * from reservation order by session_id, bucket_id")
+    + test_db.rows("select * from history order by id")
 }
 
 // One field of each of ann's buckets, in the order that they were loaded.

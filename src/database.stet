@@ -158,5 +158,32 @@ pub Migrations is db.Schema {
         where exists (select from data_session)
         """,
     ),
+    // The buckets that are already there were all purchases. An older build would leave its own
+    // out.
+    db.step(
+      "create_history",
+      """
+        create table history (
+          id bigserial primary key,
+          subscriber_id text not null references subscriber,
+          kind text not null check (kind in ('purchase', 'credit', 'withdrawal')),
+          at timestamptz not null,
+          by text,
+          units bigint not null check (units >= 0),
+          bucket_id bigint check (bucket_id is not null or kind = 'credit'),
+          foreign key (subscriber_id, bucket_id) references bucket (subscriber_id, id));
+        insert into history (subscriber_id, kind, at, units, bucket_id)
+          select subscriber_id, 'purchase', loaded_at, size, id from bucket order by loaded_at, id;
+        create index history_by_subscriber on history (subscriber_id, id);
+        create unique index history_once_for_bucket on history (bucket_id, (kind = 'withdrawal'))
+        """,
+    ).block_rollback(),
+    db_rules.on_insert(
+      "new_bucket_is_in_history",
+      "bucket",
+      "exists (select from history where bucket_id = new.id and kind <> 'withdrawal')",
+    ),
+    db_rules.on_update("history_is_not_changed", "history", "false"),
+    db_rules.on_delete("history_is_not_erased", "history", "false"),
   ]
 }

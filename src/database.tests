@@ -27,6 +27,10 @@ type BadWrite =
   | count_extra_uncharged
   | erase_charge
   | close_while_holding
+  | load_without_entry
+  | enter_purchase_twice
+  | change_entry
+  | erase_entry
 
 // There's one bucket. Session 1 holds 40 of its units, and session 2 used 10 and has ended.
 fn send(bad: BadWrite, edit tx: db.Tx) {
@@ -49,6 +53,16 @@ fn send(bad: BadWrite, edit tx: db.Tx) {
     :close_while_holding => tx.execute(
       "update data_session set state = 'ended', times_out_at = null, closed_at = now() where id = 1"
     )
+    :load_without_entry => tx.execute("""
+      insert into bucket (subscriber_id, size, reserved, consumed, expires_at)
+      values ({ann}, 5, 0, 0, '2028-01-01')
+      """)
+    :enter_purchase_twice => tx.execute("""
+      insert into history (subscriber_id, kind, at, units, bucket_id)
+      values ({ann}, 'purchase', now(), 110, 1)
+      """)
+    :change_entry => tx.execute("update history set by = 'sue'")
+    :erase_entry => tx.execute("delete from history")
   }
 }
 

@@ -7,6 +7,7 @@ import server/db { Tx }
 import server/db_group
 import server/row
 import ./access { Billing, Gateway }
+import ./history { NewEntry }
 import ./meter { Meter, Refusal, Session }
 import ./quota { Bucket, PositiveUnits, Reservation, moved_together }
 
@@ -64,6 +65,15 @@ pub fn add_bucket(
   }
 
   claim before retire(_, _, ids) { last add_purchase returned spent and ids == spent }
+  claim if succeeds { history.add.calls.size == 1 }
+  claim before history.add(_, _, whose, entry) {
+    whose == subscriber
+      and entry.kind is :purchase
+      and entry.units == size
+      and last add_purchase(_, made, _, _, time) returned _
+      and entry.bucket_id == some(made)
+      and entry.at == time
+  }
 
   lock_subscriber(edit tx, subscriber)
   now = current_time(edit tx)
@@ -74,7 +84,10 @@ pub fn add_bucket(
     add_purchase(edit buckets, id, size, expires_at, now)
   })
 
+  tx.must_change("update {access.buckets_to_edit(billing)} set loaded_at = {now} where id = {id}")
   retire(edit tx, billing, spent)
+  entry = NewEntry { kind: :purchase, at: now, units: size, bucket_id: id }
+  _ = history.add(edit tx, billing, subscriber, entry)
   id
 }
 

@@ -15,6 +15,7 @@ import ./charging
 import ./database
 import ./disputes
 import ./gateways
+import ./history
 import ./ledger
 import ./retries
 import ./staff
@@ -42,6 +43,7 @@ fn add_routes(edit router: http.Router<Text>) {
   gateways.add_routes(edit router)
   charging.add_routes(edit router)
   disputes.add_routes(edit router)
+  history.add_routes(edit router)
   router.background(timeouts.run)
   router.health("/healthz", () => true)
 }

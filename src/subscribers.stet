@@ -19,6 +19,10 @@ pub fn add_routes(edit router: http.Router<Text>) {
 // An MSISDN or an IMSI, in digits alone, so that each has one spelling.
 pub type SubscriberId = Text where 1 <= it.size <= 15 and it.bytes.all(byte => byte.is_digit())
 
+pub fn check_exists(edit tx: Tx, rows: sql.Rows<access.Subscribers>, id: SubscriberId) {
+  _ = error.found(tx.one<Text>("select id from {rows} where id = {id}"))
+}
+
 type PlanName = Text
   where 1 <= it.size <= 64 and it.bytes.all(byte => byte is 'a'..='z' | '0'..='9' | '-')
 

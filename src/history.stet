@@ -1,0 +1,51 @@
+// Who loaded, credited or withdrew a subscriber's units, and when.
+import json { Json }
+import sql { Row }
+import server/db { Page, Tx }
+import server/http
+import server/owned
+import server/row
+import server/row_ids { Id }
+import server/verbs { Verbs }
+import ./access { Billing, Support }
+import ./subscribers { SubscriberId }
+
+pub fn add_routes(edit router: http.Router<Text>) {
+  router.query("GET /subscribers/:id/history", list_entries)
+}
+
+pub type Kind = purchase
+pub Kind is Json, Row
+
+pub data Entry {
+  id: Id<access.History>,
+  kind: Kind,
+  at: Moment,
+  by: Text?,  // A purchase from before there was a history has none.
+  units: Int,
+  bucket_id: Int?,
+}
+
+pub Entry is Json, Row
+
+pub data NewEntry { kind: Kind, at: Moment, units: Int, bucket_id: Int? }
+
+// Call this under the subscriber's lock, so that the ids follow the order of the changes.
+pub fn add(edit tx: Tx, billing: Billing, subscriber: Str, new: NewEntry) -> Entry {
+  row.required(tx.execute_one<Entry>("""
+    insert into {access.history_to_add_to(billing)} (subscriber_id, kind, at, by, units, bucket_id)
+    values ({subscriber}, {new.kind}, {new.at}, {access.name_of(edit tx, billing)}, {new.units},
+      {new.bucket_id})
+    returning *
+    """))
+}
+
+fn list_entries(
+  staff: Support,
+  edit tx: Tx,
+  id: SubscriberId,
+  paging: owned.Wanted<100>,
+) -> Page<Entry> {
+  subscribers.check_exists(edit tx, access.subscribers(staff), id)
+  tx.page<Entry>(access.history(staff).where("subscriber_id = {id}"), "id desc", paging.page())
+}
