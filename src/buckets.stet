@@ -18,12 +18,18 @@ pub fn add_routes(edit router: http.Router<Text>) {
   router.query("GET /subscribers/:id/balance", show_balance)
 }
 
-data Purchase is Json { size: PositiveUnits, expires_at: Moment }
+// Names the payment, so that it can't be entered twice.
+type Reference = Text
+  where 1 <= it.size <= 64
+    and it.bytes.all(byte => byte is 'a'..='z' | 'A'..='Z' | '0'..='9' | '-' | '_')
+
+data Purchase is Json { size: PositiveUnits, expires_at: Moment, reference: Reference? }
 data Loaded is Json { id: Int }
 
 fn load_bucket(billing: Billing, edit tx: Tx, id: SubscriberId, new: Purchase) -> Created<Loaded> {
   check_exists(edit tx, access.subscribers_to_edit(billing).read_only(), id)
-  Created(Loaded { id: ledger.add_bucket(edit tx, billing, id, new.size, new.expires_at) })
+  bucket_id = ledger.add_bucket(edit tx, billing, id, new.size, new.expires_at, new.reference)
+  Created(Loaded { id: bucket_id })
 }
 
 data BucketView is Json, Row {
@@ -33,6 +39,7 @@ data BucketView is Json, Row {
   consumed: Int,
   loaded_at: Moment,
   expires_at: Moment,
+  reference: Text?,
 }
 
 // Every purchase, oldest first, even those that have expired.

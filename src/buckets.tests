@@ -1,6 +1,7 @@
+import tasks
 import server/scenarios { Reply, TestClient, day, move_clock }
 import server/test_db
-import ./charging { open, send_end, send_report, set_up }
+import ./charging { all_charging_rows, is_refused, open, send_end, send_report, set_up }
 import ./main { with_server }
 import ./staff { hire, logged_in }
 import ./subscribers { ann, subscribe }
@@ -90,5 +91,74 @@ test "a purchase retires just that subscriber's spent buckets, and the rest can 
     expect balance(root, ann) == (0, 15, 96)
     expect [open(gateway, "b", 50), open(gateway, "c", 50)].map(reply => reply.int_at("granted"))
       == [50, 46]
+  })
+}
+
+// Loads 100 units.
+pub fn try_paying(staff: TestClient, id: Str, reference: Str, key: Str) -> Reply {
+  body = json.object().put("size", 100).put("expires_at", april).put("reference", reference)
+  staff.with_header("idempotency-key", key).post("/subscribers/{id}/buckets", body.finish())
+}
+
+test "a reference is refused for any subscriber once it's loaded, but a retry gets its reply" {
+  with_server(() => {
+    root = logged_in("root")
+    bill = hire(root, "bill", :billing)
+    for id in [ann, "2"] { subscribe(root, id, 50) }
+    first = try_paying(root, ann, "pay-1", "a")
+    expect root.get("/subscribers/{ann}/buckets").text_at("items.0.reference") == "pay-1"
+    expect root.get("/subscribers/{ann}/history").text_at("items.0.reference") == "pay-1"
+
+    before = all_charging_rows()
+    for id in [ann, "2"] {
+      expect is_refused(try_paying(bill, id, "pay-1", "a"), "duplicate_reference")
+    }
+
+    again = try_paying(root, ann, "pay-1", "a")
+    expect (again.status(), again.body) == (201, first.body)
+    expect all_charging_rows() == before
+    expect try_paying(bill, "2", "PAY-1", "a").status() == 201
+  })
+}
+
+test "a reference stays taken after its bucket has expired and been retired" {
+  with_server(() => {
+    subscribe(logged_in("root"), ann, 50)
+    body = `{"size":1,"expires_at":"2027-03-02T00:00:00Z","reference":"pay-1"}`
+    client = logged_in("root").with_header("idempotency-key", "a")
+    expect client.post("/subscribers/{ann}/buckets", body).status() == 201
+    move_clock(day * 2)
+
+    root = logged_in("root")
+    load(root, ann, 5)
+    expect is_refused(try_paying(root, ann, "pay-1", "a"), "duplicate_reference")
+  })
+}
+
+test "a reference is 1 to 64 letters, digits, hyphens and underscores" {
+  with_server(() => {
+    root = logged_in("root")
+    subscribe(root, ann, 50)
+    bad: List<Text> = ["", "a b", "a.b", "é", "a\n", "a".repeat(65)]
+    expect bad.all(reference => try_paying(root, ann, reference, "a").status() == 400)
+    for reference in ["0", "aZ-_".repeat(16)] {
+      expect try_paying(root, ann, reference, reference).status() == 201
+    }
+  })
+}
+
+test "of ten purchases with one reference that are sent at once, exactly one is accepted" {
+  set_time_limit(5m)
+  with_server(() => {
+    root = logged_in("root")
+    for id in 0..10 { subscribe(root, "{id}", 50) }
+    simulate(only: [], () => {
+      replies = tasks.map_index(10, id => try_paying(root, "{id}", "pay-2", "{id}"))
+      expect replies.count(reply => reply.status() == 201) == 1
+      expect replies.count(reply => is_refused(reply, "duplicate_reference")) == 9
+    })
+
+    expect test_db.rows("select id from bucket").size == 1
+    expect test_db.rows("select id from history").size == 1
   })
 }

@@ -185,5 +185,13 @@ pub Migrations is db.Schema {
     ),
     db_rules.on_update("history_is_not_changed", "history", "false"),
     db_rules.on_delete("history_is_not_erased", "history", "false"),
+    db.step(
+      "add_reference",
+      """
+        alter table bucket add column reference text;
+        alter table history add column reference text check (reference is null or kind = 'purchase');
+        create unique index bucket_by_reference on bucket (reference) where reference is not null
+        """,
+    ),
   ]
 }

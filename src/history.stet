@@ -24,18 +24,20 @@ pub data Entry {
   by: Text?,  // A purchase from before there was a history has none.
   units: Int,
   bucket_id: Int?,
+  reference: Text?,
 }
 
 pub Entry is Json, Row
 
-pub data NewEntry { kind: Kind, at: Moment, units: Int, bucket_id: Int? }
+pub data NewEntry { kind: Kind, at: Moment, units: Int, bucket_id: Int?, reference: Text? = none }
 
 // Call this under the subscriber's lock, so that the ids follow the order of the changes.
 pub fn add(edit tx: Tx, billing: Billing, subscriber: Str, new: NewEntry) -> Entry {
   row.required(tx.execute_one<Entry>("""
-    insert into {access.history_to_add_to(billing)} (subscriber_id, kind, at, by, units, bucket_id)
+    insert into {access.history_to_add_to(billing)}
+      (subscriber_id, kind, at, by, units, bucket_id, reference)
     values ({subscriber}, {new.kind}, {new.at}, {access.name_of(edit tx, billing)}, {new.units},
-      {new.bucket_id})
+      {new.bucket_id}, {new.reference})
     returning *
     """))
 }

@@ -56,6 +56,7 @@ pub fn add_bucket(
   subscriber: Str,
   size: PositiveUnits,
   expires_at: Moment,
+  reference: Text?,
 ) -> Int {
   claim before add_purchase(_, _, units, expiry, time) {
     units == size
@@ -84,11 +85,21 @@ pub fn add_bucket(
     add_purchase(edit buckets, id, size, expires_at, now)
   })
 
-  tx.must_change("update {access.buckets_to_edit(billing)} set loaded_at = {now} where id = {id}")
+  label_purchase(edit tx, billing, id, now, reference)
   retire(edit tx, billing, spent)
-  entry = NewEntry { kind: :purchase, at: now, units: size, bucket_id: id }
+  entry = NewEntry { kind: :purchase, at: now, units: size, bucket_id: id, reference }
   _ = history.add(edit tx, billing, subscriber, entry)
   id
+}
+
+// A subscriber's lock doesn't keep out a purchase for another, so an index refuses the duplicate.
+fn label_purchase(edit tx: Tx, billing: Billing, id: Int, now: Moment, reference: Text?) {
+  buckets = access.buckets_to_edit(billing)
+  tx.savepoint(same => same.must_change("""
+    update {buckets} set loaded_at = {now}, reference = {reference} where id = {id}
+    """)) catch error.Error { cause: :duplicate("bucket_by_reference"), .. } {
+    fail error.conflict("That payment has already been loaded.", code: "duplicate_reference")
+  }
 }
 
 // Adds a bucket to the subscriber's others, and returns the ids of those that can be retired.
