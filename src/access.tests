@@ -20,10 +20,8 @@ fn callers_of(route: Str) -> List<Who> {
         :billing,
         :admin,
       ]
-    "PUT /plans/:name" | "PUT /subscribers/:id" | "POST /subscribers/:id/buckets" => [
-      :billing,
-      :admin,
-    ]
+    "PUT /plans/:name" | "PUT /subscribers/:id" | "POST /subscribers/:id/buckets"
+      | "POST /subscribers/:id/buckets/:bucket_id/withdrawal" => [:billing, :admin]
     "GET /staff" | "POST /staff" | "POST /staff/:id/disable" | "POST /gateways"
       | "GET /gateways/:id/keys" | "POST /gateways/:id/keys"
       | "DELETE /gateways/:id/keys/:key_id" => [:admin]
@@ -42,11 +40,15 @@ test "each route lets in just the callers that it's for" {
       root,
     ]
 
-    expect served_routes().size >= 27
+    expect served_routes().size >= 28
 
     // Logging out has to come last.
     for (method, pattern) in served_routes().sorted_by(route => route.1 == "/logout") {
-      path = pattern.replace(":key_id", "1").replace(":id", "1").replace(":name", "gold")
+      path = pattern
+        .replace(":bucket_id", "1")
+        .replace(":key_id", "1")
+        .replace(":id", "1")
+        .replace(":name", "gold")
       for who in Who.all {
         client = clients[Int(who)].with_header("idempotency-key", "{method}{path}")
         status = client.call(method, path, if method == "GET" { "" } else { `{}` }).status()

@@ -1,4 +1,4 @@
-// The routes that load and show a subscriber's prepaid balance.
+// The routes that load, withdraw and show a subscriber's prepaid balance.
 import json { Json }
 import sql { Row }
 import server/db { Page, Tx }
@@ -7,6 +7,7 @@ import server/owned
 import server/row
 import server/verbs { Verbs }
 import ./access { Billing, Support }
+import ./history { Entry, Reason }
 import ./ledger
 import ./quota { PositiveUnits }
 import ./subscribers { SubscriberId, check_exists }
@@ -14,6 +15,7 @@ import ./subscribers { SubscriberId, check_exists }
 pub fn add_routes(edit router: http.Router<Text>) {
   // Without a key, a retry would load the purchase twice.
   router.change("POST /subscribers/:id/buckets", load_bucket, key: :required)
+  router.change("POST /subscribers/:id/buckets/:bucket_id/withdrawal", withdraw, key: :required)
   router.query("GET /subscribers/:id/buckets", list_buckets)
   router.query("GET /subscribers/:id/balance", show_balance)
 }
@@ -32,6 +34,18 @@ fn load_bucket(billing: Billing, edit tx: Tx, id: SubscriberId, new: Purchase) -
   Created(Loaded { id: bucket_id })
 }
 
+data Withdrawal is Json { reason: Reason }
+
+fn withdraw(
+  billing: Billing,
+  edit tx: Tx,
+  id: SubscriberId,
+  bucket_id: Int,
+  withdrawal: Withdrawal,
+) -> Created<Entry> {
+  Created(ledger.withdraw(edit tx, billing, id, bucket_id, withdrawal.reason))
+}
+
 data BucketView is Json, Row {
   id: Int,
   size: Int,
@@ -39,10 +53,11 @@ data BucketView is Json, Row {
   consumed: Int,
   loaded_at: Moment,
   expires_at: Moment,
+  withdrawn_at: Moment?,
   reference: Text?,
 }
 
-// Every purchase, oldest first, even those that have expired.
+// Every bucket, oldest first, even those that have expired or been withdrawn.
 fn list_buckets(
   staff: Support,
   edit tx: Tx,
@@ -63,6 +78,7 @@ fn show_balance(staff: Support, edit tx: Tx, id: SubscriberId) -> Balance {
       coalesce(sum(reserved), 0)::bigint as reserved,
       coalesce(sum(consumed), 0)::bigint as consumed,
       coalesce(sum(size - reserved - consumed), 0)::bigint as available
-    from {access.buckets(staff)} where subscriber_id = {id} and expires_at > now()
+    from {access.buckets(staff)}
+    where subscriber_id = {id} and expires_at > now() and withdrawn_at is null
     """))
 }

@@ -1,7 +1,11 @@
 import tasks
 import server/scenarios { Reply, TestClient, day, move_clock }
 import server/test_db
-import ./charging { all_charging_rows, is_refused, open, send_end, send_report, set_up }
+import ./charging {
+  all_charging_rows, ask_for_more, in_each_bucket, is_refused, open, send_end, send_report, set_up,
+  set_up_large_cap,
+}
+import ./history { history_of_ann }
 import ./main { with_server }
 import ./staff { hire, logged_in }
 import ./subscribers { ann, subscribe }
@@ -160,5 +164,105 @@ test "of ten purchases with one reference that are sent at once, exactly one is 
 
     expect test_db.rows("select id from bucket").size == 1
     expect test_db.rows("select id from history").size == 1
+  })
+}
+
+pub fn try_withdrawing(
+  staff: TestClient,
+  bucket: Int,
+  key: Str,
+  subscriber: Str = ann,
+  reason: Str = "loaded by mistake",
+) -> Reply {
+  path = "/subscribers/{subscriber}/buckets/{bucket}/withdrawal"
+  staff.with_header("idempotency-key", key).post(path, json.object().put("reason", reason).finish())
+}
+
+test "a withdrawn bucket counts as having expired then, even for a session that holds its units" {
+  with_server(() => {
+    (root, gateway) = set_up_large_cap()
+    load(root, ann, 100, "2027-03-05T00:00:00Z")
+    load(root, ann, 1_000)
+    id = open(gateway, "a", 150).int_at("id")
+
+    entry = try_withdrawing(root, 2, "w")
+    expect entry.status() == 201 and entry.int_at("units") == 950 and entry.int_at("bucket_id") == 2
+    expect entry.text_at("reason") == "loaded by mistake"
+    expect entry.body == root.get("/subscribers/{ann}/history").json_at("items.0")
+    expect root.get("/subscribers/{ann}/balance").int_at("purchased") == 100
+    expect balance(root, ann) == (100, 0, 0)
+
+    listed = root.get("/subscribers/{ann}/buckets")
+    expect listed.text_at("items.1.expires_at") == "2027-04-01T00:00:00.000Z"
+    expect listed.text_at("items.1.withdrawn_at") == entry.text_at("at")
+    expect not listed.json_at("items.0").contains("withdrawn_at")
+
+    move_clock(each(0s, -1m))  // Setting the clock back doesn't undo it.
+    expect is_refused(ask_for_more(gateway, id, "b", 1), "report_due")
+    expect send_report(gateway, id, 70).int_at("reserved") == 80
+    expect in_each_bucket(root, "consumed") == [20, 50]
+    expect open(gateway, "c", 1).status() == 402
+    expect send_end(gateway, id, 200).int_at("overrun") == 50
+
+    expect is_refused(try_withdrawing(root, 2, "again"), "bucket_closed")
+    expect history_of_ann(root)
+      == ["withdrawal of 950 by root", "purchase of 1000 by root", "purchase of 100 by root"]
+  })
+}
+
+test "a used-up bucket can be withdrawn, but not an expired one or another subscriber's" {
+  with_server(() => {
+    (root, gateway) = set_up()
+    subscribe(root, "2", 50)
+    load(root, ann, 10, "2027-03-01T09:02:00Z")
+    move_clock(3m)
+    load(root, ann, 20)
+    _ = send_end(gateway, open(gateway, "a", 20).int_at("id"), 20)
+    load(root, ann, 30)  // This retires the others.
+
+    before = all_charging_rows()
+    expect is_refused(try_withdrawing(root, 1, "w"), "bucket_closed")
+    for bucket in 1..=4 {
+      for other in ["2", "3"] {
+        expect try_withdrawing(root, bucket, "w", other).status() == 404
+      }
+    }
+
+    expect try_withdrawing(root, 4, "w").status() == 404
+    expect all_charging_rows() == before
+
+    expect try_withdrawing(root, 2, "w").int_at("units") == 0
+    expect test_db.rows("select size from bucket where not is_retired") == [[some("30")]]
+    expect is_refused(try_withdrawing(root, 2, "again"), "bucket_closed")
+    expect balance(root, ann) == (0, 0, 30)
+  })
+}
+
+test "a withdrawal needs a key, and a reason of up to 500 characters that isn't blank" {
+  with_server(() => {
+    root = logged_in("root")
+    subscribe(root, ann, 50)
+    load(root, ann, 100)
+    expect try_withdrawing(root, 1, "").text_at("code") == "key_required"
+    bad: List<Text> = ["", "   ", "\t\n\u{3000}", "a\u{0}", "é".repeat(501)]
+    for reason in bad {
+      expect try_withdrawing(root, 1, "w", reason: reason).status() == 400
+    }
+
+    longest = " " + "😀".repeat(499)
+    expect try_withdrawing(root, 1, "w", reason: longest).text_at("reason") == longest
+  })
+}
+
+test "withdrawing a bucket frees its reference for one more purchase" {
+  with_server(() => {
+    root = logged_in("root")
+    for id in [ann, "2"] { subscribe(root, id, 50) }
+    bucket = try_paying(root, ann, "pay-1", "a").int_at("id")
+    expect try_withdrawing(root, bucket, "w").status() == 201
+    expect try_paying(root, "2", "pay-1", "b").status() == 201
+    expect is_refused(try_paying(root, ann, "pay-1", "c"), "duplicate_reference")
+    expect root.get("/subscribers/{ann}/buckets").text_at("items.0.reference") == "pay-1"
+    expect root.get("/subscribers/{ann}/history").text_at("items.1.reference") == "pay-1"
   })
 }

@@ -193,5 +193,26 @@ pub Migrations is db.Schema {
         create unique index bucket_by_reference on bucket (reference) where reference is not null
         """,
     ),
+    // Withdrawing a bucket frees its reference. An older build would go on granting from it.
+    db.step(
+      "add_withdrawal",
+      """
+        alter table bucket add column withdrawn_at timestamptz;
+        alter table history add column reason text check ((reason is null) = (kind = 'purchase'));
+        drop index bucket_by_reference;
+        create unique index bucket_by_reference on bucket (reference)
+        where reference is not null and withdrawn_at is null
+        """,
+    ).block_rollback(),
+    // What sessions still hold in it can be consumed or refunded, and that's all.
+    db_rules.on_update(
+      "withdrawn_bucket_gives_nothing",
+      "bucket",
+      """
+        old.withdrawn_at is null or (new.withdrawn_at = old.withdrawn_at
+          and new.consumed >= old.consumed
+          and new.reserved + new.consumed <= old.reserved + old.consumed)
+        """,
+    ),
   ]
 }

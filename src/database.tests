@@ -4,7 +4,7 @@ import sql
 import server/db
 import server/scenarios
 import server/test_db
-import ./buckets { balance, load }
+import ./buckets { balance, load, try_withdrawing }
 import ./charging { all_charging_rows, open, send_end, send_report, set_up }
 import ./gateways { connect_gateway }
 import ./main { with_first_release, with_server }
@@ -93,6 +93,23 @@ test "the database itself refuses units that don't add up" {
     }
 
     expect balance(root, ann) == (40, 70, 0)
+  })
+}
+
+test "the database itself refuses to take more from a withdrawn bucket, or to reopen it" {
+  with_server(() => {
+    (root, gateway) = set_up()
+    load(root, ann, 110)
+    _ = open(gateway, "a", 40)
+    _ = try_withdrawing(root, 1, "w")
+    with db.Pool = db.new_pool(), db.Db = test_db.of_scene() {
+      expect db.transaction(
+        tx => charge(edit tx, bucket: 5, reservation: 5, reported: 5)
+      ) fails error.Error { .. }
+      expect db.transaction(
+        tx => tx.execute("update bucket set withdrawn_at = null")
+      ) fails error.Error { .. }
+    }
   })
 }
 

@@ -14,8 +14,10 @@ pub fn add_routes(edit router: http.Router<Text>) {
   router.query("GET /subscribers/:id/history", list_entries)
 }
 
-pub type Kind = purchase
+pub type Kind = purchase | withdrawal
 pub Kind is Json, Row
+
+pub type Reason = Text where it.char_count() <= 500 and not it.is_blank()
 
 pub data Entry {
   id: Id<access.History>,
@@ -25,19 +27,27 @@ pub data Entry {
   units: Int,
   bucket_id: Int?,
   reference: Text?,
+  reason: Text?,
 }
 
 pub Entry is Json, Row
 
-pub data NewEntry { kind: Kind, at: Moment, units: Int, bucket_id: Int?, reference: Text? = none }
+pub data NewEntry {
+  kind: Kind,
+  at: Moment,
+  units: Int,
+  bucket_id: Int?,
+  reference: Text? = none,
+  reason: Text? = none,
+}
 
 // Call this under the subscriber's lock, so that the ids follow the order of the changes.
 pub fn add(edit tx: Tx, billing: Billing, subscriber: Str, new: NewEntry) -> Entry {
   row.required(tx.execute_one<Entry>("""
     insert into {access.history_to_add_to(billing)}
-      (subscriber_id, kind, at, by, units, bucket_id, reference)
+      (subscriber_id, kind, at, by, units, bucket_id, reference, reason)
     values ({subscriber}, {new.kind}, {new.at}, {access.name_of(edit tx, billing)}, {new.units},
-      {new.bucket_id}, {new.reference})
+      {new.bucket_id}, {new.reference}, {new.reason})
     returning *
     """))
 }

@@ -7,9 +7,9 @@ import server/db { Tx }
 import server/db_group
 import server/row
 import ./access { Billing, Gateway }
-import ./history { NewEntry }
+import ./history { Entry, NewEntry, Reason }
 import ./meter { Meter, Refusal, Session }
-import ./quota { Bucket, PositiveUnits, Reservation, moved_together }
+import ./quota { Bucket, PositiveUnits, Reservation, is_unexpired, moved_together, unreserved }
 
 // Every change loads all of the subscriber's live buckets.
 pub const max_live_buckets = 1_000
@@ -116,7 +116,8 @@ fn add_purchase(
       or (old buckets).values().count(bucket => is_live(bucket, now)) >= 1_000)
 
   claim if succeeds {
-    buckets.get(id) == some(Bucket { size, expires_at, reserved: 0, consumed: 0 })
+    buckets.get(id)
+      == some(Bucket { size, expires_at, reserved: 0, consumed: 0, withdrawn_at: none })
   }
 
   claim every other: Int {
@@ -134,7 +135,7 @@ fn add_purchase(
     if succeeds and result.has(each) {
       bucket = buckets[each]
       bucket.reserved == 0 and every later: Moment {
-        if now <= later < bucket.expires_at { bucket.size - bucket.consumed == 0 }
+        if now <= later and is_unexpired(bucket, later) { bucket.size - bucket.consumed == 0 }
       }
     }
   }
@@ -148,16 +149,89 @@ fn add_purchase(
   }
 
   maps.insert(edit buckets, id, Bucket { size, expires_at })
-  buckets.keys().filter(each => buckets[each].is_spent(now))
+  spent_ids(buckets, now)
+}
+
+// The buckets that can be retired.
+fn spent_ids(buckets: Map<Int, Bucket>, now: Moment) -> List<Int> {
+  claim every id: Int {
+    result.has(id) == (buckets.has(id) and not is_live(buckets[id], now))
+  }
+
+  buckets.keys().filter(id => buckets[id].is_spent(now))
 }
 
 // In NOTES.md's words, it isn't used up, and hasn't expired with nothing reserved in it.
 spec fn is_live(bucket: Bucket, now: Moment) -> Bool {
-  bucket.reserved > 0 or (now < bucket.expires_at and bucket.consumed != bucket.size)
+  bucket.reserved > 0 or (is_unexpired(bucket, now) and bucket.consumed != bucket.size)
 }
 
 fn retire(edit tx: Tx, billing: Billing, ids: List<Int>) {
   tx.execute("update {access.buckets_to_edit(billing)} set is_retired = true where id = any({ids})")
+}
+
+// Ends a bucket early.
+pub fn withdraw(edit tx: Tx, billing: Billing, subscriber: Str, id: Int, reason: Reason) -> Entry {
+  claim before withdraw_bucket(_, chosen, time) {
+    chosen == id and lock_subscriber(id: subscriber) returned _ and last current_time returned time
+  }
+
+  claim before retire(_, _, ids) { last spent_ids returned spent and ids == spent }
+  claim if succeeds { history.add.calls.size == 1 }
+  claim before history.add(_, _, whose, entry) {
+    whose == subscriber
+      and entry.kind is :withdrawal
+      and last withdraw_bucket(_, chosen, time) returned taken
+      and entry.units == taken
+      and entry.bucket_id == some(chosen)
+      and entry.at == time
+  }
+
+  lock_subscriber(edit tx, subscriber)
+  now = current_time(edit tx)
+
+  // One that's used up may have been retired.
+  tx.execute("""
+    update {access.buckets_to_edit(billing)} set is_retired = false
+    where subscriber_id = {subscriber} and id = {id} and is_retired
+    """)
+
+  key = buckets_key(subscriber)
+  empty = Map<Int, Bucket>()
+  (units, saved) = db_group.update(
+    edit tx,
+    key,
+    empty,
+    bucket_tables,
+    none_is_overdrawn,
+    buckets => withdraw_bucket(edit buckets, id, now),
+  )
+
+  retire(edit tx, billing, spent_ids(saved, now))
+  entry = NewEntry { kind: :withdrawal, at: now, units, bucket_id: id, reason }
+  history.add(edit tx, billing, subscriber, entry)
+}
+
+// Returns the units that this takes from the available balance.
+fn withdraw_bucket(edit buckets: Map<Int, Bucket>, id: Int, now: Moment) -> Int {
+  claim succeeds == ((old buckets).get(id) is some(was) and is_unexpired(was, now))
+  claim if succeeds {
+    buckets.get(id) == some(Bucket { ..(old buckets)[id], withdrawn_at: now })
+      and result == unreserved(old buckets, now) - unreserved(buckets, now)
+  }
+
+  claim every other: Int {
+    if fails or other != id { buckets.get(other) == (old buckets).get(other) }
+  }
+
+  edit bucket = buckets.get(id) else fail error.not_found()
+  if bucket.is_expired(now) {
+    fail error.conflict("That bucket has expired or been withdrawn.", code: "bucket_closed")
+  }
+
+  units = bucket.available(now)
+  bucket.withdrawn_at = now
+  units
 }
 
 // A session whose row and subscriber this transaction has locked. Every change takes the locks in
@@ -250,7 +324,7 @@ fn keep_rules<T: Owned>(
   claim if succeeds and meter.session.overrun > (old meter).session.overrun {
     meter.quota.reservations.values().sum(each => each.reserved) == 0
       and every _, bucket in meter.quota.buckets {
-        if now < bucket.expires_at { bucket.reserved + bucket.consumed == bucket.size }
+        if is_unexpired(bucket, now) { bucket.reserved + bucket.consumed == bucket.size }
       }
   }
 
@@ -264,12 +338,24 @@ fn keep_rules<T: Owned>(
 
   // No change reserves units that have expired.
   claim every id, bucket in (old meter).quota.buckets {
-    if succeeds and bucket.expires_at <= now { meter.quota.buckets[id].reserved <= bucket.reserved }
+    if succeeds and not is_unexpired(bucket, now) {
+      meter.quota.buckets[id].reserved <= bucket.reserved
+    }
   }
 
   // Nor does one leave the session holding any, so it can't put off its timeout and keep them.
   claim every id, bucket in meter.quota.buckets {
-    if succeeds and bucket.expires_at <= now { meter.quota.reservation(id).reserved == 0 }
+    if succeeds and not is_unexpired(bucket, now) { meter.quota.reservation(id).reserved == 0 }
+  }
+
+  // Whatever the clock says, a withdrawn bucket stays so, and gives only what the session held.
+  claim every id, bucket in (old meter).quota.buckets {
+    if succeeds and bucket.withdrawn_at is not none {
+      changed = meter.quota.buckets[id]
+      changed.withdrawn_at == bucket.withdrawn_at
+        and changed.reserved + changed.consumed <= bucket.reserved + bucket.consumed
+        and meter.quota.reservation(id).extra == (old meter).quota.reservation(id).extra
+    }
   }
 
   // A closed session accepts nothing.
@@ -283,7 +369,7 @@ fn keep_rules<T: Owned>(
 }
 
 spec fn unexpired(meter: Meter, now: Moment) -> [Bucket] {
-  meter.quota.buckets.values().filter(bucket => now < bucket.expires_at)
+  meter.quota.buckets.values().filter(bucket => is_unexpired(bucket, now))
 }
 
 pub fn explain(refusal: Refusal) -> error.Error {

@@ -3,7 +3,7 @@ import tasks
 import server/db
 import server/scenarios { Reply, becomes_true, move_clock, wait }
 import server/test_db
-import ./buckets { balance, load, try_loading }
+import ./buckets { balance, load, try_loading, try_withdrawing }
 import ./charging { ask_for_more, in_each_bucket, is_refused, open, send_end, send_report, set_up }
 import ./gateways { connect_gateway }
 import ./main { with_server }
@@ -85,6 +85,25 @@ test "a slice and a report that race their own repeats each count once" {
     })
 
     expect balance(root, ann) == (55, 15, 30)
+  })
+}
+
+test "two withdrawals race an opening, and each unit is either granted or withdrawn" {
+  set_time_limit(5m)
+  with_server(() => {
+    (root, gateway) = set_up()
+    load(root, ann, 100)
+    simulate(only: [], () => {
+      (first, second, opened) = tasks.all(
+        () => try_withdrawing(root, 1, "a"),
+        () => try_withdrawing(root, 1, "b"),
+        () => open(gateway, "a", 30),
+      )
+
+      (accepted, refused) = if first.status() == 201 { (first, second) } else { (second, first) }
+      expect is_refused(refused, "bucket_closed")
+      expect (opened.status(), accepted.int_at("units")) is (201, 70) | (402, 100)
+    })
   })
 }
 
@@ -185,6 +204,14 @@ test "a purchase is refused if it expires while it waits for the lock" {
     (root, _) = set_up()
     expect held_past_expiry(() => try_loading(root, ann, 100, soon, "a")).status() == 400
     expect in_each_bucket(root, "size") == []
+  })
+}
+
+test "a withdrawal is refused if the bucket expires while it waits for the lock" {
+  with_server(() => {
+    (root, _) = set_up()
+    load(root, ann, 100, soon)
+    expect is_refused(held_past_expiry(() => try_withdrawing(root, 1, "w")), "bucket_closed")
   })
 }
 

@@ -4,8 +4,8 @@ must only panic explicitly
 import json { Json }
 import sql { Row }
 import ./quota {
-  Bucket, PositiveUnits, Quota, Units, is_consumed_in_order, is_drained, is_refunded,
-  is_soonest_first, moved_together, only_adds, used_of_grants,
+  Bucket, PositiveUnits, Quota, Units, expiry, is_consumed_in_order, is_drained, is_refunded,
+  is_soonest_first, is_unexpired, moved_together, only_adds, unreserved, used_of_grants,
 }
 
 pub type State = open | ended | timed_out
@@ -34,17 +34,10 @@ pub fn Meter.is_sound(self) -> Bool {
     and (@session.state is :open or @quota.reservations.all((_, each) => each.reserved == 0))
 }
 
-// The unreserved balance, in the spec's words.
-spec fn balance(quota: Quota, now: Moment) -> Int {
-  quota.buckets.values().sum(bucket => {
-    if now < bucket.expires_at { bucket.size - bucket.reserved - bucket.consumed } else { 0 }
-  })
-}
-
 // The session holds units in a bucket that has expired.
 spec fn is_report_due(quota: Quota, now: Moment) -> Bool {
   any id, bucket in quota.buckets {
-    bucket.expires_at <= now and quota.reservation(id).reserved > 0
+    not is_unexpired(bucket, now) and quota.reservation(id).reserved > 0
   }
 }
 
@@ -62,13 +55,16 @@ pub fn Meter.grant(
     fails Refusal.session_closed
   } else if is_report_due(old @quota, now) {
     fails Refusal.report_due
-  } else if balance(old @quota, now) == 0 {
+  } else if unreserved(old @quota.buckets, now) == 0 {
     fails Refusal.no_balance
   } else {
     succeeds
   }
 
-  claim if succeeds { result == min(min(requested, cap), balance(old @quota, now)) }
+  claim if succeeds {
+    result == min(min(requested, cap), unreserved(old @quota.buckets, now))
+  }
+
   claim if succeeds { @quota.reserved() == (old @quota).reserved() + result }
   claim if fails { identical(self, old self) }
   claim only_adds(old @quota, @quota)
@@ -99,7 +95,11 @@ pub fn Meter.report(edit self, used: Units, now: Moment, timeout: Duration) {
   claim every id, bucket in old @quota.buckets {
     if succeeds {
       (before, after) = ((old @quota).reservation(id), @quota.reservation(id))
-      if now >= bucket.expires_at { after.reserved == 0 } else { after.refunded == before.refunded }
+      if is_unexpired(bucket, now) {
+        after.refunded == before.refunded
+      } else {
+        after.reserved == 0
+      }
     }
   }
 
@@ -145,7 +145,7 @@ pub fn Meter.time_out(edit self, now: Moment) {
 spec fn is_charged(was: Meter, meter: Meter, used: Int, now: Moment) -> Bool {
   meter.session.used == used
     and meter.quota.consumed() - was.quota.consumed()
-      == min(used - was.session.used, was.quota.reserved() + balance(was.quota, now))
+      == min(used - was.session.used, was.quota.reserved() + unreserved(was.quota.buckets, now))
     and is_consumed_in_order(was.quota, meter.quota)
     and is_extra_last(was.quota, meter.quota)
     and is_soonest_first(was.quota, meter.quota, now)
@@ -207,20 +207,20 @@ pub fn Meter.report_by(self) -> Moment? {
   claim (result is none) == (@session.times_out_at is none)
   claim if result is some(time) and @session.times_out_at is some(timeout) {
     time <= timeout and every id, bucket in @quota.buckets {
-      if @quota.reservation(id).reserved > 0 { time <= bucket.expires_at }
+      if @quota.reservation(id).reserved > 0 { time <= expiry(bucket) }
     }
   }
 
   // It's no earlier than it has to be.
   claim if result is some(time) and result != @session.times_out_at {
     any id, bucket in @quota.buckets {
-      @quota.reservation(id).reserved > 0 and time == bucket.expires_at
+      @quota.reservation(id).reserved > 0 and time == expiry(bucket)
     }
   }
 
   var earliest = try @session.times_out_at
   for id, bucket in @quota.buckets {
-    if @quota.reservation(id).reserved > 0 { earliest = min(earliest, bucket.expires_at) }
+    if @quota.reservation(id).reserved > 0 { earliest = min(earliest, bucket.ends_at()) }
   }
 
   earliest

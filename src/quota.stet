@@ -17,6 +17,7 @@ pub data Bucket {
   expires_at: Moment,
   reserved: Units = 0,
   consumed: Units = 0,
+  withdrawn_at: Moment? = none,
 }
 
 pub Bucket is Row
@@ -39,7 +40,13 @@ pub Reservation is Row
 // id.
 pub data Quota { buckets: Map<Int, Bucket> = Map(), reservations: Map<Int, Reservation> = Map() }
 
-pub fn Bucket.is_expired(self, now: Moment) -> Bool { now >= @expires_at }
+// A bucket that was withdrawn counts as having expired then.
+pub fn Bucket.ends_at(self) -> Moment { @withdrawn_at else @expires_at }
+
+// Setting the clock back doesn't undo a withdrawal.
+pub fn Bucket.is_expired(self, now: Moment) -> Bool {
+  @withdrawn_at is not none or now >= @expires_at
+}
 
 // The units that a new slice could take.
 pub fn Bucket.available(self, now: Moment) -> Int {
@@ -77,6 +84,22 @@ pub fn Quota.is_sound(self) -> Bool {
     })
 }
 
+// These two are for claims, which shouldn't share a slip with `is_expired` or `ends_at`.
+pub spec fn is_unexpired(bucket: Bucket, now: Moment) -> Bool {
+  bucket.withdrawn_at is none and now < bucket.expires_at
+}
+
+pub spec fn expiry(bucket: Bucket) -> Moment {
+  if bucket.withdrawn_at is some(time) { time } else { bucket.expires_at }
+}
+
+// The unreserved balance, in the spec's words.
+pub spec fn unreserved(buckets: Map<Int, Bucket>, now: Moment) -> Int {
+  buckets.values().sum(bucket => {
+    if is_unexpired(bucket, now) { bucket.size - bucket.reserved - bucket.consumed } else { 0 }
+  })
+}
+
 // The buckets differ by just what the session's reservations do. So no unit is made or lost, or
 // moved to another bucket, or taken from another session.
 pub spec fn moved_together(was: Quota, now: Quota) -> Bool {
@@ -86,6 +109,7 @@ pub spec fn moved_together(was: Quota, now: Quota) -> Bool {
       now.buckets.get(id) is some(changed)
         and changed.size == bucket.size
         and changed.expires_at == bucket.expires_at
+        and changed.withdrawn_at == bucket.withdrawn_at
         and changed.reserved - bucket.reserved == after.reserved - before.reserved
         and changed.consumed - bucket.consumed == after.consumed - before.consumed
     } else {
@@ -96,7 +120,7 @@ pub spec fn moved_together(was: Quota, now: Quota) -> Bool {
 
 // The first bucket expires sooner, or is the older purchase of two that expire together.
 pub spec fn goes_before(id: Int, bucket: Bucket, other_id: Int, other: Bucket) -> Bool {
-  bucket.expires_at < other.expires_at or (bucket.expires_at == other.expires_at and id < other_id)
+  expiry(bucket) < expiry(other) or (expiry(bucket) == expiry(other) and id < other_id)
 }
 
 // A bucket gave units, as a grant or as extra, only if it hadn't expired, and no unexpired one that
@@ -105,8 +129,8 @@ pub spec fn is_soonest_first(before: Quota, after: Quota, now: Moment) -> Bool {
   every id, bucket in after.buckets {
     if after.reservation(id).reserved > before.reservation(id).reserved
         or after.reservation(id).extra > before.reservation(id).extra {
-      now < bucket.expires_at and every other_id, other in after.buckets {
-        if now < other.expires_at and goes_before(other_id, other, id, bucket) {
+      is_unexpired(bucket, now) and every other_id, other in after.buckets {
+        if is_unexpired(other, now) and goes_before(other_id, other, id, bucket) {
           other.reserved + other.consumed == other.size
         }
       }
@@ -147,7 +171,7 @@ pub spec fn is_consumed_in_order(was: Quota, now: Quota) -> Bool {
 // Every unexpired unit is reserved or consumed.
 pub spec fn is_drained(quota: Quota, now: Moment) -> Bool {
   every _, bucket in quota.buckets {
-    if now < bucket.expires_at { bucket.reserved + bucket.consumed == bucket.size }
+    if is_unexpired(bucket, now) { bucket.reserved + bucket.consumed == bucket.size }
   }
 }
 
@@ -162,10 +186,8 @@ fn soonest(buckets: Map<Int, Bucket>, is_wanted: fn(Int, Bucket) -> Bool) -> Int
 
   var first: (Moment, Int)? = none
   for id, bucket in buckets {
-    invariant if first is some((expiry, found)) {
-      buckets.has(found)
-        and is_wanted(found, buckets[found])
-        and buckets[found].expires_at == expiry
+    invariant if first is some((time, found)) {
+      buckets.has(found) and is_wanted(found, buckets[found]) and expiry(buckets[found]) == time
     }
 
     invariant every seen, other in buckets {
@@ -175,8 +197,8 @@ fn soonest(buckets: Map<Int, Bucket>, is_wanted: fn(Int, Bucket) -> Bool) -> Int
     }
 
     if not is_wanted(id, bucket) { continue }
-    if first is some(earlier) and earlier < (bucket.expires_at, id) { continue }
-    first = (bucket.expires_at, id)
+    if first is some(earlier) and earlier < (bucket.ends_at(), id) { continue }
+    first = (bucket.ends_at(), id)
   }
 
   first.map(((_, id)) => id)

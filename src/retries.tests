@@ -38,6 +38,10 @@ fn write_for(route: Str, root: TestClient) -> Write {
       path: "/subscribers/{ann}/buckets",
       body: `{"size":5,"expires_at":"2028-01-01T00:00:00Z"}`,
     }
+    "POST /subscribers/:id/buckets/:bucket_id/withdrawal" => Write {
+      path: "/subscribers/{ann}/buckets/1/withdrawal",
+      body: `{"reason":"a mistake"}`,
+    }
     "POST /gateways" => Write { path: "/gateways", body: `{"name":"pgw-2"}` }
     "POST /gateways/:id/keys" => Write {
       path: "/gateways/1/keys",
@@ -82,7 +86,7 @@ test "a signed-in caller's write that's repeated is done once, and isn't reporte
     _ = open(gateway, "a", 40)
 
     writes = served_routes().filter(((method, pattern)) => method != "GET" and pattern != "/login")
-    expect writes.size >= 14
+    expect writes.size >= 15
     (method, pattern) = writes[each(0..writes.size)]
     write = write_for("{method} {pattern}", root)
     caller = if pattern.starts_with("/sessions") { gateway } else { root }
