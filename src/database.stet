@@ -214,5 +214,28 @@ pub Migrations is db.Schema {
           and new.reserved + new.consumed <= old.reserved + old.consumed)
         """,
     ),
+    // Units that a credit puts back in their bucket stop counting as its charges. An older build
+    // would find that the session had been charged more than the bucket had given.
+    db.step(
+      "add_reservation_credited",
+      """
+        alter table reservation
+          add column credited bigint not null default 0 check (credited between 0 and consumed),
+          add column restored bigint not null default 0 check (restored between 0 and credited);
+        create or replace function add_to_bucket_charge() returns trigger language plpgsql as $$
+          begin
+            insert into bucket_charge (bucket_id, units)
+            select bucket_id, sum(units)
+            from (values (new.bucket_id, new.consumed - new.restored),
+              (old.bucket_id, old.restored - old.consumed)) as change (bucket_id, units)
+            where units <> 0 group by bucket_id
+            on conflict (bucket_id) do update set units = bucket_charge.units + excluded.units;
+            return null;
+          end $$;
+        create or replace trigger keep_bucket_charge
+          after insert or delete or update of bucket_id, consumed, restored on reservation
+          for each row execute function add_to_bucket_charge()
+        """,
+    ).block_rollback(),
   ]
 }

@@ -9,10 +9,10 @@ import server/row
 import ./access { Billing, Gateway }
 import ./history { Entry, NewEntry, Reason }
 import ./meter { Meter, Refusal, Session }
-import ./quota { Bucket, PositiveUnits, Reservation, is_unexpired, moved_together, unreserved }
-
-// Every change loads all of the subscriber's live buckets.
-pub const max_live_buckets = 1_000
+import ./quota {
+  Bucket, PositiveUnits, Reservation, is_live, is_unexpired, max_live_buckets, moved_together,
+  unreserved,
+}
 
 // None of the subscriber's columns are loaded, since billing staff change them without the lock.
 data Subscriber is sql.Row {}
@@ -159,11 +159,6 @@ fn spent_ids(buckets: Map<Int, Bucket>, now: Moment) -> List<Int> {
   }
 
   buckets.keys().filter(id => buckets[id].is_spent(now))
-}
-
-// In NOTES.md's words, it isn't used up, and hasn't expired with nothing reserved in it.
-spec fn is_live(bucket: Bucket, now: Moment) -> Bool {
-  bucket.reserved > 0 or (is_unexpired(bucket, now) and bucket.consumed != bucket.size)
 }
 
 fn retire(edit tx: Tx, billing: Billing, ids: List<Int>) {

@@ -8,6 +8,9 @@ import sql { Row }
 // If a unit is a byte, this is 100 TB.
 pub const max_units = 100_000_000_000_000
 
+// Every change loads all of the subscriber's live buckets.
+pub const max_live_buckets = 1_000
+
 pub type Units = Int where 0 <= it <= max_units
 pub type PositiveUnits = Int where 1 <= it <= max_units
 
@@ -32,6 +35,9 @@ pub data Reservation {
   consumed: Units = 0,
   extra: Units = 0,  // The part of `consumed` that was charged without a grant.
   refunded: Refunded = 0,
+  credited: Units = 0,  // The part of `consumed` that staff have given back.
+  // The part of `credited` that went back to this bucket, and not to a new one.
+  restored: Units = 0,
 }
 
 pub Reservation is Row
@@ -73,14 +79,16 @@ pub fn Quota.holds_expired(self, now: Moment) -> Bool {
   @buckets.any((id, bucket) => bucket.is_expired(now) and @reservation(id).reserved > 0)
 }
 
-// No bucket is overdrawn, and each of the session's units is counted in its bucket. A bucket may be
-// missing only if the session holds nothing in it.
+// No bucket is overdrawn, and each of the session's units is counted in its bucket, unless a credit
+// put it back. A bucket may be missing only if the session holds nothing in it.
 pub fn Quota.is_sound(self) -> Bool {
   @buckets.all((_, bucket) => bucket.reserved + bucket.consumed <= bucket.size)
     and @reservations.all((id, reservation) => {
+      if not (reservation.restored <= reservation.credited <= reservation.consumed) { return false }
       bucket = @buckets.get(id) else return reservation.reserved == 0
       reservation.reserved <= bucket.reserved
-        and reservation.extra <= reservation.consumed <= bucket.consumed
+        and reservation.extra <= reservation.consumed
+        and reservation.consumed - reservation.restored <= bucket.consumed
     })
 }
 
@@ -91,6 +99,11 @@ pub spec fn is_unexpired(bucket: Bucket, now: Moment) -> Bool {
 
 pub spec fn expiry(bucket: Bucket) -> Moment {
   if bucket.withdrawn_at is some(time) { time } else { bucket.expires_at }
+}
+
+// In NOTES.md's words, it isn't used up, and hasn't expired with nothing reserved in it.
+pub spec fn is_live(bucket: Bucket, now: Moment) -> Bool {
+  bucket.reserved > 0 or (is_unexpired(bucket, now) and bucket.consumed != bucket.size)
 }
 
 // The unreserved balance, in the spec's words.
@@ -112,6 +125,8 @@ pub spec fn moved_together(was: Quota, now: Quota) -> Bool {
         and changed.withdrawn_at == bucket.withdrawn_at
         and changed.reserved - bucket.reserved == after.reserved - before.reserved
         and changed.consumed - bucket.consumed == after.consumed - before.consumed
+        and after.credited == before.credited
+        and after.restored == before.restored
     } else {
       not now.buckets.has(id) and after == before
     }
@@ -230,7 +245,7 @@ pub fn Quota.reserve(edit self, wanted: Units, now: Moment) -> Units {
 
 // Consumes as many of the used units as the session holds, and returns how many that is.
 pub fn Quota.consume(edit self, used: Units) -> Units {
-  proved require @is_sound()
+  proved require @is_sound() and @consumed() + used <= max_units
   claim @is_sound() and moved_together(old self, self)
   claim result == min(used, (old self).reserved())
   claim @consumed() == (old self).consumed() + result
@@ -285,7 +300,7 @@ pub fn Quota.consume(edit self, used: Units) -> Units {
 
 // Consumes as many of the used units as the unreserved balance has, and returns how many that is.
 pub fn Quota.consume_extra(edit self, used: Units, now: Moment) -> Units {
-  proved require @is_sound()
+  proved require @is_sound() and @consumed() + min(used, @available(now)) <= max_units
   claim @is_sound() and moved_together(old self, self)
   claim result == min(used, (old self).available(now))
   claim if result < used { is_drained(self, now) }

@@ -1,0 +1,169 @@
+// Gives back units that a session was wrongly charged. Nothing here reads a clock or a database.
+must only panic explicitly
+
+import ./quota {
+  Bucket, PositiveUnits, Quota, Reservation, Units, goes_before, is_live, is_unexpired,
+  max_live_buckets, unreserved,
+}
+
+pub type Refusal = past_expiry | too_much_credit | expiry_needed | too_many_buckets
+
+// `expires_at` is for the new bucket, if any of the units are from buckets that have expired.
+pub data Credit { units: PositiveUnits, expires_at: Moment? = none }
+
+// Credits the session. Returns whether that made a new bucket, whose id is `new_id`. After a
+// refusal, the quota mustn't be saved.
+pub fn apply(edit quota: Quota, credit: Credit, new_id: Int, now: Moment) -> Bool {
+  proved require quota.is_sound()
+  proved require not quota.buckets.has(new_id) and not quota.reservations.has(new_id)
+  claim quota.is_sound()
+  claim if credit.expires_at is some(time) and time <= now {
+    fails Refusal.past_expiry
+  } else if credit.units > total_creditable(old quota) {
+    fails Refusal.too_much_credit
+  } else if credit.expires_at is none and total_replaced(quota) > total_replaced(old quota) {
+    fails Refusal.expiry_needed
+  } else if quota.buckets.values().count(bucket => is_live(bucket, now)) > 1_000 {
+    fails Refusal.too_many_buckets
+  } else {
+    succeeds
+  }
+
+  claim is_latest_first(old quota, quota)
+  claim every id: Int {
+    if id != new_id { is_undone(old quota, quota, id, now) }
+  }
+
+  claim if succeeds {
+    total_credited(quota) == total_credited(old quota) + credit.units
+  }
+
+  // The new bucket is unused, and has just the units that didn't go back to their own.
+  claim if succeeds {
+    result == quota.buckets.has(new_id) and not quota.reservations.has(new_id)
+  }
+
+  claim if succeeds and quota.buckets.get(new_id) is some(made) {
+    made.size == total_replaced(quota) - total_replaced(old quota)
+      and credit.expires_at == some(made.expires_at)
+      and made.reserved == 0
+      and made.consumed == 0
+      and made.withdrawn_at is none
+  }
+
+  // The subscriber can use all that they were credited, and no more.
+  claim if succeeds {
+    unreserved(quota.buckets, now) == unreserved((old quota).buckets, now) + credit.units
+  }
+
+  // No unit is credited twice, and none that wasn't charged.
+  claim every id: Int {
+    (before, after) = ((old quota).reservation(id), quota.reservation(id))
+    before.credited <= after.credited <= before.consumed
+  }
+
+  // A withdrawn bucket gets nothing back, and nothing is given in its place.
+  claim every id, bucket in (old quota).buckets {
+    if bucket.withdrawn_at is not none {
+      quota.buckets.get(id) == some(bucket) and quota.reservation(id) == (old quota).reservation(id)
+    }
+  }
+
+  if credit.expires_at is some(time) and time <= now { fail Refusal.past_expiry }
+  (undone, expired) = undo_charges(edit quota, credit.units, now)
+  if undone < credit.units { fail Refusal.too_much_credit }
+  if expired > 0 {
+    expires_at = credit.expires_at else fail Refusal.expiry_needed
+    quota.buckets[new_id] = Bucket { size: expired, expires_at }
+  }
+
+  if quota.buckets.count((_, bucket) => not bucket.is_spent(now)) > max_live_buckets {
+    fail Refusal.too_many_buckets
+  }
+
+  expired > 0
+}
+
+// Credits as many of the wanted units as it can. Returns how many that is, and how many of those
+// couldn't go back to their buckets, which have expired.
+fn undo_charges(edit quota: Quota, wanted: Units, now: Moment) -> (Units, Units) {
+  proved require quota.is_sound()
+  claim quota.is_sound() and is_latest_first(old quota, quota)
+  claim every id: Int { is_undone(old quota, quota, id, now) }
+  claim result.0 == min(wanted, total_creditable(old quota))
+  claim total_credited(quota) == total_credited(old quota) + result.0
+  claim total_replaced(quota) == total_replaced(old quota) + result.1
+  claim unreserved(quota.buckets, now) == unreserved((old quota).buckets, now) + result.0 - result.1
+
+  // A long session can have been charged to any number of buckets, so they're sorted just once.
+  ids = quota.buckets.keys().sorted_by(id => (quota.buckets[id].ends_at(), id))
+  var left: Units = wanted, expired: Units = 0
+  for id in reverse ids {
+    edit bucket = quota.buckets[id]
+    edit reservation = quota.reservations.get(id) else continue
+    if bucket.withdrawn_at is not none { continue }
+    units = min(left, reservation.consumed - reservation.credited)
+    reservation.credited += units
+    left -= units
+    if bucket.is_expired(now) {
+      expired += units
+    } else {
+      reservation.restored += units
+      bucket.consumed -= units
+    }
+  }
+
+  (wanted - left, expired)
+}
+
+// ## The ticket's terms, for the claims
+// What the session was charged to a bucket that hasn't been withdrawn, and hasn't been credited.
+spec fn creditable(quota: Quota, id: Int) -> Int {
+  if quota.buckets.get(id) is some(bucket) and bucket.withdrawn_at is none {
+    quota.reservation(id).consumed - quota.reservation(id).credited
+  } else {
+    0
+  }
+}
+
+spec fn total_creditable(quota: Quota) -> Int {
+  quota.buckets.keys().sum(id => creditable(quota, id))
+}
+
+spec fn total_credited(quota: Quota) -> Int {
+  quota.reservations.values().sum(each => each.credited)
+}
+
+// The credited units that were put in new buckets.
+spec fn total_replaced(quota: Quota) -> Int {
+  quota.reservations.values().sum(each => each.credited - each.restored)
+}
+
+// A bucket's charges were credited only if so were all of those to the buckets that go after it.
+spec fn is_latest_first(was: Quota, now: Quota) -> Bool {
+  every id, bucket in was.buckets {
+    if now.reservation(id).credited > was.reservation(id).credited {
+      every other_id, other in was.buckets {
+        if goes_before(id, bucket, other_id, other) { creditable(now, other_id) == 0 }
+      }
+    }
+  }
+}
+
+// What was credited for this bucket went back to it if it's unexpired. Nothing else changed in it,
+// or in the session's row for it.
+spec fn is_undone(was: Quota, quota: Quota, id: Int, now: Moment) -> Bool {
+  (before, after) = (was.reservation(id), quota.reservation(id))
+  (credited, restored) = (after.credited - before.credited, after.restored - before.restored)
+  0 <= credited <= creditable(was, id)
+    and quota.reservations.has(id) == was.reservations.has(id)
+    and after == Reservation { ..before, credited: after.credited, restored: after.restored }
+    and if was.buckets.get(id) is some(bucket) {
+      quota.buckets.get(id) is some(changed)
+        and changed == Bucket { ..bucket, consumed: changed.consumed }
+        and changed.consumed == bucket.consumed - restored
+        and restored == if is_unexpired(bucket, now) { credited } else { 0 }
+    } else {
+      not quota.buckets.has(id) and restored == 0
+    }
+}
