@@ -39,7 +39,7 @@ pub fn sign_in(request: http.SignInRequest) -> auth.SignIn<Text> {
 // ## Callers
 pub type Support = http.Staff<Text>
 
-pub check Billing { staff: http.Staff<Text> }
+pub check Billing { pub readonly staff: http.Staff<Text> }
 
 pub Billing is verbs.Caller<Text> {
   checks = ["billing"]
@@ -118,6 +118,8 @@ pub fn gateways_to_edit(_: Admin) -> Table<Gateways> { Gateways.rows() }
 
 pub fn sessions(_: Support) -> sql.Rows<Sessions> { Sessions.rows().read_only() }
 pub fn reservations(_: Support) -> sql.Rows<Reservations> { Reservations.rows().read_only() }
+
+pub fn sessions_to_credit(_: Billing) -> Table<Sessions> { Sessions.rows() }
 
 pub fn history(_: Support) -> sql.Rows<History> { History.rows().read_only() }
 pub fn history_to_add_to(_: Billing) -> Table<History> { History.rows() }

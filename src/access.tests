@@ -21,7 +21,10 @@ fn callers_of(route: Str) -> List<Who> {
         :admin,
       ]
     "PUT /plans/:name" | "PUT /subscribers/:id" | "POST /subscribers/:id/buckets"
-      | "POST /subscribers/:id/buckets/:bucket_id/withdrawal" => [:billing, :admin]
+      | "POST /subscribers/:id/buckets/:bucket_id/withdrawal" | "POST /sessions/:id/credits" => [
+        :billing,
+        :admin,
+      ]
     "GET /staff" | "POST /staff" | "POST /staff/:id/disable" | "POST /gateways"
       | "GET /gateways/:id/keys" | "POST /gateways/:id/keys"
       | "DELETE /gateways/:id/keys/:key_id" => [:admin]
@@ -40,7 +43,7 @@ test "each route lets in just the callers that it's for" {
       root,
     ]
 
-    expect served_routes().size >= 28
+    expect served_routes().size >= 29
 
     // Logging out has to come last.
     for (method, pattern) in served_routes().sorted_by(route => route.1 == "/logout") {

@@ -237,5 +237,26 @@ pub Migrations is db.Schema {
           for each row execute function add_to_bucket_charge()
         """,
     ).block_rollback(),
+    db.step(
+      "add_history_session",
+      """
+        alter table history
+          add column session_id bigint check ((session_id is not null) = (kind = 'credit')),
+          add foreign key (subscriber_id, session_id) references data_session (subscriber_id, id);
+        create index history_by_session on history (session_id) where session_id is not null
+        """,
+    ),
+    db.step(
+      "index_credited_reservations",
+      "create index credited_reservation_by_session on reservation (session_id) where credited > 0",
+    ),
+    db_rules.on_insert(
+      "credits_match_reservations",
+      "history",
+      """
+        (select coalesce(sum(units), 0) from history where session_id = new.session_id)
+          = (select coalesce(sum(credited), 0) from reservation where session_id = new.session_id)
+        """,
+    ),
   ]
 }

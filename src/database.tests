@@ -31,6 +31,9 @@ type BadWrite =
   | enter_purchase_twice
   | change_entry
   | erase_entry
+  | credit_uncharged
+  | restore_to_no_bucket
+  | enter_unmade_credit
 
 // There's one bucket. Session 1 holds 40 of its units, and session 2 used 10 and has ended.
 fn send(bad: BadWrite, edit tx: db.Tx) {
@@ -60,6 +63,13 @@ fn send(bad: BadWrite, edit tx: db.Tx) {
     :enter_purchase_twice => tx.execute("""
       insert into history (subscriber_id, kind, at, units, bucket_id)
       values ({ann}, 'purchase', now(), 110, 1)
+      """)
+    :credit_uncharged => tx.execute("update reservation set credited = 11 where session_id = 2")
+    :restore_to_no_bucket =>
+      tx.execute("update reservation set credited = 5, restored = 5 where session_id = 2")
+    :enter_unmade_credit => tx.execute("""
+      insert into history (subscriber_id, kind, at, units, session_id, reason)
+      values ({ann}, 'credit', now(), 5, 2, 'a mistake')
       """)
     :change_entry => tx.execute("update history set by = 'sue'")
     :erase_entry => tx.execute("delete from history")
@@ -139,7 +149,7 @@ test "an older release's sessions have no extra units, and their overrun stays u
     shown = root.get("/sessions/1")
     expect shown.int_at("overrun") == 2
       and shown.json_at("reservations.0")
-        == `{"bucket_id":1,"granted":10,"extra":0,"reserved":0,"consumed":10,"refunded":0}`
+        == `{"bucket_id":1,"granted":10,"extra":0,"reserved":0,"consumed":10,"refunded":0,"credited":0}`
     expect balance(root, ann) == (0, 25, 75)
   })
 }

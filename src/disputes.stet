@@ -1,5 +1,5 @@
-// What support staff use to answer a billing dispute: a search over sessions, and where each one's
-// units came from and went.
+// What staff use to settle a billing dispute: a search over sessions, where each one's units came
+// from and went, and credits.
 import error
 import filters { Filter, Sort }
 import format
@@ -9,16 +9,21 @@ import time { Date }
 import url
 import server/db { Page, Tx }
 import server/db_query
-import server/http
+import server/http { Created }
 import server/owned
 import server/verbs { Verbs }
-import ./access { Support }
+import ./access { Billing, Support }
+import ./credits { Credit }
+import ./history { Entry, Reason }
+import ./ledger
 import ./meter { State }
+import ./quota { PositiveUnits }
 import ./subscribers { SubscriberId }
 
 pub fn add_routes(edit router: http.Router<Text>) {
   router.read("GET /sessions", search_sessions)
   router.query("GET /sessions/:id", show_session)
+  router.change("POST /sessions/:id/credits", credit_session, key: :required)
 }
 
 data SessionView is Json, Row {
@@ -28,22 +33,33 @@ data SessionView is Json, Row {
   state: State,
   used: Int,
   overrun: Int,
+  credited: Int,
   opened_at: Moment,
   closed_at: Moment?,
+}
+
+fn session_views(staff: Support) -> sql.Rows<SessionView> {
+  """
+    select id, subscriber_id as subscriber, gateway_id, state, used, overrun, opened_at, closed_at,
+      (select coalesce(sum(credited), 0)::bigint from {access.reservations(staff)}
+        where session_id = data_session.id and credited > 0) as credited
+    from {access.sessions(staff)}
+    """
 }
 
 fn session_table(staff: Support) -> db_query.Table {
   from constants
 
   db_query.table(
-    access.sessions(staff),
+    session_views(staff),
     fields: [
       db_query.column("id", :int),
-      db_query.column("subscriber_id", :text, named: "subscriber"),
+      db_query.column("subscriber", :text),
       db_query.column("gateway_id", :int),
       db_query.column("state", :text),
       db_query.column("used", :int),
       db_query.column("overrun", :int),
+      db_query.column("credited", :int),
       db_query.column("opened_at", :time),
       db_query.column("closed_at", :time),
     ],
@@ -108,6 +124,7 @@ data ReservationView is Json, Row {
   reserved: Int,
   consumed: Int,
   refunded: Int,
+  credited: Int,
 }
 
 data SessionDetail is Json {
@@ -116,14 +133,18 @@ data SessionDetail is Json {
 }
 
 fn show_session(staff: Support, edit tx: Tx, id: Int) -> SessionDetail {
-  session = error.found(tx.one<SessionView>("""
-    select *, subscriber_id as subscriber from {access.sessions(staff)} where id = {id}
-    """))
-
+  session = error.found(tx.find<SessionView>(session_views(staff), id))
   reservations = tx.all<ReservationView>("""
     select *, reserved + consumed - extra + refunded as granted from {access.reservations(staff)}
     where session_id = {id} order by bucket_id
     """)
 
   SessionDetail { session: format.Flat(session), reservations }
+}
+
+data NewCredit is Json { units: PositiveUnits, reason: Reason, expires_at: Moment? }
+
+fn credit_session(billing: Billing, edit tx: Tx, id: Int, new: NewCredit) -> Created<Entry> {
+  credit = Credit { units: new.units, expires_at: new.expires_at }
+  Created(ledger.credit(edit tx, billing, id, credit, new.reason))
 }

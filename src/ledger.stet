@@ -7,11 +7,12 @@ import server/db { Tx }
 import server/db_group
 import server/row
 import ./access { Billing, Gateway }
+import ./credits { Credit }
 import ./history { Entry, NewEntry, Reason }
 import ./meter { Meter, Refusal, Session }
 import ./quota {
-  Bucket, PositiveUnits, Reservation, is_live, is_unexpired, max_live_buckets, moved_together,
-  unreserved,
+  Bucket, PositiveUnits, Quota, Reservation, is_live, is_unexpired, max_live_buckets,
+  moved_together, unreserved,
 }
 
 // None of the subscriber's columns are loaded, since billing staff change them without the lock.
@@ -140,12 +141,10 @@ fn add_purchase(
     }
   }
 
-  if expires_at <= now {
-    fail error.bad_request("That expiry has passed.", code: "past_expiry")
-  }
+  if expires_at <= now { fail past_expiry() }
 
   if buckets.count((_, bucket) => not bucket.is_spent(now)) >= max_live_buckets {
-    fail error.conflict("That subscriber has too many live buckets.", code: "too_many_buckets")
+    fail too_many_buckets()
   }
 
   maps.insert(edit buckets, id, Bucket { size, expires_at })
@@ -234,6 +233,8 @@ fn withdraw_bucket(edit buckets: Map<Int, Bucket>, id: Int, now: Moment) -> Int 
 pub type LockedSession { pub readonly id: Int, pub readonly subscriber_id: Text }
 LockedSession is sql.Row
 
+fn LockedSession.key(self) -> db_group.Key { db_group.key([copy @subscriber_id, "{@id}"]) }
+
 // Adds a session that holds nothing yet. Its first grant sets its real timeout.
 pub fn add_session(edit tx: Tx, gateway: Gateway, subscriber: Str) -> LockedSession {
   session = row.required(tx.execute_one<LockedSession>("""
@@ -277,7 +278,7 @@ pub fn update<T: Owned>(
 ) -> (T, Meter) {
   now = current_time(edit tx)
   buckets = buckets_key(session.subscriber_id)
-  key = db_group.key([copy session.subscriber_id, "{session.id}"])
+  key = session.key()
   db_group.update_several(
     edit tx,
     Meter {},
@@ -292,7 +293,7 @@ pub fn update<T: Owned>(
   }
 }
 
-// These claims are proved for every change that the program makes, including any added later.
+// These claims are proved for every change that `update` is given, including any added later.
 fn keep_rules<T: Owned>(
   edit meter: Meter,
   now: Moment,
@@ -375,4 +376,83 @@ pub fn explain(refusal: Refusal) -> error.Error {
       error.conflict("That session holds expired units, and has to report.", code: "{refusal}")
     :usage_went_back => error.conflict("A higher total has been reported.", code: "{refusal}")
   }
+}
+
+// Gives back units that a session was charged. It may be open or closed, and its own row is left
+// alone.
+pub fn credit(edit tx: Tx, billing: Billing, id: Int, wanted: Credit, reason: Reason) -> Entry {
+  claim before credits.apply(_, given, _, time) {
+    given == wanted and lock_subscriber returned _ and last current_time returned time
+  }
+
+  claim before retire(_, _, ids) { last spent_ids returned spent and ids == spent }
+  claim if succeeds { history.add.calls.size == 1 }
+  claim before history.add(_, _, whose, entry) {
+    lock_subscriber(id: whose) returned _
+      and entry.kind is :credit
+      and entry.units == wanted.units
+      and last credits.apply(_, _, new_id, time) returned is_made
+      and entry.bucket_id == (if is_made { some(new_id) } else { none })
+      and entry.at == time
+  }
+
+  session = error.found(tx.find_for_update<LockedSession>(access.sessions_to_credit(billing), id))
+  lock_subscriber(edit tx, session.subscriber_id)
+  now = current_time(edit tx)
+  new_id = db_group.next_id(edit tx, "bucket (id)")
+
+  // The buckets that it was charged to may have been retired since.
+  tx.execute("""
+    update {access.buckets_to_edit(billing)} set is_retired = false
+    where is_retired and id in (
+      select reservation.bucket_id from {access.reservations(billing.staff)}
+      where reservation.session_id = {id} and reservation.consumed > reservation.credited)
+    """)
+
+  buckets = buckets_key(session.subscriber_id)
+  key = session.key()
+  (is_made, saved) = db_group.update_several(
+    edit tx,
+    Quota {},
+    (quota, groups) => {
+      groups.add(buckets, edit quota.buckets, bucket_tables, none_is_overdrawn)
+      groups.add(key, edit quota.reservations, reservation_tables, _ => true)
+    },
+    quota => {
+      if not quota.is_sound() or quota.buckets.has(new_id) or quota.reservations.has(new_id) {
+        fail error.other("a stored session doesn't match its buckets")
+      }
+
+      credits.apply(edit quota, wanted, new_id, now) catch refusal { fail explain_credit(refusal) }
+    },
+  )
+
+  retire(edit tx, billing, spent_ids(saved.buckets, now))
+  history.add(edit tx, billing, session.subscriber_id, NewEntry {
+    kind: :credit,
+    at: now,
+    units: wanted.units,
+    bucket_id: if is_made { new_id } else { none },
+    session_id: id,
+    reason,
+  })
+}
+
+fn explain_credit(refusal: credits.Refusal) -> error.Error {
+  match refusal {
+    :past_expiry => past_expiry()
+    :too_much_credit =>
+      error.conflict("That's more than the session has left to credit.", code: "{refusal}")
+    :expiry_needed =>
+      error.conflict("Some of those units have expired, and need a new expiry.", code: "{refusal}")
+    :too_many_buckets => too_many_buckets()
+  }
+}
+
+fn past_expiry() -> error.Error {
+  error.bad_request("That expiry has passed.", code: "past_expiry")
+}
+
+fn too_many_buckets() -> error.Error {
+  error.conflict("That subscriber has too many live buckets.", code: "too_many_buckets")
 }

@@ -32,6 +32,10 @@ fn write_for(route: Str, root: TestClient) -> Write {
     "POST /sessions/:id/slices" => Write { path: "/sessions/1/slices", body: `{"requested":5}` }
     "POST /sessions/:id/reports" => Write { path: "/sessions/1/reports", body: `{"used":5}` }
     "POST /sessions/:id/end" => Write { path: "/sessions/1/end", body: `{"used":5}` }
+    "POST /sessions/:id/credits" => Write {
+      path: "/sessions/1/credits",
+      body: `{"units":1,"reason":"a mistake"}`,
+    }
     "PUT /plans/:name" => Write { path: "/plans/gold", body: `{"slice_cap":5}` }
     "PUT /subscribers/:id" => Write { path: "/subscribers/2", body: `{"plan":"plan-447700900001"}` }
     "POST /subscribers/:id/buckets" => Write {
@@ -69,6 +73,10 @@ fn write_for(route: Str, root: TestClient) -> Write {
   }
 }
 
+fn is_for_gateways(pattern: Str) -> Bool {
+  pattern.starts_with("/sessions") and pattern != "/sessions/:id/credits"
+}
+
 fn all_rows() -> List<List<Text?>> {
   all_charging_rows()
     + test_db.rows("select * from plan order by name")
@@ -83,13 +91,13 @@ test "a signed-in caller's write that's repeated is done once, and isn't reporte
     (root, gateway) = set_up()
     _ = hire(root, "sue", :support)
     load(root, ann, 100)
-    _ = open(gateway, "a", 40)
+    _ = send_report(gateway, open(gateway, "a", 40).int_at("id"), 3)
 
     writes = served_routes().filter(((method, pattern)) => method != "GET" and pattern != "/login")
-    expect writes.size >= 15
+    expect writes.size >= 16
     (method, pattern) = writes[each(0..writes.size)]
     write = write_for("{method} {pattern}", root)
-    caller = if pattern.starts_with("/sessions") { gateway } else { root }
+    caller = if is_for_gateways(pattern) { gateway } else { root }
     client = caller.with_header("idempotency-key", "lost")
 
     untouched = all_rows()
@@ -116,8 +124,8 @@ test "a gateway's write is done once whichever of its keys repeats it, and apart
     load(root, ann, 100)
     _ = open(gateway, "a", 40)
 
-    writes = served_routes()
-      .filter(((method, pattern)) => method != "GET" and pattern.starts_with("/sessions"))
+    writes =
+      served_routes().filter(((method, pattern)) => method != "GET" and is_for_gateways(pattern))
     expect writes.size >= 4
     (method, pattern) = writes[each(0..writes.size)]
     write = write_for("{method} {pattern}", root)
