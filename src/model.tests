@@ -2,7 +2,8 @@
 // from the spec and NOTES.md, and calls none of the program's code.
 import json
 import server/scenarios { Reply, TestClient, move_clock, wait }
-import ./buckets { load }
+import ./buckets { try_loading, try_withdrawing }
+import ./disputes { try_crediting }
 import ./gateways { connect_gateway, with_new_key }
 import ./main { with_server }
 import ./staff { logged_in }
@@ -19,6 +20,9 @@ type Usage = Int where -1 <= it <= 9
 // Time passes in ticks of two minutes, so a session times out at its third silent one.
 type Lifetime = Int where 1 <= it <= 4
 
+// When a credit says that a new bucket should expire. At 0, that has passed.
+type NewLifetime = Int where 0 <= it <= 4
+
 type Call = slice(Few) | report(Usage) | end(Usage)
 
 type Action =
@@ -30,6 +34,8 @@ type Action =
   | end(pick: Few, usage: Usage)
   | intrude(pick: Few, call: Call)
   | repeat(pick: Few, api_key: Which)
+  | credit(pick: Few, units: Few, lifetime: NewLifetime?)
+  | withdraw(pick: Few, is_own: Bool)
   | tick
 
 // A generated list is seldom long enough for a bucket to expire while a session holds it.
@@ -38,7 +44,15 @@ type Actions = [Action; 32]
 // ## The model
 // A unit that's held or used names its visit, which is a session's place in `visits`.
 type Fate = free | held(Int) | used(Int)
-data Unit { subscriber: Int, bucket: Int, expiry: Int, fate: Fate = :free }
+
+data Unit {
+  subscriber: Int,
+  bucket: Int,
+  expiry: Int,
+  fate: Fate = :free,
+  withdrawal: Int? = none,    // Its place in the history, which orders those within a tick.
+  is_replaced: Bool = false,  // It was credited after it had expired.
+}
 
 data Visit {
   subscriber: Int,
@@ -47,9 +61,13 @@ data Visit {
   state: Text = "open",
   used: Int = 0,
   overrun: Int = 0,
-  refunds: List<Int> = [],  // The bucket of each unit that it gave back.
-  extras: List<Int> = [],   // The bucket of each unit that it used without a grant.
+  refunds: List<Int> = [],   // The bucket of each unit that it gave back.
+  extras: List<Int> = [],    // The bucket of each unit that it used without a grant.
+  credits: List<Int> = [],   // The bucket of each unit that it was credited.
+  restored: List<Int> = [],  // Those of the credits that went back to their buckets.
 }
+
+data Event { subscriber: Int, kind: Text, units: Int }
 
 data Model {
   now: Int = 0,
@@ -58,6 +76,17 @@ data Model {
   owners: List<Int> = [],  // The subscriber of each bucket.
   units: List<Unit> = [],
   visits: List<Visit> = [],
+  history: List<Event> = [],
+}
+
+fn Model.add_bucket(edit self, subscriber: Int, size: Int, lifetime: Int) {
+  (bucket, expiry) = (@owners.size, @now + lifetime)
+  for _ in 0..size { @units.push(Unit { subscriber, bucket, expiry }) }
+  @owners.push(subscriber)
+}
+
+fn Model.sort(edit self) {
+  @units.sort_by(unit => (unit.expiry, unit.withdrawal else 0, unit.bucket))
 }
 
 // Changes the fate of up to `most` units, soonest to expire first, and returns the bucket of each.
@@ -68,7 +97,7 @@ fn Model.shift(
   becomes: Fate,
   is_fit: fn(Unit) -> Bool,
 ) -> List<Int> {
-  @units.sort_by(unit => (unit.expiry, unit.bucket))
+  @sort()
   var buckets = List<Int>()
   for edit unit in @units {
     if buckets.size < most and unit.fate == was and is_fit(unit) {
@@ -142,6 +171,52 @@ fn Model.answer(edit self, visit: Int, call: Call) -> Answer {
   answer
 }
 
+fn Model.credit(edit self, visit: Int, units: Int, lifetime: Int?) -> Answer {
+  if lifetime == 0 { return :refused(400, "past_expiry") }
+  @sort()
+  var chosen = List<Int>()
+  for at, unit in reverse @units {
+    if unit.fate == :used(visit) and not unit.is_replaced and unit.withdrawal is none {
+      chosen.push(at)
+    }
+  }
+
+  if chosen.size < units { return :refused(409, "too_much_credit") }
+  chosen.truncate(units)
+  expired = chosen.count(at => @units[at].expiry <= @now)
+  subscriber = @visits[visit].subscriber
+  if expired > 0 {
+    @add_bucket(subscriber, expired, lifetime else return :refused(409, "expiry_needed"))
+  }
+
+  for at in chosen {
+    @visits[visit].credits.push(@units[at].bucket)
+    if @units[at].expiry <= @now {
+      @units[at].is_replaced = true
+    } else {
+      @units[at].fate = :free
+      @visits[visit].restored.push(@units[at].bucket)
+    }
+  }
+
+  @history.push(Event { subscriber, kind: "credit", units })
+  :accepted
+}
+
+fn Model.withdraw(edit self, bucket: Int) -> Answer {
+  var units = 0
+  for edit unit in @units {
+    if unit.bucket != bucket { continue }
+    if unit.expiry <= @now { return :refused(409, "bucket_closed") }
+    unit.expiry = @now
+    unit.withdrawal = @history.size
+    if unit.fate is :free { units += 1 }
+  }
+
+  @history.push(Event { subscriber: @owners[bucket], kind: "withdrawal", units })
+  :accepted
+}
+
 fn Model.tick(edit self) {
   @now += 1
   for visit in 0..@visits.size {
@@ -155,19 +230,20 @@ fn Model.tick(edit self) {
 // A call that was accepted under an idempotency key.
 data Accepted { visit: Int, path: Text, body: Text, key: Text, is_grant: Bool, reply: Reply }
 
-// `ids` has the session of each visit. A bucket's id is one more than its place in `owners`.
+// `ids` has the session of each visit, and `bucket_ids` the id of each bucket in `owners`.
 data Scene {
   root: TestClient,
   gateways: [[TestClient; 2]; 2],  // Each has two keys, which were issued separately.
   model: Model = Model {},
   ids: List<Int> = [],
+  bucket_ids: List<Int> = [],
   accepted: List<Accepted> = [],
 }
 
 // A bucket expires a minute before its tick.
 fn expiry_time(tick: Int) -> Text {
-  minutes = tick * 2 - 1
-  "2027-03-01T{(9 + minutes / 60).zero_pad(2)}:{(minutes % 60).zero_pad(2)}:00.000Z"
+  minutes = 9 * 60 + tick * 2 - 1
+  "2027-03-01T{(minutes / 60).zero_pad(2)}:{(minutes % 60).zero_pad(2)}:00.000Z"
 }
 
 // A call's path and body.
@@ -210,10 +286,11 @@ fn Scene.repeat(self, first: Accepted, api_key: Int) {
 fn Scene.act(edit self, action: Action, key: Str) {
   match action {
     :buy(subscriber, size, lifetime) => {
-      (bucket, expiry) = (@model.owners.size, @model.now + lifetime)
-      load(@root, "{subscriber}", size, expiry_time(expiry), key)
-      for _ in 0..size { @model.units.push(Unit { subscriber, bucket, expiry }) }
-      @model.owners.push(subscriber)
+      reply = try_loading(@root, "{subscriber}", size, expiry_time(@model.now + lifetime), key)
+      check_status(reply, :accepted, 201)
+      @bucket_ids.push(reply.int_at("id"))
+      @model.add_bucket(subscriber, size, lifetime)
+      @model.history.push(Event { subscriber, kind: "purchase", units: size })
     }
     :set_plan(subscriber, plan, cap) => {
       terms = json.object().put("slice_cap", cap).finish()
@@ -248,6 +325,27 @@ fn Scene.act(edit self, action: Action, key: Str) {
     :repeat(pick, api_key) => {
       @repeat(@accepted[(@accepted.size - pick).floor_mod(@accepted.size)], api_key)
     }
+    :credit(pick, units, lifetime) => {
+      visit = pick % @ids.size
+      expires_at = lifetime.map(ticks => expiry_time(@model.now + ticks))
+      reply = try_crediting(@root, @ids[visit], units, key, expires_at)
+      check_status(reply, @model.credit(visit, units, lifetime.map(ticks => Int(ticks))), 201)
+      if @model.owners.size > @bucket_ids.size {
+        @bucket_ids.push(reply.int_at("bucket_id"))
+      } else {
+        expect not reply.contains("bucket_id")
+      }
+    }
+    :withdraw(pick, is_own) => {
+      bucket = pick % @bucket_ids.size
+      subscriber = if is_own { @model.owners[bucket] } else { 1 - @model.owners[bucket] }
+      reply = try_withdrawing(@root, @bucket_ids[bucket], key, "{subscriber}")
+      if is_own {
+        check_status(reply, @model.withdraw(bucket), 201)
+      } else {
+        expect reply.status() == 404
+      }
+    }
     :tick => {
       move_clock(117s)
       wait(3s)
@@ -256,13 +354,17 @@ fn Scene.act(edit self, action: Action, key: Str) {
   }
 }
 
-fn Scene.check_reply(self, reply: Reply, visit: Int, answer: Answer, success: Int) {
+fn check_status(reply: Reply, answer: Answer, success: Int) {
   if answer is :refused(status, code) {
     expect reply.status() == status and reply.text_at("code") == code
-    return
+  } else {
+    expect reply.status() == success
   }
+}
 
-  expect reply.status() == success
+fn Scene.check_reply(self, reply: Reply, visit: Int, answer: Answer, success: Int) {
+  check_status(reply, answer, success)
+  if answer is :refused(_, _) { return }
   if answer is :granted(units) {
     expect reply.int_at("granted") == units
   } else {
@@ -322,6 +424,15 @@ fn Scene.check_subscriber(self, subscriber: Int) {
   unexpired =
     @model.units.filter(unit => unit.subscriber == subscriber and unit.expiry > @model.now)
   expect fields.map(field => shown.int_at(field)) == tally(unexpired)
+
+  history = @root.get("/subscribers/{subscriber}/history")
+  events = List.filled_by(history.int_at("items.size"), at => Event {
+    subscriber,
+    kind: history.text_at("items.{at}.kind"),
+    units: history.int_at("items.{at}.units"),
+  })
+
+  expect events == @model.history.filter(event => event.subscriber == subscriber).reversed()
 }
 
 fn Scene.check_session(self, visit: Int) {
@@ -329,11 +440,21 @@ fn Scene.check_session(self, visit: Int) {
   for bucket in 0..@model.owners.size {
     reserved = @model.units.count(unit => unit.bucket == bucket and unit.fate == :held(visit))
     consumed = @model.units.count(unit => unit.bucket == bucket and unit.fate == :used(visit))
+      + @model.visits[visit].restored.count(each => each == bucket)
+    credited = @model.visits[visit].credits.count(each => each == bucket)
     refunded = @model.visits[visit].refunds.count(each => each == bucket)
     extra = @model.visits[visit].extras.count(each => each == bucket)
     granted = reserved + consumed - extra + refunded
     if granted + extra > 0 {
-      reservations.push([bucket + 1, granted, extra, reserved, consumed, refunded])
+      reservations.push([
+        @bucket_ids[bucket],
+        granted,
+        extra,
+        reserved,
+        consumed,
+        refunded,
+        credited,
+      ])
     }
   }
 
@@ -341,7 +462,8 @@ fn Scene.check_session(self, visit: Int) {
   @check_totals(shown, visit)
   expect shown.text_at("subscriber") == "{@model.visits[visit].subscriber}"
   expect shown.int_at("gateway_id") == @model.visits[visit].gateway + 1
-  fields: [Str] = ["bucket_id", "granted", "extra", "reserved", "consumed", "refunded"]
+  expect shown.int_at("credited") == @model.visits[visit].credits.size
+  fields: [Str] = ["bucket_id", "granted", "extra", "reserved", "consumed", "refunded", "credited"]
   expect columns(shown, "reservations", fields) == reservations
 }
 
@@ -408,5 +530,28 @@ test "the server agrees with the model on a tie, an expiry, an overrun and a tim
     :tick,
     :report(1, 1),
     :end(2, 0),
+  ])
+}
+
+test "the server agrees with the model on credits around an expiry and two withdrawals" {
+  compare_with_model([
+    :buy(0, 6, 3),
+    :report(1, 9),
+    :credit(1, 2, none),
+    :more(1, 9),
+    :tick,
+    :credit(1, 5, none),
+    :credit(1, 5, some(0)),
+    :credit(1, 5, some(2)),
+    :more(1, 9),
+    :withdraw(5, true),
+    :withdraw(3, true),
+    :withdraw(3, true),
+    :credit(1, 1, some(1)),
+    :more(1, 1),
+    :report(1, 8),
+    :end(1, 4),
+    :credit(1, 9, some(1)),
+    :credit(1, 4, some(1)),
   ])
 }
