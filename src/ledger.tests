@@ -5,8 +5,11 @@ import server/scenarios { Reply, becomes_true, move_clock, wait }
 import server/test_db
 import ./buckets { balance, load, try_loading, try_withdrawing }
 import ./charging { ask_for_more, in_each_bucket, is_refused, open, send_end, send_report, set_up }
+import ./disputes { try_crediting }
 import ./gateways { connect_gateway }
+import ./history { history_of_ann }
 import ./main { with_server }
+import ./staff { hire }
 import ./subscribers { ann, subscribe }
 
 with scenarios
@@ -104,6 +107,70 @@ test "two withdrawals race an opening, and each unit is either granted or withdr
       expect is_refused(refused, "bucket_closed")
       expect (opened.status(), accepted.int_at("units")) is (201, 70) | (402, 100)
     })
+  })
+}
+
+test "two staff credit one charge at once, while its gateway reports, and only one is accepted" {
+  set_time_limit(5m)
+  with_server(() => {
+    (root, gateway) = set_up()
+    staff = [hire(root, "bill", :billing), hire(root, "bea", :billing)]
+    load(root, ann, 100)
+    id = open(gateway, "a", 50).int_at("id")
+    _ = send_report(gateway, id, 100)
+    simulate(only: [], () => {
+      (replies, reported) = tasks.all(
+        () => tasks.map_index(2, i => try_crediting(staff[i], id, 60, "K")),
+        () => send_report(gateway, id, 100),
+      )
+
+      expect replies.count(reply => reply.status() == 201) == 1 and reported.status() == 200
+      expect replies.count(reply => is_refused(reply, "too_much_credit")) == 1
+    })
+
+    expect balance(root, ann) == (0, 40, 60)
+  })
+}
+
+test "a credit that races its bucket's withdrawal is either withdrawn with it or refused" {
+  set_time_limit(5m)
+  with_server(() => {
+    (root, gateway) = set_up()
+    load(root, ann, 100)
+    _ = send_end(gateway, open(gateway, "a", 50).int_at("id"), 100)
+    load(root, ann, 7)
+    simulate(only: [], () => {
+      (credited, withdrawn) =
+        tasks.all(() => try_crediting(root, 1, 60, "K"), () => try_withdrawing(root, 1, "w"))
+
+      expect (credited.status(), withdrawn.int_at("units")) is (201, 60) | (409, 0)
+    })
+
+    expect balance(root, ann) == (0, 0, 7)
+  })
+}
+
+test "whatever fails, staff who retry credit once and withdraw once" {
+  set_time_limit(10m)
+  with_server(() => {
+    (root, gateway) = set_up()
+    load(root, ann, 100)
+    load(root, ann, 7)
+    _ = send_end(gateway, open(gateway, "a", 50).int_at("id"), 50)
+    simulate(() => {
+      _ = try_crediting(root, 1, 20, "K")
+      _ = try_withdrawing(root, 2, "w")
+    })
+
+    expect becomes_true(1m, () => try_crediting(root, 1, 20, "K").end is :status(201))
+    expect becomes_true(1m, () => try_withdrawing(root, 2, "w").end is :status(201))
+    expect balance(root, ann) == (0, 30, 70)
+    expect history_of_ann(root).sorted() == [
+      "credit of 20 by root",
+      "purchase of 100 by root",
+      "purchase of 7 by root",
+      "withdrawal of 7 by root",
+    ]
   })
 }
 
@@ -212,6 +279,15 @@ test "a withdrawal is refused if the bucket expires while it waits for the lock"
     (root, _) = set_up()
     load(root, ann, 100, soon)
     expect is_refused(held_past_expiry(() => try_withdrawing(root, 1, "w")), "bucket_closed")
+  })
+}
+
+test "a credit that waits for the lock puts nothing back in a bucket that expires meanwhile" {
+  with_server(() => {
+    (root, gateway) = set_up()
+    load(root, ann, 100, soon)
+    _ = send_end(gateway, open(gateway, "a", 50).int_at("id"), 50)
+    expect is_refused(held_past_expiry(() => try_crediting(root, 1, 20, "K")), "expiry_needed")
   })
 }
 

@@ -90,6 +90,59 @@ def largest_overshoot_spans_the_most_buckets(root, key):
     assert balance(root, 4) == (0, MAX_UNITS - MAX_LIVE_BUCKETS, 0)
 
 
+def largest_credit_refills_the_most_buckets(root, key):
+    # Subscriber 4's session used up all of their buckets, and this purchase retires them.
+    session = call(root, "GET", "/sessions?subscriber=4")["items"][0]
+    spare = call(root, "POST", "/subscribers/4/buckets", purchase(1))["id"]
+    path = f"/sessions/{session['id']}/credits"
+    credit = {"units": MAX_UNITS - MAX_LIVE_BUCKETS, "reason": "\U0001f600" * 500}
+    status, refusal = send(root, "POST", path, credit)
+    assert (status, refusal["code"]) == (409, "too_many_buckets")
+
+    call(root, "POST", f"/subscribers/4/buckets/{spare}/withdrawal", {"reason": "in the way"})
+    call(root, "POST", path, credit)
+    assert balance(root, 4) == (0, 0, credit["units"])
+
+    kinds, after = [], ""
+    while after is not None:
+        page = call(root, "GET", f"/subscribers/4/history?after={after}")
+        kinds += [entry["kind"] for entry in page["items"]]
+        after = page.get("next")
+    assert kinds == ["credit", "withdrawal"] + ["purchase"] * (MAX_LIVE_BUCKETS + 1)
+
+
+def at_once(count, attempt):
+    with ThreadPoolExecutor(count) as pool:
+        return sorted((status, body.get("code")) for status, body in pool.map(attempt, range(count)))
+
+
+def charge_is_credited_once(root, key):
+    staff = []
+    for name in ["bill", "bea"]:
+        call(root, "POST", "/staff", {"name": name, "password": PASSWORD, "role": "billing"})
+        staff.append(call(None, "POST", "/login", {"name": name, "password": PASSWORD})["token"])
+
+    for subscriber in range(100, 120):
+        subscribe(root, subscriber)
+        call(root, "POST", f"/subscribers/{subscriber}/buckets", purchase(100))
+        session = call(key, "POST", "/sessions", {"subscriber": str(subscriber), "requested": 100})
+        path = f"/sessions/{session['id']}"
+        call(key, "POST", f"{path}/end", {"used": 100})
+        credit = {"units": 60, "reason": "a wrong report"}
+        replies = at_once(2, lambda n: send(staff[n], "POST", f"{path}/credits", credit, n))
+        assert replies == [(201, None), (409, "too_much_credit")], replies
+        assert balance(root, subscriber) == (0, 40, 60)
+
+
+def payment_is_loaded_once(root, key):
+    for subscriber in range(10):
+        subscribe(root, 200 + subscriber)
+    for number in range(20):
+        paid = {**purchase(100), "reference": f"pay-{number}"}
+        replies = at_once(10, lambda n: send(root, "POST", f"/subscribers/{200 + n}/buckets", paid, n))
+        assert replies == [(201, None)] + [(409, "duplicate_reference")] * 9, replies
+
+
 def crowd_uses_exactly_the_balance(root, key):
     subscribe(root, 2)
     for size in [300, 500, 201]:
@@ -142,5 +195,6 @@ def run_servers(timeout_seconds, checks):
 
 
 run_servers(300, [largest_slice_spans_the_most_buckets, largest_overshoot_spans_the_most_buckets,
-                  crowd_uses_exactly_the_balance])
+                  largest_credit_refills_the_most_buckets, charge_is_credited_once,
+                  payment_is_loaded_once, crowd_uses_exactly_the_balance])
 run_servers(1, [silent_sessions_are_all_refunded])
