@@ -97,8 +97,30 @@ fn undo_charges(edit quota: Quota, wanted: Units, now: Moment) -> (Units, Units)
 
   // A long session can have been charged to any number of buckets, so they're sorted just once.
   ids = quota.buckets.keys().sorted_by(id => (quota.buckets[id].ends_at(), id))
+  prove every i in 0..ids.size {
+    every j in i..ids.size {
+      not goes_before(ids[j], quota.buckets[ids[j]], ids[i], quota.buckets[ids[i]])
+    }
+  }
+
   var left: Units = wanted, expired: Units = 0
-  for id in reverse ids {
+  for at, id in reverse ids {
+    invariant quota.is_sound() and left + expired <= wanted
+    invariant every each: Int { is_undone(old quota, quota, each, now) }
+    invariant every i in 0..at { quota.reservation(ids[i]) == (old quota).reservation(ids[i]) }
+    invariant every i in at..ids.size { left == 0 or creditable(quota, ids[i]) == 0 }
+    invariant every i in at..ids.size {
+      if quota.reservation(ids[i]).credited > (old quota).reservation(ids[i]).credited {
+        every j in i + 1..ids.size { creditable(quota, ids[j]) == 0 }
+      }
+    }
+
+    invariant total_credited(quota) == total_credited(old quota) + wanted - left
+    invariant total_replaced(quota) == total_replaced(old quota) + expired
+    invariant wanted - left == min(wanted, ids[at..].sum(each => creditable(old quota, each)))
+    invariant unreserved(quota.buckets, now)
+      == unreserved((old quota).buckets, now) + wanted - left - expired
+
     edit bucket = quota.buckets[id]
     edit reservation = quota.reservations.get(id) else continue
     if bucket.withdrawn_at is not none { continue }

@@ -323,6 +323,8 @@ pub fn Quota.consume_extra(edit self, used: Units, now: Moment) -> Units {
     invariant @consumed() == (old self).consumed() + (used - left)
 
     id = soonest(@buckets, (_, bucket) => bucket.available(now) > 0) else break
+    prove @buckets[id].available(now) <= @available(now)
+    prove @reservation(id).consumed <= @consumed()
     edit reservation = @reservations.get_or_insert(id, Reservation {})
     edit bucket = @buckets[id]
     units = min(left, bucket.available(now))
