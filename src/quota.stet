@@ -205,6 +205,7 @@ fn soonest(buckets: Map<Int, Bucket>, is_wanted: fn(Int, Bucket) -> Bool) -> Int
       buckets.has(found) and is_wanted(found, buckets[found]) and expiry(buckets[found]) == time
     }
 
+    // None of the wanted buckets so far goes before the one that was found.
     invariant every seen, other in buckets {
       if not _rest.has(seen) and is_wanted(seen, other) {
         first is some((_, found)) and not goes_before(seen, other, found, buckets[found])
