@@ -1,6 +1,6 @@
 # Prepaid Data Quota Slicer
 
-An HTTP service on Postgres that grants prepaid data to mobile sessions in slices. Staff load each subscriber's balance as buckets that expire. A charging gateway reserves slices from them and reports usage. Usage beyond its slices is charged to the balance, and what's unused goes back when the session ends or goes quiet. Any number of copies can share one database. NOTES.md has the finer rules.
+An HTTP service on Postgres that grants prepaid data to mobile sessions in slices. Staff load each subscriber's balance as buckets that expire. A charging gateway reserves slices from them and reports usage. Usage beyond its slices is charged to the balance, and what's unused goes back when the session ends or goes quiet. Billing staff settle a dispute by crediting a wrong charge or withdrawing a mistaken top-up, and a history says who did what. Any number of copies can share one database. NOTES.md has the finer rules.
 
 ## Running it
 It needs Postgres 14 or later. Build it with `stet build`, and then:
@@ -15,7 +15,7 @@ It needs Postgres 14 or later. Build it with `stet build`, and then:
 | `SESSION_TIMEOUT_SECONDS` | How long a session may be silent, from a second to a year. It's 300 if unset |
 | `HOST`, `PORT`, `HOSTS` | Where it listens (127.0.0.1:8080 if unset), and the names that it answers to |
 
-A start that adds a database check reads the stored rows, and holds up writes meanwhile. That takes about 5 s for a million sessions, so with that many, stop the older build first. Always stop it first if it's from before `extra`, since it can't see the newer one's idempotency keys. The replies that it kept are honored for a day after the upgrade.
+A start that adds a database check reads the stored rows, and holds up writes meanwhile. That takes about 5 s for a million sessions, so with that many, stop the older build first. Always stop it first if it's from before the history, since it knows nothing of credits and withdrawals. It won't start again once the newer one has migrated. If it's from before `extra`, the replies that it kept are honored for a day after the upgrade.
 
 Once it prints `ready`, set up a subscriber and a gateway, and run a session:
 
@@ -34,6 +34,8 @@ Once it prints `ready`, set up a subscriber and a gateway, and run a session:
     call $key POST /sessions/1/end '{"used": 420}'                                 # refunds 80
     call $staff GET '/sessions?subscriber=447700900001&state=ended'
     call $staff GET /subscribers/447700900001/balance                              # 1580 available
+    call $staff POST /sessions/1/credits '{"units": 20, "reason": "Counted twice"}'
+    call $staff GET /subscribers/447700900001/history                              # the credit, and the purchase
 
 ## Routes
 Callers send a bearer token, which is a gateway's key or what `POST /login` gave for a `name` and `password`. A route marked † needs an `Idempotency-Key` header, which all of a gateway's keys share, and a retry under the same one gets the first reply, or `session_closed` if that was a grant and the session has since closed. An error is `{"error", "code"}`, where the code may be missing. A list with `items` is paged by `limit` and `after`, which takes the last page's `next`.
@@ -53,50 +55,71 @@ Each staff role can also do what the ones above it in this table can.
 | Role | Route | With |
 |-|-|-|
 | support | `GET /sessions` | Any of `subscriber`, `state` (`open`, `ended` or `timed_out`), and the dates `from` and `to`. A blank or unknown one gets 400 |
-| | `GET /sessions/:id`, with each bucket's `granted`, `extra`, `reserved`, `consumed` and `refunded` | |
-| | `GET /subscribers/:id`, and its `/balance` and `/buckets` | |
+| | `GET /sessions/:id`, with each bucket's `granted`, `extra`, `reserved`, `consumed`, `refunded` and `credited` | |
+| | `GET /subscribers/:id`, and its `/balance`, `/buckets` and `/history` | |
 | | `GET /plans`, `GET /gateways`, `POST /logout` | |
 | | `POST /password` | `old_password`, `new_password` |
 | billing | `PUT /plans/:name` | `slice_cap` |
 | | `PUT /subscribers/:id` | `plan` |
-| | `POST /subscribers/:id/buckets` † | `size`, `expires_at` |
+| | `POST /subscribers/:id/buckets` † | `size`, `expires_at`, and optionally the payment's `reference` |
+| | `POST /subscribers/:id/buckets/:bucket_id/withdrawal` † | `reason` |
+| | `POST /sessions/:id/credits` † | `units`, `reason`, and `expires_at` if any of the units have expired |
 | admin | `POST /staff` | `name`, `password`, `role` |
 | | `GET /staff`, `POST /staff/:id/disable` | |
 | | `POST /gateways` | `name` |
 | | `POST /gateways/:id/keys` | `label`, the admin's own `password`, and optionally the id of a key that it `replaces` |
 | | `GET /gateways/:id/keys`, `DELETE /gateways/:id/keys/:key_id` | |
 
+A credit or a withdrawal replies 201 with its entry in the history. A purchase refuses with 400 `past_expiry`, 409 `too_many_buckets` or 409 `duplicate_reference`, and a withdrawal with 409 `bucket_closed`. A credit refuses with 400 `past_expiry`, 409 `too_much_credit`, 409 `expiry_needed` or 409 `too_many_buckets`.
+
 Anyone may call `GET /healthz`. It doesn't look at the database, so it says 200 even while that's down.
 
 ## What's proved, and what isn't
-**Proved,** of the code that changes a session and its subscriber's buckets once they've been loaded (src/quota.stet, src/meter.stet and `keep_rules` in src/ledger.stet):
-- After any change to a session, the units reserved and consumed in unexpired buckets are within those purchased in them, and no bucket is below zero or above its size. Units that a session still holds in an expired bucket are outside that sum.
+Throughout, a withdrawn bucket counts as having expired when it was withdrawn.
+
+**Proved,** of a grant, a report, an end or a timeout, once the session and its subscriber's buckets have been loaded (src/quota.stet, src/meter.stet and `keep_rules` in src/ledger.stet):
+- After any of them, the units reserved and consumed in unexpired buckets are within those purchased in them, and no bucket is below zero or above its size. Units that a session still holds in an expired bucket are outside that sum.
 - A grant is exactly the least of the request, the cap and the unreserved balance. It's refused, and changes nothing, only if the session is closed, holds expired units or has no such balance, and the reason given is the first of those. It only adds to what the session holds in each bucket.
 - A grant takes nothing from an expired bucket, or from one while another that expires sooner has units left. Of two that expire together, the one with the lower id goes first.
 - A report or an end charges just the usage that's new since the last, so a repeat charges nothing. It takes the units that the session holds first, and then the unreserved ones in unexpired buckets, which it counts as `extra`. Each kind is taken in the order of grants: soonest expiry, then lowest id. What other sessions hold is left alone.
 - A session's charges and its `overrun` add up to what it reported. The overrun never shrinks, and grows only in a change that leaves the session holding nothing and the subscriber with nothing available.
 - An end or a timeout gives back exactly the session's unused units, each to its own bucket, and leaves other sessions' units alone.
-- No accepted change leaves its session holding units that have expired.
+- None that's accepted leaves its session holding units that have expired.
+- Whatever the clock says, nothing is granted from a withdrawn bucket or charged to it as extra.
+- None of them changes what has been credited.
 - A closed session refuses every report and slice.
 - `report_by` is worked out as the earliest of the session's timeout and the expiries of the units that it holds.
 
 **Proved,** of a purchase once the buckets have been loaded (`add_purchase` in src/ledger.stet):
 - It adds one unused bucket of the given size and expiry, and leaves the others as they were. It's refused only if that expiry has passed, the subscriber has 1,000 live buckets, or its id is taken.
-- The buckets that it picks to retire, which are never loaded again, are exactly those in which nothing is reserved and nothing more can be granted.
+- The buckets that it picks to retire are exactly those in which nothing is reserved and nothing more can be granted. A credit or a withdrawal picks them in the same way, and only those two load a retired bucket again.
 
-**Proved,** of the order of calls (src/main.stet, `add_bucket` in src/ledger.stet and `grant` in src/charging.stet):
-- Every grant, report, end, timeout and purchase asks for its subscriber's lock before it reads the clock. A grant or a purchase judges expiry by that reading.
+**Proved,** of a credit once the session's rows and the buckets have been loaded (src/credits.stet):
+- It credits exactly its units, and the unreserved balance of those buckets rises by exactly that much. A session is never credited more for a bucket than it was charged there, and nothing for one that was withdrawn.
+- It undoes the charges with the latest expiry first, and of two that expire together, the one with the higher id.
+- Units go back to their bucket if it's unexpired. The rest become one unused bucket with the given expiry. Nothing else changes in any bucket, or in the session's rows for them, and no bucket goes below zero or above its size.
+- It's refused only for an expiry that has passed, more units than can be credited, a missing expiry that's needed, or more than 1,000 live buckets afterward, and the reason given is the first of those.
+
+**Proved,** of a withdrawal once the buckets have been loaded (`withdraw_bucket` in src/ledger.stet):
+- It's accepted exactly if the bucket is among them and unexpired. It sets that bucket's `withdrawn_at` and nothing else, and its units are what the unreserved balance lost.
+
+**Proved,** of the order of calls (src/main.stet, `add_bucket`, `credit` and `withdraw` in src/ledger.stet, and `grant` in src/charging.stet):
+- Every grant, report, end, timeout, purchase, credit and withdrawal asks for its subscriber's lock before it reads the clock. A grant, a purchase, a credit or a withdrawal judges expiry by that reading.
 - A grant is given the cap that was just looked up for the session's subscriber.
+- An accepted purchase, credit or withdrawal asks for exactly one entry in the history, with its own kind, units, bucket and time.
 
 The proofs stop at SQL and HTTP. They don't know what a statement does, or what a request or a reply holds. So it's only tested that a report, an end or a timeout makes the right change, with the total that the gateway sent and the current time. A bucket can also expire, or a session close, in the moment between the check and the gateway getting its reply.
 
-**Checked on every change to a session:** the rows that were loaded agree with each other, which the proofs rely on. If they don't, the call gets 500.
+**Checked on every change to a session, and every credit:** the rows that were loaded agree with each other, which the proofs rely on. If they don't, the call gets 500.
 
 **Checked by the database at each commit:**
 - A bucket stays within its size, and a retired one has nothing reserved.
-- A bucket's reserved units equal what all sessions hold in it, and its consumed units equal what they were charged to it. A trigger keeps that second total in the table `bucket_charge`, and the check trusts that nothing else writes there.
-- A session's charges and overrun add up to its `used`, and a closed session holds nothing. Its `extra` in a bucket is within what it was charged there.
+- A bucket's reserved units equal what all sessions hold in it, and its consumed units equal what they were charged to it, less what credits put back. A trigger keeps that second total in the table `bucket_charge`, and the check trusts that nothing else writes there.
+- A session's charges and overrun add up to its `used`, and a closed session holds nothing. Its `extra` and its `credited` in a bucket are each within what it was charged there.
+- A withdrawn bucket stays withdrawn, gives nothing beyond what sessions hold in it, and gets no consumed units back.
+- No two buckets that haven't been withdrawn have the same reference.
+- A new bucket has exactly one entry in the history that made it, and at most one that withdrew it. When a credit is entered, its session's entries add up to what its rows were credited. No entry is changed or deleted.
 
-**Only tested:** that the lock keeps other changes out and the cap is read under it, the statements that find the cap and the time, loading, saving and retiring (which includes that a refusal saves nothing), that older purchases get lower ids, retries under an idempotency key (which includes that a gateway's keys share them, and that a repeat grants nothing to a closed session), when a timeout fires, the balance, searches and replies, logins and keys, who may call what, and that a gateway can't tell another's usage or state from its replies. Gateways can infer a subscriber's unreserved balance from their grants, and how many sessions there are from the ids.
+**Only tested:** that the lock keeps other changes out and the cap is read under it, the statements that find the cap and the time, loading, saving and retiring (which includes that a refusal saves nothing, and that a credit or a withdrawal finds the retired buckets that it needs), an entry's name, session, reason and reference, the entries for purchases from before the history, that older purchases get lower ids, retries under an idempotency key (which includes that a gateway's keys share them, and that a repeat grants nothing to a closed session), when a timeout fires, the balance, searches and replies, logins and keys, who may call what, and that a gateway can't tell another's usage or state from its replies. Gateways can infer a subscriber's unreserved balance from their grants, and how many sessions there are from the ids.
 
-The tests include races, calls that wait on the lock while a bucket expires, injected faults, a clock that's set back, a repeat of each signed-in write, an upgrade from older rows, a model that follows each unit of two subscribers through two gateways, and two real servers on one database.
+The tests include races, calls that wait on the lock while a bucket expires, injected faults, a clock that's set back, a repeat of each signed-in write, an upgrade from older rows, a model that follows each unit of two subscribers through two gateways and through credits and withdrawals, and two real servers on one database.
