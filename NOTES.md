@@ -1,23 +1,24 @@
 # Notes
 
 ## Open questions
-None.
+- **What should a correction do if its size is less than the bucket has already given out?** Say that 1,000 was typed in as 10,000, and 3,000 are used or reserved. The ticket says that the size becomes `size`, even a lower one, and that no session or other bucket changes. That would overdraw the bucket, against rules 1 and 4, so it gets 409 `size_too_small`. Staff can correct it to 3,000, which leaves nothing to grant, and go lower once sessions have given units back or charges have been credited. Should the excess be written off, or charged somewhere else, instead?
 
 ## What must always hold
-1. Nobody gets more data than they paid for: a subscriber's reserved plus consumed units never exceed the units purchased in unexpired buckets. A bucket that a credit made counts as purchased.
+1. Nobody gets more data than they paid for: a subscriber's reserved plus consumed units never exceed the units purchased in unexpired buckets. A bucket that a credit made counts as purchased. Here and in rule 4, a corrected bucket counts as purchased at its latest size.
 2. A grant is never larger than the slice requested, the plan's cap or the unreserved balance.
 3. The units that expire soonest are reserved first, and expired ones are never granted.
 4. Nobody loses units that they didn't use. When a session ends or times out, exactly its unused units go back to their own buckets, and no bucket goes below zero or above its purchase size.
 5. A usage report for a closed session is refused and changes nothing.
 6. Nobody is charged twice for the same usage, however often it's reported, and usage that was credited isn't charged again.
-7. A gateway reaches only its own sessions, and only billing staff and admins add, credit or withdraw units.
+7. A gateway reaches only its own sessions, and only billing staff and admins add, credit, withdraw or correct units.
 8. No reply grants units to a session that has closed.
 9. A report adds to `overrun` only if it leaves its session holding nothing and the subscriber with nothing available.
 10. Each unit of reported usage is charged to one bucket or counted as overrun, exactly once, and never at the cost of what another session holds.
 11. No unit that was charged is credited twice, even by two people at once, and a credit raises the available balance by exactly its units.
 12. Once a bucket is withdrawn, nothing more is granted from it, charged to it as extra, or credited for it, even if the clock is set back.
-13. Each accepted purchase, credit and withdrawal is in the history exactly once, and a refused one changes nothing. An entry never changes.
+13. Each accepted purchase, credit, withdrawal and correction is in the history exactly once, and a refused one changes nothing. An entry never changes.
 14. No two buckets have the same reference, apart from those that were withdrawn.
+15. A correction changes its bucket's size, and no other bucket or session.
 
 ## Other rules
 - Units are whole numbers, of whatever the operator counts in. A size, a cap, a request or a session's usage is at most 10^14.
@@ -29,17 +30,19 @@ None.
 - An expired bucket drops out of both sides of the balance and of rule 1, even while a session still holds units in it.
 - A withdrawn bucket counts as having expired at its `withdrawn_at`, in every rule here, including the order of charges. It's listed with the `expires_at` that it was loaded with. A gateway that holds units in it isn't told, and a repeated opening or slice still gets its first reply.
 - Any bucket that hasn't expired or been withdrawn can be withdrawn, even one that's used up or that a credit made. Any other gets 409 `bucket_closed`, and another subscriber's gets 404.
+- Any bucket that could be withdrawn can be corrected instead, any number of times, even to the size that it has. It keeps its id, expiry, reference and place in the order of grants, and its charges can still be credited. If it was used up, its new units can be granted.
+- A correction's refusals come in this order: 404 for another subscriber's bucket, and then 409 `bucket_closed`, `size_too_small` and `too_many_buckets`. The least size is the bucket's `reserved` plus its `consumed`. The last refusal counts the live buckets that it would leave, including a used-up one that it grows.
 - The gateway is told to report by the first expiry among the units that it holds. From that expiry until it reports, a further slice gets 409 `report_due`, which comes after `session_closed` and before `no_balance`. The report is still charged to the expired units that it holds, and the rest of them go back to their bucket.
 - New usage in a report or an end consumes the session's held units, those that expire soonest first. The rest is charged as `extra` to the subscriber's unreserved units in unexpired buckets, in the order that grants take them, whatever the cap.
-- What's still uncovered is added to `overrun`, and the report is accepted. No later report, top-up or refund charges it.
+- What's still uncovered is added to `overrun`, and the report is accepted. No later report, top-up, correction or refund charges it.
 - In a session's row for a bucket, `consumed` includes `extra`, and `granted` doesn't. A bucket that gave only extra units has a row too.
 - A credit gives back units that an open or a closed session was charged, granted or extra, and that haven't been credited yet. Overrun and charges to a withdrawn bucket can't be credited. It undoes the charges to the bucket with the latest expiry first, and of two that expire together, the newer.
 - Credited units go back to their bucket if it hasn't expired, even if it was used up, and its `consumed` falls. Those from expired buckets, which stay as they are, become one new bucket that expires at the credit's `expires_at`. Otherwise that field is unused.
 - A credit's refusals come in this order: 400 `past_expiry`, even if no expiry is needed, and then 409 `too_much_credit`, `expiry_needed` and `too_many_buckets`. The last counts the live buckets that it would leave, including used-up ones that it refills.
 - Staff see `credited` on a session, in a search too, and on each of its rows. A credit changes nothing else about the session: not its `used`, a row's `consumed`, what it holds, its timeout or the gateway's replies.
-- A credit or a withdrawal needs a `reason` of 1 to 500 characters (Unicode code points) that isn't blank. It's kept as it was sent.
+- A credit, a withdrawal or a correction needs a `reason` of 1 to 500 characters (Unicode code points) that isn't blank. It's kept as it was sent.
 - The history is newest first, in the order that the changes took their turns. Each entry has `id`, `kind`, `at`, `by` and `units`. Purchases from before there was a history have their time of loading as `at`, and no `by`.
-- A `purchase` entry has its size as `units`, its `bucket_id` and any `reference`. A `credit` has `session_id`, `reason` and the `bucket_id` of any bucket that it made, which has no `purchase` entry. A `withdrawal` has `bucket_id` and `reason`, and its `units` are what it took from the available balance, which may be 0.
+- A `purchase` entry has the size that was loaded as `units`, its `bucket_id` and any `reference`. A `credit` has `session_id`, `reason` and the `bucket_id` of any bucket that it made, which has no `purchase` entry. A `withdrawal` has `bucket_id` and `reason`, and its `units` are what it took from the available balance, which may be 0. A `correction` has `bucket_id`, `reason`, the new size as `units` and the size before as `old_size`.
 - An opening that would be granted nothing leaves no session. A refused further slice leaves the session open, with what it held.
 - The plan's cap is for each grant. A session may ask for further slices, which add to what it holds. A new cap or plan applies from the next grant, even in an open session.
 - Calls for one subscriber take turns. One that has to wait goes by the time and the cap as they are when its turn comes.
