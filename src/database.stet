@@ -258,5 +258,27 @@ pub Migrations is db.Schema {
           = (select coalesce(sum(credited), 0) from reservation where session_id = new.session_id)
         """,
     ),
+    // A bucket can have any number of corrections, since nulls never clash in the index. An older
+    // build would fail to list a history that has one.
+    db.step(
+      "add_correction",
+      """
+        alter table history
+          drop constraint history_kind_check,
+          add constraint history_kind_check
+            check (kind in ('purchase', 'credit', 'withdrawal', 'correction')),
+          add column old_size bigint check ((old_size is not null) = (kind = 'correction'));
+        drop index history_once_for_bucket;
+        create unique index history_once_for_bucket
+          on history (bucket_id, (case when kind <> 'correction' then kind = 'withdrawal' end))
+        """,
+    ).block_rollback(),
+    // The first rule would take a correction for the entry that made the bucket.
+    db_rules.on_insert(
+      "new_bucket_is_bought_or_credited",
+      "bucket",
+      "exists (select from history where bucket_id = new.id and kind in ('purchase', 'credit'))",
+    ),
+    db_rules.drop("new_bucket_is_in_history"),
   ]
 }

@@ -28,7 +28,10 @@ type BadWrite =
   | erase_charge
   | close_while_holding
   | load_without_entry
+  | load_with_only_a_correction
   | enter_purchase_twice
+  | enter_withdrawal_twice
+  | enter_correction_without_old_size
   | change_entry
   | erase_entry
   | credit_uncharged
@@ -60,10 +63,19 @@ fn send(bad: BadWrite, edit tx: db.Tx) {
       insert into bucket (subscriber_id, size, reserved, consumed, expires_at)
       values ({ann}, 5, 0, 0, '2028-01-01')
       """)
+    :load_with_only_a_correction => {
+      send(:load_without_entry, edit tx)
+      enter_correction(edit tx, old_size: 5)
+    }
     :enter_purchase_twice => tx.execute("""
       insert into history (subscriber_id, kind, at, units, bucket_id)
       values ({ann}, 'purchase', now(), 110, 1)
       """)
+    :enter_withdrawal_twice => tx.execute("""
+      insert into history (subscriber_id, kind, at, units, bucket_id, reason)
+      select {ann}, 'withdrawal', now(), 0, 1, 'a mistake' from generate_series(1, 2)
+      """)
+    :enter_correction_without_old_size => enter_correction(edit tx, old_size: none)
     :credit_uncharged => tx.execute("update reservation set credited = 11 where session_id = 2")
     :restore_to_no_bucket =>
       tx.execute("update reservation set credited = 5, restored = 5 where session_id = 2")
@@ -74,6 +86,15 @@ fn send(bad: BadWrite, edit tx: db.Tx) {
     :change_entry => tx.execute("update history set by = 'sue'")
     :erase_entry => tx.execute("delete from history")
   }
+}
+
+// Enters a correction for the newest bucket.
+fn enter_correction(edit tx: db.Tx, old_size: Int?) {
+  tx.execute("""
+    insert into history (subscriber_id, kind, at, units, old_size, bucket_id, reason)
+    select {ann}, 'correction', now(), size, {old_size}, id, 'a typo' from bucket
+    order by id desc limit 1
+    """)
 }
 
 // Adds usage for session 1, in each of the three places that count it.
@@ -98,7 +119,11 @@ test "the database itself refuses units that don't add up" {
 
       expect all_charging_rows() == before
 
-      // This fits.
+      // These fit.
+      for _ in 0..2 {
+        db.transaction(tx => enter_correction(edit tx, old_size: 110))
+      }
+
       db.transaction(tx => charge(edit tx, bucket: 60, reservation: 60, reported: 60))
     }
 

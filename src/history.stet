@@ -1,4 +1,4 @@
-// Who loaded, credited or withdrew a subscriber's units, and when.
+// Who loaded, credited, withdrew or corrected a subscriber's units, and when.
 import json { Json }
 import sql { Row }
 import server/db { Page, Tx }
@@ -14,7 +14,7 @@ pub fn add_routes(edit router: http.Router<Text>) {
   router.query("GET /subscribers/:id/history", list_entries)
 }
 
-pub type Kind = purchase | credit | withdrawal
+pub type Kind = purchase | credit | withdrawal | correction
 pub Kind is Json, Row
 
 pub type Reason = Text where it.char_count() <= 500 and not it.is_blank()
@@ -25,6 +25,7 @@ pub data Entry {
   at: Moment,
   by: Text?,  // A purchase from before there was a history has none.
   units: Int,
+  old_size: Int?,
   bucket_id: Int?,
   session_id: Int?,
   reference: Text?,
@@ -37,6 +38,7 @@ pub data NewEntry {
   kind: Kind,
   at: Moment,
   units: Int,
+  old_size: Int? = none,
   bucket_id: Int?,
   session_id: Int? = none,
   reference: Text? = none,
@@ -47,9 +49,9 @@ pub data NewEntry {
 pub fn add(edit tx: Tx, billing: Billing, subscriber: Str, new: NewEntry) -> Entry {
   row.required(tx.execute_one<Entry>("""
     insert into {access.history_to_add_to(billing)}
-      (subscriber_id, kind, at, by, units, bucket_id, session_id, reference, reason)
+      (subscriber_id, kind, at, by, units, old_size, bucket_id, session_id, reference, reason)
     values ({subscriber}, {new.kind}, {new.at}, {access.name_of(edit tx, billing)}, {new.units},
-      {new.bucket_id}, {new.session_id}, {new.reference}, {new.reason})
+      {new.old_size}, {new.bucket_id}, {new.session_id}, {new.reference}, {new.reason})
     returning *
     """))
 }
