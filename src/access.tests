@@ -21,7 +21,8 @@ fn callers_of(route: Str) -> List<Who> {
         :admin,
       ]
     "PUT /plans/:name" | "PUT /subscribers/:id" | "POST /subscribers/:id/buckets"
-      | "POST /subscribers/:id/buckets/:bucket_id/withdrawal" | "POST /sessions/:id/credits" => [
+      | "POST /subscribers/:id/buckets/:bucket_id/withdrawal"
+      | "POST /subscribers/:id/buckets/:bucket_id/correction" | "POST /sessions/:id/credits" => [
         :billing,
         :admin,
       ]
@@ -43,7 +44,7 @@ test "each route lets in just the callers that it's for" {
       root,
     ]
 
-    expect served_routes().size >= 29
+    expect served_routes().size >= 30
 
     // Logging out has to come last.
     for (method, pattern) in served_routes().sorted_by(route => route.1 == "/logout") {

@@ -1,4 +1,4 @@
-// The routes that load, withdraw and show a subscriber's prepaid balance.
+// The routes that load, withdraw, correct and show a subscriber's prepaid balance.
 import json { Json }
 import sql { Row }
 import server/db { Page, Tx }
@@ -16,6 +16,7 @@ pub fn add_routes(edit router: http.Router<Text>) {
   // Without a key, a retry would load the purchase twice.
   router.change("POST /subscribers/:id/buckets", load_bucket, key: :required)
   router.change("POST /subscribers/:id/buckets/:bucket_id/withdrawal", withdraw, key: :required)
+  router.change("POST /subscribers/:id/buckets/:bucket_id/correction", correct, key: :required)
   router.query("GET /subscribers/:id/buckets", list_buckets)
   router.query("GET /subscribers/:id/balance", show_balance)
 }
@@ -44,6 +45,18 @@ fn withdraw(
   withdrawal: Withdrawal,
 ) -> Created<Entry> {
   Created(ledger.withdraw(edit tx, billing, id, bucket_id, withdrawal.reason))
+}
+
+data Correction is Json { size: PositiveUnits, reason: Reason }
+
+fn correct(
+  billing: Billing,
+  edit tx: Tx,
+  id: SubscriberId,
+  bucket_id: Int,
+  correction: Correction,
+) -> Created<Entry> {
+  Created(ledger.correct(edit tx, billing, id, bucket_id, correction.size, correction.reason))
 }
 
 data BucketView is Json, Row {

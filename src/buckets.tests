@@ -5,8 +5,9 @@ import ./charging {
   all_charging_rows, ask_for_more, in_each_bucket, is_refused, open, send_end, send_report, set_up,
   set_up_large_cap,
 }
-import ./history { history_of_ann }
-import ./main { with_server }
+import ./disputes { try_crediting }
+import ./history { history_of_ann, rows_before_history }
+import ./main { with_first_release, with_server }
 import ./staff { hire, logged_in }
 import ./subscribers { ann, subscribe }
 
@@ -264,5 +265,199 @@ test "withdrawing a bucket frees its reference for one more purchase" {
     expect is_refused(try_paying(root, ann, "pay-1", "c"), "duplicate_reference")
     expect root.get("/subscribers/{ann}/buckets").text_at("items.0.reference") == "pay-1"
     expect root.get("/subscribers/{ann}/history").text_at("items.1.reference") == "pay-1"
+  })
+}
+
+pub fn try_correcting(
+  staff: TestClient,
+  bucket: Int,
+  size: Int,
+  key: Str,
+  subscriber: Str = ann,
+  reason: Str = "a typo",
+) -> Reply {
+  path = "/subscribers/{subscriber}/buckets/{bucket}/correction"
+  body = json.object().put("size", size).put("reason", reason).finish()
+  staff.with_header("idempotency-key", key).post(path, body)
+}
+
+fn purchased(staff: TestClient) -> Int {
+  staff.get("/subscribers/{ann}/balance").int_at("purchased")
+}
+
+const next_week: Str = "2027-03-08T00:00:00Z"
+
+test "a corrected bucket keeps its reference and its earlier entry, and can still be credited" {
+  with_server(() => {
+    (root, gateway) = set_up_large_cap()
+    body = json.object().put("size", 10_000).put("expires_at", april).put("reference", "pay-1")
+    _ = root.with_header("idempotency-key", "a").post("/subscribers/{ann}/buckets", body.finish())
+    _ = send_end(gateway, open(gateway, "a", 300).int_at("id"), 300)
+    loaded = root.get("/subscribers/{ann}/buckets").body
+    purchase = root.get("/subscribers/{ann}/history").json_at("items.0")
+
+    entry = try_correcting(hire(root, "bill", :billing), 1, 1_000, "c")
+    expect entry.status() == 201 and entry.is_time_near("at", 0s)
+    expect entry.body.replace(entry.text_at("at"), "now")
+      == `{"id":2,"kind":"correction","at":"now","by":"bill","units":1000,"old_size":10000,"bucket_id":1,"reason":"a typo"}`
+    expect purchased(root) == 1_000 and balance(root, ann) == (0, 300, 700)
+    expect root.get("/subscribers/{ann}/buckets").body
+      == loaded.replace(`"size":10000`, `"size":1000`)
+
+    listed = root.get("/subscribers/{ann}/history")
+    expect listed.json_at("items.0") == entry.body and listed.json_at("items.1") == purchase
+    expect history_of_ann(root) == ["correction of 1000 by bill", "purchase of 10000 by root"]
+
+    expect is_refused(try_paying(root, ann, "pay-1", "b"), "duplicate_reference")
+    expect try_crediting(root, 1, 100, "K").status() == 201 and balance(root, ann) == (0, 200, 800)
+  })
+}
+
+test "a correction leaves an open session and the other buckets alone, and keeps their order" {
+  with_server(() => {
+    (root, gateway) = set_up_large_cap()
+    load(root, ann, 1_000, next_week)
+    load(root, ann, 1_000)
+    id = open(gateway, "a", 200).int_at("id")
+    _ = send_report(gateway, id, 50)
+
+    before = all_but_first_bucket()
+    expect try_correcting(root, 1, 400, "c").status() == 201
+    expect all_but_first_bucket() == before
+    expect purchased(root) == 1_400 and balance(root, ann) == (150, 50, 1_200)
+
+    expect ask_for_more(gateway, id, "b", 500).int_at("granted") == 500
+    expect in_each_bucket(root, "reserved") == [150 + 200, 300]
+  })
+}
+
+fn all_but_first_bucket() -> List<List<Text?>> {
+  test_db.rows("select * from bucket where id <> 1")
+    + test_db.rows("select * from data_session")
+    + test_db.rows("select * from reservation")
+}
+
+test "a bucket that was used up and retired can grow, and goes first again" {
+  with_server(() => {
+    (root, gateway) = set_up_large_cap()
+    load(root, ann, 100, each(next_week, april))
+    _ = send_end(gateway, open(gateway, "a", 100).int_at("id"), 100)
+    load(root, ann, 50)
+
+    expect try_correcting(root, 1, 1_000, "c").status() == 201 and balance(root, ann).2 == 950
+    expect open(gateway, "b", 30).int_at("granted") == 30
+    expect in_each_bucket(root, "reserved") == [30, 0]
+  })
+}
+
+test "a bucket can be corrected again, even to the same size, but a retry changes nothing" {
+  with_server(() => {
+    (root, _) = set_up_large_cap()
+    load(root, ann, 100)
+    first = try_correcting(root, 1, 300, "K")
+    expect try_correcting(root, 1, 200, "L").int_at("old_size") == 300
+    again = try_correcting(root, 1, 300, "K")
+    expect (again.status(), again.body) == (201, first.body) and balance(root, ann) == (0, 0, 200)
+
+    expect try_correcting(root, 1, 200, "M").int_at("old_size") == 200
+    expect history_of_ann(root) == [
+      "correction of 200 by root",
+      "correction of 200 by root",
+      "correction of 300 by root",
+      "purchase of 100 by root",
+    ]
+  })
+}
+
+test "a bucket that a credit made can be corrected, but not an expired or a withdrawn one" {
+  with_server(() => {
+    (root, gateway) = set_up_large_cap()
+    load(root, ann, 100, "2027-03-01T09:02:00Z")
+    _ = send_end(gateway, open(gateway, "a", 100).int_at("id"), 100)
+    move_clock(3m)
+    made = try_crediting(root, 1, 30, "K", next_week).int_at("bucket_id")
+
+    before = all_charging_rows()
+    for size in [500, 1] {
+      expect is_refused(try_correcting(root, 1, size, "c"), "bucket_closed")
+    }
+
+    expect all_charging_rows() == before
+    expect try_correcting(root, made, 20, "c").status() == 201 and balance(root, ann) == (0, 0, 20)
+
+    expect try_withdrawing(root, made, "w").int_at("units") == 20
+    move_clock(each(0s, -30s))  // Setting the clock back doesn't undo the withdrawal.
+    expect is_refused(try_correcting(root, made, 500, "d"), "bucket_closed")
+    expect balance(root, ann) == (0, 0, 0)
+  })
+}
+
+test "a size below what's reserved and consumed is refused, until those units come back" {
+  with_server(() => {
+    (root, gateway) = set_up_large_cap()
+    load(root, ann, 10_000, next_week)
+    load(root, ann, 1_000)  // This doesn't make up for the other.
+    id = open(gateway, "a", 300).int_at("id")
+    _ = send_report(gateway, id, 100)
+
+    before = all_charging_rows()
+    for size in [1, 99, 100, 200, 299] {
+      refused = try_correcting(root, 1, size, "c")
+      expect is_refused(refused, "size_too_small") and refused.text_at("error").contains("300")
+    }
+
+    expect all_charging_rows() == before
+    expect try_correcting(root, 1, 300, "c").status() == 201
+    expect balance(root, ann) == (200, 100, 1_000)
+
+    _ = send_end(gateway, id, 150)
+    expect is_refused(try_correcting(root, 1, 149, "d"), "size_too_small")
+    expect try_correcting(root, 1, 150, "d").status() == 201
+    expect test_db.rows("select id from bucket where is_retired") == [[some("1")]]
+
+    _ = try_crediting(root, id, 50, "K")
+    expect try_correcting(root, 1, 100, "e").status() == 201
+    expect balance(root, ann) == (0, 100, 1_000)
+  })
+}
+
+test "a correction needs billing staff, a key, a size, a reason and that subscriber's bucket" {
+  with_server(() => {
+    (root, gateway) = set_up_large_cap()
+    subscribe(root, "2", 500)
+    load(root, ann, 100)
+
+    before = all_charging_rows()
+    for size in [0, -1, quota.max_units + 1] {
+      expect try_correcting(root, 1, size, "c").status() == 400
+    }
+
+    bad: List<Text> = ["", "   ", "x".repeat(501)]
+    for reason in bad {
+      expect try_correcting(root, 1, 50, "c", reason: reason).status() == 400
+    }
+
+    keyless = try_correcting(root, 1, 50, "")
+    expect keyless.status() == 400 and keyless.text_at("code") == "key_required"
+    expect try_correcting(hire(root, "sue", :support), 1, 50, "c").status() == 403
+    expect try_correcting(gateway, 1, 50, "c").status() == 401
+    for other in ["2", "3"] {
+      expect try_correcting(root, 1, 50, "c", other).status() == 404
+    }
+
+    expect try_correcting(root, 2, 50, "c").status() == 404
+
+    expect all_charging_rows() == before and balance(root, ann) == (0, 0, 100)
+    expect history_of_ann(root) == ["purchase of 100 by root"]
+    expect try_correcting(root, 1, quota.max_units, "c").int_at("units") == quota.max_units
+  })
+}
+
+test "a bucket from before there was a history can be corrected" {
+  with_first_release(rows_before_history, () => {
+    root = logged_in("root")
+    expect try_correcting(root, 1, 130, "c").int_at("old_size") == 100
+    expect balance(root, ann) == (0, 100, 40)
+    expect root.get("/subscribers/{ann}/history").int_at("items.2.units") == 100
   })
 }

@@ -164,6 +164,14 @@ fn retire(edit tx: Tx, billing: Billing, ids: List<Int>) {
   tx.execute("update {access.buckets_to_edit(billing)} set is_retired = true where id = any({ids})")
 }
 
+// A bucket that's used up may have been retired, and wouldn't be loaded.
+fn unretire(edit tx: Tx, billing: Billing, subscriber: Str, id: Int) {
+  tx.execute("""
+    update {access.buckets_to_edit(billing)} set is_retired = false
+    where subscriber_id = {subscriber} and id = {id} and is_retired
+    """)
+}
+
 // Ends a bucket early.
 pub fn withdraw(edit tx: Tx, billing: Billing, subscriber: Str, id: Int, reason: Reason) -> Entry {
   claim before withdraw_bucket(_, chosen, time) {
@@ -183,13 +191,7 @@ pub fn withdraw(edit tx: Tx, billing: Billing, subscriber: Str, id: Int, reason:
 
   lock_subscriber(edit tx, subscriber)
   now = current_time(edit tx)
-
-  // One that's used up may have been retired.
-  tx.execute("""
-    update {access.buckets_to_edit(billing)} set is_retired = false
-    where subscriber_id = {subscriber} and id = {id} and is_retired
-    """)
-
+  unretire(edit tx, billing, subscriber, id)
   key = buckets_key(subscriber)
   empty = Map<Int, Bucket>()
   (units, saved) = db_group.update(
@@ -219,13 +221,62 @@ fn withdraw_bucket(edit buckets: Map<Int, Bucket>, id: Int, now: Moment) -> Int 
   }
 
   edit bucket = buckets.get(id) else fail error.not_found()
-  if bucket.is_expired(now) {
-    fail error.conflict("That bucket has expired or been withdrawn.", code: "bucket_closed")
-  }
-
+  if bucket.is_expired(now) { fail bucket_closed() }
   units = bucket.available(now)
   bucket.withdrawn_at = now
   units
+}
+
+// Gives a bucket the size that it should have been loaded with.
+pub fn correct(
+  edit tx: Tx,
+  billing: Billing,
+  subscriber: Str,
+  id: Int,
+  size: PositiveUnits,
+  reason: Reason,
+) -> Entry {
+  lock_subscriber(edit tx, subscriber)
+  now = current_time(edit tx)
+  unretire(edit tx, billing, subscriber, id)
+  key = buckets_key(subscriber)
+  empty = Map<Int, Bucket>()
+  (old_size, saved) = db_group.update(
+    edit tx,
+    key,
+    empty,
+    bucket_tables,
+    none_is_overdrawn,
+    buckets => correct_bucket(edit buckets, id, size, now),
+  )
+
+  retire(edit tx, billing, spent_ids(saved, now))
+  entry = NewEntry { kind: :correction, at: now, units: size, old_size, bucket_id: id, reason }
+  history.add(edit tx, billing, subscriber, entry)
+}
+
+// Returns the size that it had. After a refusal, the buckets mustn't be saved.
+fn correct_bucket(
+  edit buckets: Map<Int, Bucket>,
+  id: Int,
+  size: PositiveUnits,
+  now: Moment,
+) -> Int {
+  edit bucket = buckets.get(id) else fail error.not_found()
+  if bucket.is_expired(now) { fail bucket_closed() }
+
+  // Sessions keep what they hold and were charged, so a smaller size would overdraw it.
+  least = bucket.reserved + bucket.consumed
+  if size < least {
+    fail error.conflict("That bucket has {least} units reserved or used.", code: "size_too_small")
+  }
+
+  old_size = replace(edit bucket.size, size)
+  if buckets.count((_, each) => not each.is_spent(now)) > max_live_buckets {
+    fail too_many_buckets()
+  }
+
+  old_size
 }
 
 // A session whose row and subscriber this transaction has locked. Every change takes the locks in
@@ -451,6 +502,10 @@ fn explain_credit(refusal: credits.Refusal) -> error.Error {
 
 fn past_expiry() -> error.Error {
   error.bad_request("That expiry has passed.", code: "past_expiry")
+}
+
+fn bucket_closed() -> error.Error {
+  error.conflict("That bucket has expired or been withdrawn.", code: "bucket_closed")
 }
 
 fn too_many_buckets() -> error.Error {

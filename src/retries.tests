@@ -46,6 +46,10 @@ fn write_for(route: Str, root: TestClient) -> Write {
       path: "/subscribers/{ann}/buckets/1/withdrawal",
       body: `{"reason":"a mistake"}`,
     }
+    "POST /subscribers/:id/buckets/:bucket_id/correction" => Write {
+      path: "/subscribers/{ann}/buckets/1/correction",
+      body: `{"size":50,"reason":"a typo"}`,
+    }
     "POST /gateways" => Write { path: "/gateways", body: `{"name":"pgw-2"}` }
     "POST /gateways/:id/keys" => Write {
       path: "/gateways/1/keys",
@@ -94,7 +98,7 @@ test "a signed-in caller's write that's repeated is done once, and isn't reporte
     _ = send_report(gateway, open(gateway, "a", 40).int_at("id"), 3)
 
     writes = served_routes().filter(((method, pattern)) => method != "GET" and pattern != "/login")
-    expect writes.size >= 16
+    expect writes.size >= 17
     (method, pattern) = writes[each(0..writes.size)]
     write = write_for("{method} {pattern}", root)
     caller = if is_for_gateways(pattern) { gateway } else { root }

@@ -111,6 +111,29 @@ def largest_credit_refills_the_most_buckets(root, key):
     assert kinds == ["credit", "withdrawal"] + ["purchase"] * (MAX_LIVE_BUCKETS + 1)
 
 
+def correction_keeps_to_the_most_buckets(root, key):
+    def correct(bucket, size):
+        correction = {"size": size, "reason": "\U0001f600" * 500}
+        return send(root, "POST", f"/subscribers/5/buckets/{bucket}/correction", correction)
+
+    subscribe(root, 5)
+    used_up = call(root, "POST", "/subscribers/5/buckets", purchase(100))["id"]
+    session = call(key, "POST", "/sessions", {"subscriber": "5", "requested": 100})
+    call(key, "POST", f"/sessions/{session['id']}/end", {"used": 100})
+    for _ in range(MAX_LIVE_BUCKETS):
+        other = call(root, "POST", "/subscribers/5/buckets", purchase(10))["id"]
+
+    status, refusal = correct(used_up, 200)
+    assert (status, refusal["code"]) == (409, "too_many_buckets")
+    assert correct(used_up, 100)[0] == 201
+    assert correct(other, 20)[0] == 201
+    assert balance(root, 5) == (0, 100, 10_010)
+
+    call(root, "POST", f"/subscribers/5/buckets/{other}/withdrawal", {"reason": "in the way"})
+    assert correct(used_up, MAX_UNITS)[0] == 201
+    assert balance(root, 5) == (0, 100, MAX_UNITS - 100 + 9_990)
+
+
 def at_once(count, attempt):
     with ThreadPoolExecutor(count) as pool:
         return sorted((status, body.get("code")) for status, body in pool.map(attempt, range(count)))
@@ -195,6 +218,6 @@ def run_servers(timeout_seconds, checks):
 
 
 run_servers(300, [largest_slice_spans_the_most_buckets, largest_overshoot_spans_the_most_buckets,
-                  largest_credit_refills_the_most_buckets, charge_is_credited_once,
-                  payment_is_loaded_once, crowd_uses_exactly_the_balance])
+                  largest_credit_refills_the_most_buckets, correction_keeps_to_the_most_buckets,
+                  charge_is_credited_once, payment_is_loaded_once, crowd_uses_exactly_the_balance])
 run_servers(1, [silent_sessions_are_all_refunded])
