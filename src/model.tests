@@ -2,7 +2,7 @@
 // from the spec and NOTES.md, and calls none of the program's code.
 import json
 import server/scenarios { Reply, TestClient, move_clock, wait }
-import ./buckets { try_loading, try_withdrawing }
+import ./buckets { try_correcting, try_loading, try_withdrawing }
 import ./disputes { try_crediting }
 import ./gateways { connect_gateway, with_new_key }
 import ./main { with_server }
@@ -36,6 +36,7 @@ type Action =
   | repeat(pick: Few, api_key: Which)
   | credit(pick: Few, units: Few, lifetime: NewLifetime?)
   | withdraw(pick: Few, is_own: Bool)
+  | correct(pick: Few, size: Few, is_own: Bool)
   | tick
 
 // A generated list is seldom long enough for a bucket to expire while a session holds it.
@@ -67,7 +68,7 @@ data Visit {
   restored: List<Int> = [],  // Those of the credits that went back to their buckets.
 }
 
-data Event { subscriber: Int, kind: Text, units: Int }
+data Event { subscriber: Int, kind: Text, units: Int, old_size: Int? = none }
 
 data Model {
   now: Int = 0,
@@ -217,6 +218,20 @@ fn Model.withdraw(edit self, bucket: Int) -> Answer {
   :accepted
 }
 
+// Only free units are added or taken away.
+fn Model.correct(edit self, bucket: Int, size: Int) -> Answer {
+  own = @units.filter(unit => unit.bucket == bucket)
+  (subscriber, expiry) = (own[0].subscriber, own[0].expiry)
+  if expiry <= @now { return :refused(409, "bucket_closed") }
+  taken = own.count(unit => unit.fate is not :free)
+  if taken > size { return :refused(409, "size_too_small") }
+
+  @units.retain(unit => unit.bucket != bucket or unit.fate is not :free)
+  for _ in taken..size { @units.push(Unit { subscriber, bucket, expiry }) }
+  @history.push(Event { subscriber, kind: "correction", units: size, old_size: own.size })
+  :accepted
+}
+
 fn Model.tick(edit self) {
   @now += 1
   for visit in 0..@visits.size {
@@ -346,6 +361,16 @@ fn Scene.act(edit self, action: Action, key: Str) {
         expect reply.status() == 404
       }
     }
+    :correct(pick, size, is_own) => {
+      bucket = pick % @bucket_ids.size
+      subscriber = if is_own { @model.owners[bucket] } else { 1 - @model.owners[bucket] }
+      reply = try_correcting(@root, @bucket_ids[bucket], size, key, "{subscriber}")
+      if is_own {
+        check_status(reply, @model.correct(bucket, size), 201)
+      } else {
+        expect reply.status() == 404
+      }
+    }
     :tick => {
       move_clock(117s)
       wait(3s)
@@ -430,6 +455,11 @@ fn Scene.check_subscriber(self, subscriber: Int) {
     subscriber,
     kind: history.text_at("items.{at}.kind"),
     units: history.int_at("items.{at}.units"),
+    old_size: if history.json_at("items.{at}").contains("old_size") {
+      history.int_at("items.{at}.old_size")
+    } else {
+      none
+    },
   })
 
   expect events == @model.history.filter(event => event.subscriber == subscriber).reversed()
@@ -553,5 +583,29 @@ test "the server agrees with the model on credits around an expiry and two withd
     :end(1, 4),
     :credit(1, 9, some(1)),
     :credit(1, 4, some(1)),
+  ])
+}
+
+test "the server agrees with the model on corrections around an overrun, a credit and an expiry" {
+  compare_with_model([
+    :correct(2, 3, true),
+    :correct(2, 6, true),
+    :correct(3, 1, true),
+    :report(1, 9),
+    :buy(0, 1, 2),
+    :correct(4, 9, true),
+    :correct(4, 9, false),
+    :report(1, 0),
+    :more(1, 4),
+    :credit(1, 2, none),
+    :correct(4, 2, true),
+    :correct(4, 3, true),
+    :tick,
+    :correct(2, 9, true),
+    :credit(1, 4, some(2)),
+    :correct(4, 9, true),
+    :withdraw(5, true),
+    :correct(5, 9, true),
+    :end(1, 9),
   ])
 }
