@@ -3,7 +3,7 @@ import tasks
 import server/db
 import server/scenarios { Reply, becomes_true, move_clock, wait }
 import server/test_db
-import ./buckets { balance, load, try_loading, try_withdrawing }
+import ./buckets { balance, load, try_correcting, try_loading, try_withdrawing }
 import ./charging { ask_for_more, in_each_bucket, is_refused, open, send_end, send_report, set_up }
 import ./disputes { try_crediting }
 import ./gateways { connect_gateway }
@@ -150,6 +150,67 @@ test "a credit that races its bucket's withdrawal is either withdrawn with it or
   })
 }
 
+test "a correction races an opening and an overshoot, and never leaves its bucket overdrawn" {
+  set_time_limit(5m)
+  with_server(() => {
+    (root, gateway) = set_up()
+    load(root, ann, 1_000)
+    id = open(gateway, "a", 10).int_at("id")
+    simulate(only: [], () => {
+      (corrected, opened, ended) = tasks.all(
+        () => try_correcting(root, 1, 40, "c"),
+        () => open(gateway, "b", 50),
+        () => send_end(gateway, id, 30),
+      )
+
+      (granted, used) = (opened.int_at("granted"), 30 - ended.int_at("overrun"))
+      if corrected.status() == 201 {
+        expect granted + used == 40 and balance(root, ann) == (granted, used, 0)
+      } else {
+        expect is_refused(corrected, "size_too_small") and balance(root, ann) == (50, 30, 920)
+      }
+    })
+  })
+}
+
+test "two corrections race a withdrawal, and each entry starts from the size that the last left" {
+  set_time_limit(5m)
+  with_server(() => {
+    (root, _) = set_up()
+    load(root, ann, 100)
+    simulate(only: [], () => {
+      (replies, withdrawn) = tasks.all(
+        () => tasks.map_index(2, i => try_correcting(root, 1, 200 + i, "{i}")),
+        () => try_withdrawing(root, 1, "w"),
+      )
+
+      expect replies.all(reply => reply.status() == 201 or is_refused(reply, "bucket_closed"))
+      accepted = replies.filter(reply => reply.status() == 201)
+      var size = 100
+      for entry in accepted.sorted_by(reply => reply.int_at("id")) {
+        expect entry.int_at("old_size") == size
+        size = entry.int_at("units")
+      }
+
+      expect withdrawn.int_at("units") == size and in_each_bucket(root, "size") == [size]
+      expect history_of_ann(root).size == accepted.size + 2
+    })
+  })
+}
+
+test "whatever fails, staff who retry correct once" {
+  set_time_limit(10m)
+  with_server(() => {
+    (root, _) = set_up()
+    load(root, ann, 100)
+    simulate(() => { _ = try_correcting(root, 1, 70, "c") })
+
+    expect becomes_true(1m, () => try_correcting(root, 1, 70, "c").end is :status(201))
+    expect balance(root, ann) == (0, 0, 70)
+    expect history_of_ann(root) == ["correction of 70 by root", "purchase of 100 by root"]
+  })
+}
+
 test "whatever fails, staff who retry credit once and withdraw once" {
   set_time_limit(10m)
   with_server(() => {
@@ -279,6 +340,14 @@ test "a withdrawal is refused if the bucket expires while it waits for the lock"
     (root, _) = set_up()
     load(root, ann, 100, soon)
     expect is_refused(held_past_expiry(() => try_withdrawing(root, 1, "w")), "bucket_closed")
+  })
+}
+
+test "a correction is refused if the bucket expires while it waits for the lock" {
+  with_server(() => {
+    (root, _) = set_up()
+    load(root, ann, 100, soon)
+    expect is_refused(held_past_expiry(() => try_correcting(root, 1, 70, "c")), "bucket_closed")
   })
 }
 

@@ -157,6 +157,20 @@ def charge_is_credited_once(root, key):
         assert balance(root, subscriber) == (0, 40, 60)
 
 
+def correction_races_a_grant(root, key):
+    for subscriber in range(300, 320):
+        subscribe(root, subscriber)
+        bucket = call(root, "POST", f"/subscribers/{subscriber}/buckets", purchase(1000))["id"]
+        requests = [
+            (root, "POST", f"/subscribers/{subscriber}/buckets/{bucket}/correction",
+             {"size": 100, "reason": "a typo"}),
+            (key, "POST", "/sessions", {"subscriber": str(subscriber), "requested": 300}),
+        ]
+        outcome = at_once(2, lambda n: send(*requests[n], n)), balance(root, subscriber)
+        assert outcome in [([(201, None), (201, None)], (100, 0, 0)),
+                           ([(201, None), (409, "size_too_small")], (300, 0, 700))], outcome
+
+
 def payment_is_loaded_once(root, key):
     for subscriber in range(10):
         subscribe(root, 200 + subscriber)
@@ -219,5 +233,6 @@ def run_servers(timeout_seconds, checks):
 
 run_servers(300, [largest_slice_spans_the_most_buckets, largest_overshoot_spans_the_most_buckets,
                   largest_credit_refills_the_most_buckets, correction_keeps_to_the_most_buckets,
-                  charge_is_credited_once, payment_is_loaded_once, crowd_uses_exactly_the_balance])
+                  charge_is_credited_once, correction_races_a_grant, payment_is_loaded_once,
+                  crowd_uses_exactly_the_balance])
 run_servers(1, [silent_sessions_are_all_refunded])
