@@ -236,6 +236,25 @@ pub fn correct(
   size: PositiveUnits,
   reason: Reason,
 ) -> Entry {
+  claim before correct_bucket(_, chosen, units, time) {
+    chosen == id
+      and units == size
+      and lock_subscriber(id: subscriber) returned _
+      and last current_time returned time
+  }
+
+  claim before retire(_, _, ids) { last spent_ids returned spent and ids == spent }
+  claim if succeeds { history.add.calls.size == 1 }
+  claim before history.add(_, _, whose, entry) {
+    whose == subscriber
+      and entry.kind is :correction
+      and last correct_bucket(_, chosen, units, time) returned was
+      and entry.units == units
+      and entry.old_size == some(was)
+      and entry.bucket_id == some(chosen)
+      and entry.at == time
+  }
+
   lock_subscriber(edit tx, subscriber)
   now = current_time(edit tx)
   unretire(edit tx, billing, subscriber, id)
@@ -262,6 +281,33 @@ fn correct_bucket(
   size: PositiveUnits,
   now: Moment,
 ) -> Int {
+  claim succeeds
+    == ((old buckets).get(id) is some(was)
+      and is_unexpired(was, now)
+      and was.reserved + was.consumed <= size
+      and live_count_with(old buckets, id, size, now) <= 1_000)
+
+  claim if succeeds {
+    buckets.get(id) == some(Bucket { ..(old buckets)[id], size })
+      and result == (old buckets)[id].size
+  }
+
+  claim every other: Int {
+    if other != id { buckets.get(other) == (old buckets).get(other) }
+  }
+
+  // Nobody is left holding, or having used, more than a bucket has.
+  claim if succeeds and none_is_overdrawn(old buckets) {
+    every _, each in buckets { each.reserved + each.consumed <= each.size }
+  }
+
+  // The subscriber gains or loses just the difference.
+  claim if succeeds {
+    unreserved(buckets, now) == unreserved(old buckets, now) + size - result
+  }
+
+  claim if succeeds { buckets.values().count(each => is_live(each, now)) <= 1_000 }
+
   edit bucket = buckets.get(id) else fail error.not_found()
   if bucket.is_expired(now) { fail bucket_closed() }
 
@@ -277,6 +323,18 @@ fn correct_bucket(
   }
 
   old_size
+}
+
+// How many buckets would be live if this one had that size.
+spec fn live_count_with(
+  buckets: Map<Int, Bucket>,
+  id: Int,
+  size: PositiveUnits,
+  now: Moment,
+) -> Int {
+  buckets.values().count(bucket => is_live(bucket, now))
+    - (if is_live(buckets[id], now) { 1 } else { 0 })
+    + (if is_live(Bucket { ..buckets[id], size }, now) { 1 } else { 0 })
 }
 
 // A session whose row and subscriber this transaction has locked. Every change takes the locks in
