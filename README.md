@@ -1,6 +1,6 @@
 # Prepaid Data Quota Slicer
 
-An HTTP service on Postgres that grants prepaid data to mobile sessions in slices. Staff load each subscriber's balance as buckets that expire. A charging gateway reserves slices from them and reports usage. Usage beyond its slices is charged to the balance, and what's unused goes back when the session ends or goes quiet. Billing staff settle a dispute by crediting a wrong charge or withdrawing a mistaken top-up, and a history says who did what. Any number of copies can share one database. NOTES.md has the finer rules.
+An HTTP service on Postgres that grants prepaid data to mobile sessions in slices. Staff load each subscriber's balance as buckets that expire. A charging gateway reserves slices from them and reports usage. Usage beyond its slices is charged to the balance, and what's unused goes back when the session ends or goes quiet. Billing staff settle a dispute by crediting a wrong charge, or by withdrawing a mistaken top-up or correcting its size, and a history says who did what. Any number of copies can share one database. NOTES.md has the finer rules.
 
 ## Running it
 It needs Postgres 14 or later. Build it with `stet build`, and then:
@@ -15,7 +15,7 @@ It needs Postgres 14 or later. Build it with `stet build`, and then:
 | `SESSION_TIMEOUT_SECONDS` | How long a session may be silent, from a second to a year. It's 300 if unset |
 | `HOST`, `PORT`, `HOSTS` | Where it listens (127.0.0.1:8080 if unset), and the names that it answers to |
 
-A start that adds a database check reads the stored rows, and holds up writes meanwhile. That takes about 5 s for a million sessions, so with that many, stop the older build first. Always stop it first if it's from before the history, since it knows nothing of credits and withdrawals. It won't start again once the newer one has migrated. If it's from before `extra`, the replies that it kept are honored for a day after the upgrade.
+A start that adds a database check reads the stored rows, and holds up writes meanwhile. That takes about 5 s for a million sessions, so with that many, stop the older build first. Always stop it first if it's from before the history, since it knows nothing of credits and withdrawals. One from before corrections fails to list a history that has one, so stop it before staff make any. Neither will start again once the newer one has migrated. If it's from before `extra`, the replies that it kept are honored for a day after the upgrade.
 
 Once it prints `ready`, set up a subscriber and a gateway, and run a session:
 
@@ -63,6 +63,7 @@ Each staff role can also do what the ones above it in this table can.
 | | `PUT /subscribers/:id` | `plan` |
 | | `POST /subscribers/:id/buckets` † | `size`, `expires_at`, and optionally the payment's `reference` |
 | | `POST /subscribers/:id/buckets/:bucket_id/withdrawal` † | `reason` |
+| | `POST /subscribers/:id/buckets/:bucket_id/correction` † | `size`, `reason` |
 | | `POST /sessions/:id/credits` † | `units`, `reason`, and `expires_at` if any of the units have expired |
 | admin | `POST /staff` | `name`, `password`, `role` |
 | | `GET /staff`, `POST /staff/:id/disable` | |
@@ -70,7 +71,7 @@ Each staff role can also do what the ones above it in this table can.
 | | `POST /gateways/:id/keys` | `label`, the admin's own `password`, and optionally the id of a key that it `replaces` |
 | | `GET /gateways/:id/keys`, `DELETE /gateways/:id/keys/:key_id` | |
 
-A credit or a withdrawal replies 201 with its entry in the history. A purchase refuses with 400 `past_expiry`, 409 `too_many_buckets` or 409 `duplicate_reference`, and a withdrawal with 409 `bucket_closed`. A credit refuses with 400 `past_expiry`, 409 `too_much_credit`, 409 `expiry_needed` or 409 `too_many_buckets`.
+A credit, a withdrawal or a correction replies 201 with its entry in the history. A purchase refuses with 400 `past_expiry`, 409 `too_many_buckets` or 409 `duplicate_reference`, and a withdrawal with 409 `bucket_closed`. A credit refuses with 400 `past_expiry`, 409 `too_much_credit`, 409 `expiry_needed` or 409 `too_many_buckets`. A correction refuses with 409 `bucket_closed`, 409 `too_many_buckets`, or 409 `size_too_small` if the bucket has more units reserved and consumed than the new size.
 
 Anyone may call `GET /healthz`. It doesn't look at the database, so it says 200 even while that's down.
 
@@ -92,7 +93,7 @@ Throughout, a withdrawn bucket counts as having expired when it was withdrawn.
 
 **Proved,** of a purchase once the buckets have been loaded (`add_purchase` in src/ledger.stet):
 - It adds one unused bucket of the given size and expiry, and leaves the others as they were. It's refused only if that expiry has passed, the subscriber has 1,000 live buckets, or its id is taken.
-- The buckets that it picks to retire are exactly those in which nothing is reserved and nothing more can be granted. A credit or a withdrawal picks them in the same way, and only those two load a retired bucket again.
+- The buckets that it picks to retire are exactly those in which nothing is reserved and nothing more can be granted. A credit, a withdrawal or a correction picks them in the same way, and only those three load a retired bucket again.
 
 **Proved,** of a credit once the session's rows and the buckets have been loaded (src/credits.stet):
 - It credits exactly its units, and the unreserved balance of those buckets rises by exactly that much. A session is never credited more for a bucket than it was charged there, and nothing for one that was withdrawn.
@@ -103,10 +104,14 @@ Throughout, a withdrawn bucket counts as having expired when it was withdrawn.
 **Proved,** of a withdrawal once the buckets have been loaded (`withdraw_bucket` in src/ledger.stet):
 - It's accepted exactly if the bucket is among them and unexpired. It sets that bucket's `withdrawn_at` and nothing else, and its units are what the unreserved balance lost.
 
-**Proved,** of the order of calls (src/main.stet, `add_bucket`, `credit` and `withdraw` in src/ledger.stet, and `grant` in src/charging.stet):
-- Every grant, report, end, timeout, purchase, credit and withdrawal asks for its subscriber's lock before it reads the clock. A grant, a purchase, a credit or a withdrawal judges expiry by that reading.
+**Proved,** of a correction once the buckets have been loaded (`correct_bucket` in src/ledger.stet):
+- It's accepted exactly if the bucket is among them and unexpired, the new size covers its reserved and consumed units, and at most 1,000 buckets are live afterward. Which reason a refusal gives is only tested.
+- It sets that bucket's size and nothing else, and overdraws no bucket. The unreserved balance moves by exactly the difference between the sizes.
+
+**Proved,** of the order of calls (src/main.stet, `add_bucket`, `credit`, `withdraw` and `correct` in src/ledger.stet, and `grant` in src/charging.stet):
+- Every grant, report, end, timeout, purchase, credit, withdrawal and correction asks for its subscriber's lock before it reads the clock. A grant, a purchase, a credit, a withdrawal or a correction judges expiry by that reading.
 - A grant is given the cap that was just looked up for the session's subscriber.
-- An accepted purchase, credit or withdrawal asks for exactly one entry in the history, with its own kind, units, bucket and time.
+- An accepted purchase, credit, withdrawal or correction asks for exactly one entry in the history, with its own kind, units, bucket and time. A correction's also has the size before.
 
 The proofs stop at SQL and HTTP. They don't know what a statement does, or what a request or a reply holds. So it's only tested that a report, an end or a timeout makes the right change, with the total that the gateway sent and the current time. A bucket can also expire, or a session close, in the moment between the check and the gateway getting its reply.
 
@@ -120,6 +125,6 @@ The proofs stop at SQL and HTTP. They don't know what a statement does, or what 
 - No two buckets that haven't been withdrawn have the same reference.
 - A new bucket has exactly one entry in the history that made it, and at most one that withdrew it. When a credit is entered, its session's entries add up to what its rows were credited. No entry is changed or deleted.
 
-**Only tested:** that the lock keeps other changes out and the cap is read under it, the statements that find the cap and the time, loading, saving and retiring (which includes that a refusal saves nothing, and that a credit or a withdrawal finds the retired buckets that it needs), an entry's name, session, reason and reference, the entries for purchases from before the history, that older purchases get lower ids, retries under an idempotency key (which includes that a gateway's keys share them, and that a repeat grants nothing to a closed session), when a timeout fires, the balance, searches and replies, logins and keys, who may call what, and that a gateway can't tell another's usage or state from its replies. Gateways can infer a subscriber's unreserved balance from their grants, and how many sessions there are from the ids.
+**Only tested:** that the lock keeps other changes out and the cap is read under it, the statements that find the cap and the time, loading, saving and retiring (which includes that a refusal saves nothing, and that a credit, a withdrawal or a correction finds the retired buckets that it needs), that a correction leaves sessions alone, an entry's name, session, reason and reference, the entries for purchases from before the history, that older purchases get lower ids, retries under an idempotency key (which includes that a gateway's keys share them, and that a repeat grants nothing to a closed session), when a timeout fires, the balance, searches and replies, logins and keys, who may call what, and that a gateway can't tell another's usage or state from its replies. Gateways can infer a subscriber's unreserved balance from their grants, and how many sessions there are from the ids.
 
-The tests include races, calls that wait on the lock while a bucket expires, injected faults, a clock that's set back, a repeat of each signed-in write, an upgrade from older rows, a model that follows each unit of two subscribers through two gateways and through credits and withdrawals, and two real servers on one database.
+The tests include races, calls that wait on the lock while a bucket expires, injected faults, a clock that's set back, a repeat of each signed-in write, an upgrade from older rows, a model that follows each unit of two subscribers through two gateways and through credits, withdrawals and corrections, and two real servers on one database.
