@@ -76,46 +76,51 @@ A credit, a withdrawal or a correction replies 201 with its entry in the history
 Anyone may call `GET /healthz`. It doesn't look at the database, so it says 200 even while that's down.
 
 ## What's proved, and what isn't
-Throughout, a withdrawn bucket counts as having expired when it was withdrawn.
+The proofs are about what a change does to a subscriber's buckets and to one session, once those have been read from the database. Reading the right rows and saving the result are only tested.
 
-**Proved,** of a grant, a report, an end or a timeout, once the session and its subscriber's buckets have been loaded (src/quota.stet, src/meter.stet and `keep_rules` in src/ledger.stet):
+A withdrawn bucket counts as having expired when it was withdrawn. A bucket is *live* while a session holds units in it, or it has some left to grant. Any other can be *retired*: it's still listed, but grants no longer read it.
+
+**Proved,** of a grant, a report, an end or a timeout (src/quota.stet, src/meter.stet and `keep_rules` in src/ledger.stet):
 - After any of them, the units reserved and consumed in unexpired buckets are within those purchased in them, and no bucket is below zero or above its size. Units that a session still holds in an expired bucket are outside that sum.
-- A grant is exactly the least of the request, the cap and the unreserved balance. It's refused, and changes nothing, only if the session is closed, holds expired units or has no such balance, and the reason given is the first of those. It only adds to what the session holds in each bucket.
+- A grant is exactly the least of the request, the cap and the unreserved balance. It only adds to what the session holds in each bucket.
+- A grant is refused only if the session is closed, the session holds expired units, or the unreserved balance is 0. The reason given is the first of those, and nothing changes.
 - A grant takes nothing from an expired bucket, or from one while another that expires sooner has units left. Of two that expire together, the one with the lower id goes first.
 - A report or an end charges just the usage that's new since the last, so a repeat charges nothing. It takes the units that the session holds first, and then the unreserved ones in unexpired buckets, which it counts as `extra`. Each kind is taken in the order of grants: soonest expiry, then lowest id. What other sessions hold is left alone.
 - A session's charges and its `overrun` add up to what it reported. The overrun never shrinks, and grows only in a change that leaves the session holding nothing and the subscriber with nothing available.
 - An end or a timeout gives back exactly the session's unused units, each to its own bucket, and leaves other sessions' units alone.
-- None that's accepted leaves its session holding units that have expired.
-- Whatever the clock says, nothing is granted from a withdrawn bucket or charged to it as extra.
-- None of them changes what has been credited.
+- After an accepted grant, report, end or timeout, the session holds no expired units.
+- Whatever the clock says, nothing is granted from a withdrawn bucket or charged to it as extra. Units that a session already held there can still pay for its next report.
+- No grant, report, end or timeout changes what has been credited.
 - A closed session refuses every report and slice.
 - `report_by` is worked out as the earliest of the session's timeout and the expiries of the units that it holds.
 
-**Proved,** of a purchase once the buckets have been loaded (`add_purchase` in src/ledger.stet):
-- It adds one unused bucket of the given size and expiry, and leaves the others as they were. It's refused only if that expiry has passed, the subscriber has 1,000 live buckets, or its id is taken.
-- The buckets that it picks to retire are exactly those in which nothing is reserved and nothing more can be granted. A credit, a withdrawal or a correction picks them in the same way, and only those three load a retired bucket again.
+**Proved,** of a purchase (`add_purchase` in src/ledger.stet):
+- It adds one unused bucket of the given size and expiry, and leaves the others as they were. Apart from a duplicate reference, which the database catches, it's refused only if that expiry has passed, the subscriber has 1,000 live buckets, or the new bucket's id is taken.
+- It picks for retiring exactly the buckets that aren't live. A credit, a withdrawal or a correction retires buckets too, but it's only tested that those leave the live ones alone.
 
-**Proved,** of a credit once the session's rows and the buckets have been loaded (src/credits.stet):
-- It credits exactly its units, and the unreserved balance of those buckets rises by exactly that much. A session is never credited more for a bucket than it was charged there, and nothing for one that was withdrawn.
+**Proved,** of a credit (src/credits.stet):
+- It credits exactly its units, and the unreserved balance rises by exactly that much. A session is never credited more for a bucket than it was charged there, and nothing for one that was withdrawn.
 - It undoes the charges with the latest expiry first, and of two that expire together, the one with the higher id.
 - Units go back to their bucket if it's unexpired. The rest become one unused bucket with the given expiry. Nothing else changes in any bucket, or in the session's rows for them, and no bucket goes below zero or above its size.
 - It's refused only for an expiry that has passed, more units than can be credited, a missing expiry that's needed, or more than 1,000 live buckets afterward, and the reason given is the first of those.
 
-**Proved,** of a withdrawal once the buckets have been loaded (`withdraw_bucket` in src/ledger.stet):
-- It's accepted exactly if the bucket is among them and unexpired. It sets that bucket's `withdrawn_at` and nothing else, and its units are what the unreserved balance lost.
+**Proved,** of a withdrawal (`withdraw_bucket` in src/ledger.stet):
+- It's accepted exactly if the bucket is one of the subscriber's and is unexpired.
+- It sets that bucket's `withdrawn_at` and nothing else. Its `units` are what the unreserved balance lost.
 
-**Proved,** of a correction once the buckets have been loaded (`correct_bucket` in src/ledger.stet):
-- It's accepted exactly if the bucket is among them and unexpired, the new size covers its reserved and consumed units, and at most 1,000 buckets are live afterward. Which reason a refusal gives is only tested.
+**Proved,** of a correction (`correct_bucket` in src/ledger.stet):
+- It's accepted exactly if the bucket is one of the subscriber's and is unexpired, the new size covers its reserved and consumed units, and at most 1,000 buckets are live afterward.
 - It sets that bucket's size and nothing else, and overdraws no bucket. The unreserved balance moves by exactly the difference between the sizes.
 
 **Proved,** of the order of calls (src/main.stet, `add_bucket`, `credit`, `withdraw` and `correct` in src/ledger.stet, and `grant` in src/charging.stet):
-- Every grant, report, end, timeout, purchase, credit, withdrawal and correction asks for its subscriber's lock before it reads the clock. A grant, a purchase, a credit, a withdrawal or a correction judges expiry by that reading.
+- Every change to a subscriber's units asks for their lock before it reads the clock. For a credit, it's only tested that the lock is the right subscriber's.
+- A grant, a purchase, a credit, a withdrawal or a correction judges expiry by that reading of the clock.
 - A grant is given the cap that was just looked up for the session's subscriber.
 - An accepted purchase, credit, withdrawal or correction asks for exactly one entry in the history, with its own kind, units, bucket and time. A correction's also has the size before.
 
 The proofs stop at SQL and HTTP. They don't know what a statement does, or what a request or a reply holds. So it's only tested that a report, an end or a timeout makes the right change, with the total that the gateway sent and the current time. A bucket can also expire, or a session close, in the moment between the check and the gateway getting its reply.
 
-**Checked on every change to a session, and every credit:** the rows that were loaded agree with each other, which the proofs rely on. If they don't, the call gets 500.
+**Checked on every change to a session, and every credit:** the rows that were read agree with each other, which the proofs rely on. If they don't, the call gets 500.
 
 **Checked by the database at each commit:**
 - A bucket stays within its size, and a retired one has nothing reserved.
@@ -125,6 +130,15 @@ The proofs stop at SQL and HTTP. They don't know what a statement does, or what 
 - No two buckets that haven't been withdrawn have the same reference.
 - A new bucket has exactly one entry in the history that made it, and at most one that withdrew it. When a credit is entered, its session's entries add up to what its rows were credited. No entry is changed or deleted.
 
-**Only tested:** that the lock keeps other changes out and the cap is read under it, the statements that find the cap and the time, loading, saving and retiring (which includes that a refusal saves nothing, and that a credit, a withdrawal or a correction finds the retired buckets that it needs), that a correction leaves sessions alone, an entry's name, session, reason and reference, the entries for purchases from before the history, that older purchases get lower ids, retries under an idempotency key (which includes that a gateway's keys share them, and that a repeat grants nothing to a closed session), when a timeout fires, the balance, searches and replies, logins and keys, who may call what, and that a gateway can't tell another's usage or state from its replies. Gateways can infer a subscriber's unreserved balance from their grants, and how many sessions there are from the ids.
+**Only tested:**
+- That the lock keeps other changes out, that the cap is read under it, and the statements that find the cap and the time.
+- Reading, saving and retiring rows. That includes that a refusal saves nothing, that a correction leaves sessions alone, and that a credit, a withdrawal or a correction finds the retired buckets that it needs.
+- Which reason is given when a report, an end, a purchase, a withdrawal or a correction is refused.
+- That older purchases get lower ids, and so go first in a tie.
+- The name, session, reason and reference in a history entry, and the entries for purchases from before there was a history.
+- Retries under an idempotency key. That includes that a gateway's keys share them, and that a repeat grants nothing to a closed session.
+- When a timeout fires.
+- The balance that staff see, searches and replies.
+- Logins, keys, who may call what, and that a gateway can't tell another's usage or state from its replies. Gateways can infer a subscriber's unreserved balance from their grants, and how many sessions there are from the ids.
 
 The tests include races, calls that wait on the lock while a bucket expires, injected faults, a clock that's set back, a repeat of each signed-in write, an upgrade from older rows, a model that follows each unit of two subscribers through two gateways and through credits, withdrawals and corrections, and two real servers on one database.
