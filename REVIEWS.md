@@ -24,3 +24,38 @@ Each of these was seen, and could be what's wanted. Those that can cost the most
 8. **A bucket that a credit made can be corrected to any size.** One of 30 became 1,000,000, with no payment. The ticket allows it, and the history shows who did it.
 
 Also, each start after the first with the same `ADMIN_NAME` logs "WARNING: no working admin has the admin's name", though that admin works. An operator who follows its advice adds a needless admin.
+
+## 2027-01-07, a second review, at 16553d3
+**One bug was found.** It needs the database's clock to be set back.
+
+### The bug: after the clock is set back, paid units are shown but never granted
+**Input,** on a plan with a cap of 500:
+1. Load bucket A of 1,000, which expires in 12 hours.
+2. Put the database's clock a day ahead, and load bucket B of 10, which expires months later.
+3. Put the clock right. A has 12 hours left, and the balance has `available` 1,010.
+4. Open a session for 500, end it with 300 used, and open another.
+
+**The right answer** is a grant of 500 from A, an `overrun` of 0, and then another grant. Without B's purchase, the program does grant 500 from A. The units that expire soonest go first (rule 3 in NOTES.md), and there's overrun only if nothing is available (rule 9). README.md says that a grant is exactly the least of the request, the cap and the unreserved balance.
+
+**What it did:** it granted 10, and the end had `overrun` 290. The next opening got 402 `no_balance`, while staff saw `available` 1,000 and A listed as unexpired and unused. So the subscriber is cut off with units that they paid for, and 290 were free.
+
+A credit, or a withdrawal or correction of another bucket, does the same in place of the purchase. So does a step back of only 5 s across an expiry, though few seconds are then at stake. Neither a restart nor another top-up brings A back. Correcting A to the size that it has does.
+
+To move the clock, I put my own `now()` and `clock_timestamp()` ahead of `pg_catalog` on the search path of a scratch database's role.
+
+### What else was tried
+All of it ran against the built program on Postgres, and found no other bug. A failover, a pooler and a crash of Postgres itself weren't tried.
+- **Clocks.** The database 10 minutes ahead of the server and behind it, a step back past a withdrawal, and a repeat just before and after its key lapsed. Lapsed keys are cleared away.
+- **Upgrades** from four older builds (9574772, 1cacca3, 38552e6 and 21700c8), and through the last three in turn, with open sessions and kept replies. Old charges could be credited, and the older build then refused to start. The last was also upgraded while it served 12 callers, and no call failed.
+- **Lost commits.** A proxy cut the database's connection 837 times just after a commit, and 1,603 times elsewhere. Under retries, every kind of write that moves units was made once.
+- **Outages.** A copy that froze under load held its subscribers up for 8 s at most. After two minutes without a database, a silent session was refunded within a second. A dump that was taken under load was restored, and its open sessions could end.
+- **An old database,** of 2 million sessions and 400,000 buckets, with 100,000 and 20,000 of them for one subscriber. No call took 0.1 s, including 48 mixes of search filters, and paging agreed with SQL when times were tied.
+- **A busy subscriber.** 100 callers on one with 1,000 buckets delayed another's opening by 1.5 s at most. Changes of plan and cap raced with grants, and nothing deadlocked.
+- **Accounts and input.** Odd and clashing names, ranks, an `ADMIN_NAME` that staff already have, replacing a key twice, totals above 2^53, and dates at the ends of the calendar.
+
+### For the owner to decide
+Each of these was seen, and could be what's wanted.
+1. **A credit can vanish moments after it's given.** A session used all of a bucket of 100 that was about to expire. Staff credited 100 with an `expires_at` next week, and got 201. Three seconds later nothing was available, and crediting it again got `too_much_credit`. NOTES.md says that the field is unused here, but the reply doesn't say when the units expire. Had staff waited, they'd have lasted the week.
+2. **After a long outage, it's chance whose usage is free.** With 5,000 open sessions, the service was stopped for longer than the timeout, and each then reported. 1,823 were charged and stayed open, and 3,177 got 409. NOTES.md says that every one is refunded and refused, though it also says that a session is open until the job closes it.
+3. **A name can look like a colleague's in the history.** An admin hired `roоt`, with a Cyrillic о, beside `root`. An entry's `by` is the name alone.
+4. **Disabling the wrong person can't be undone.** No route enables an account, changes its role or resets its password, and hiring the same name again gets 409 `taken`.
