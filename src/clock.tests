@@ -1,0 +1,102 @@
+// The database's clock runs ahead while staff make a change, and is then put right.
+import sql
+import server/scenarios { TestClient, day, move_clock }
+import ./buckets { april, balance, load, try_correcting, try_loading, try_withdrawing }
+import ./charging { in_each_bucket, is_refused, open, send_end, set_up_large_cap }
+import ./disputes { try_crediting }
+import ./gateways { connect_gateway }
+import ./main { with_first_release, with_server }
+import ./staff { logged_in }
+import ./subscribers { ann }
+
+with scenarios
+
+const tonight: Str = "2027-03-01T21:00:00Z"
+const june: Str = "2027-06-01T00:00:00Z"
+
+// Has the first admin act while the clock is a day ahead, and returns a new login of theirs.
+fn a_day_ahead(act: fn(TestClient)) -> TestClient {
+  move_clock(day)
+  act(logged_in("root"))
+  move_clock(-day)
+  logged_in("root")
+}
+
+// Ann has a bucket of 1,000 that expires tonight, and then one of 10.
+fn check_first_bucket_gives(root: TestClient, gateway: TestClient) {
+  expect balance(root, ann) == (0, 0, 1_010)
+  opened = open(gateway, "a", 500)
+  expect opened.int_at("granted") == 500 and in_each_bucket(root, "reserved") == [500, 0]
+  expect send_end(gateway, opened.int_at("id"), 300).int_at("overrun") == 0
+  expect balance(root, ann) == (0, 300, 710)
+  expect open(gateway, "b", 500).int_at("granted") == 500
+}
+
+test "a bucket gives its units after a purchase that was made with the clock ahead" {
+  with_server(() => {
+    (root, gateway) = set_up_large_cap()
+    load(root, ann, 1_000, tonight)
+    check_first_bucket_gives(a_day_ahead(staff => load(staff, ann, 10, june)), gateway)
+  })
+}
+
+const rows_with_bucket_retired_early: Sql = """
+  insert into plan values ('basic', 500);
+  insert into subscriber values ('447700900001', 'basic');
+  insert into bucket (subscriber_id, size, reserved, consumed, expires_at, is_retired)
+    values ('447700900001', 1000, 0, 0, '2027-03-01 21:00Z', true),
+      ('447700900001', 10, 0, 0, '2027-06-01 00:00Z', false)
+  """
+
+test "a bucket that an older build retired with the clock ahead gives its units" {
+  with_first_release(rows_with_bucket_retired_early, () => {
+    root = logged_in("root")
+    check_first_bucket_gives(root, connect_gateway(root, "pgw-1"))
+  })
+}
+
+table Dispute | leaves: Int {
+  credit      | 1_015
+  correction  | 1_020
+  withdrawal  | 1_000
+}
+
+test "a bucket gives its units after a dispute that was settled with the clock ahead" {
+  with_server(() => {
+    (first_login, gateway) = set_up_large_cap()
+    load(first_login, ann, 20, june)
+    _ = send_end(gateway, open(gateway, "a", 10).int_at("id"), 10)
+    load(first_login, ann, 1_000, tonight)
+
+    dispute = each(Dispute.all)
+    root = a_day_ahead(staff => {
+      reply = match dispute {
+        :credit => try_crediting(staff, 1, 5, "K")
+        :correction => try_correcting(staff, 1, 30, "K")
+        :withdrawal => try_withdrawing(staff, 1, "K")
+      }
+
+      expect reply.status() == 201
+    })
+
+    expect balance(root, ann).2 == dispute.leaves
+    expect open(gateway, "b", 500).int_at("granted") == 500
+    expect in_each_bucket(root, "reserved") == [0, 500]
+  })
+}
+
+const rows_with_most_buckets: Sql = """
+  insert into plan values ('basic', 500);
+  insert into subscriber values ('447700900001', 'basic');
+  insert into bucket (subscriber_id, size, reserved, consumed, expires_at)
+    select '447700900001', 10, 0, 0, '2027-03-01 21:00Z' from generate_series(1, 1000)
+  """
+
+test "more than 1,000 buckets can be live once the clock is put right, and they all count" {
+  with_first_release(rows_with_most_buckets, () => {
+    root = a_day_ahead(staff => load(staff, ann, 10, june))
+    expect balance(root, ann) == (0, 0, 10_010)
+    expect is_refused(try_loading(root, ann, 10, april, "a"), "too_many_buckets")
+    expect open(connect_gateway(root, "pgw-1"), "a", 500).int_at("granted") == 500
+  })
+}
