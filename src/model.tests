@@ -3,10 +3,12 @@
 import json
 import server/scenarios { Reply, TestClient, move_clock, wait }
 import ./buckets { try_correcting, try_loading, try_withdrawing }
+import ./charging { open }
 import ./disputes { try_crediting }
 import ./gateways { connect_gateway, with_new_key }
 import ./main { with_server }
 import ./staff { logged_in }
+import ./subscribers { subscribe }
 
 with scenarios
 
@@ -38,6 +40,7 @@ type Action =
   | withdraw(pick: Few, is_own: Bool)
   | correct(pick: Few, size: Few, is_own: Bool)
   | tick
+  | set_clock_back(ticks: Lifetime)
 
 // A generated list is seldom long enough for a bucket to expire while a session holds it.
 type Actions = [Action; 32]
@@ -80,6 +83,9 @@ data Model {
   history: List<Event> = [],
 }
 
+// A withdrawn unit stays expired, whatever the clock says.
+fn Unit.is_expired(self, now: Int) -> Bool { @withdrawal is not none or @expiry <= now }
+
 fn Model.add_bucket(edit self, subscriber: Int, size: Int, lifetime: Int) {
   (bucket, expiry) = (@owners.size, @now + lifetime)
   for _ in 0..size { @units.push(Unit { subscriber, bucket, expiry }) }
@@ -117,7 +123,7 @@ fn Model.grant(edit self, visit: Int, requested: Int) -> Int {
     most,
     :free,
     :held(visit),
-    unit => unit.subscriber == subscriber and unit.expiry > now,
+    unit => unit.subscriber == subscriber and not unit.is_expired(now),
   ).size
 }
 
@@ -133,9 +139,9 @@ fn Model.charge(edit self, visit: Int, usage: Int) {
     usage - held,
     :free,
     :used(visit),
-    unit => unit.subscriber == subscriber and unit.expiry > now,
+    unit => unit.subscriber == subscriber and not unit.is_expired(now),
   )
-  @refund(visit, unit => unit.expiry <= now)
+  @refund(visit, unit => unit.is_expired(now))
   @visits[visit].used += usage
   @visits[visit].overrun += usage - held - extras.size
   @visits[visit].extras += extras
@@ -152,7 +158,7 @@ fn Model.answer(edit self, visit: Int, call: Call) -> Answer {
   if @visits[visit].state != "open" { return :refused(409, "session_closed") }
   answer: Answer = match call {
     :slice(requested) => {
-      if @units.any(unit => unit.fate == :held(visit) and unit.expiry <= @now) {
+      if @units.any(unit => unit.fate == :held(visit) and unit.is_expired(@now)) {
         return :refused(409, "report_due")
       }
 
@@ -184,7 +190,7 @@ fn Model.credit(edit self, visit: Int, units: Int, lifetime: Int?) -> Answer {
 
   if chosen.size < units { return :refused(409, "too_much_credit") }
   chosen.truncate(units)
-  expired = chosen.count(at => @units[at].expiry <= @now)
+  expired = chosen.count(at => @units[at].is_expired(@now))
   subscriber = @visits[visit].subscriber
   if expired > 0 {
     @add_bucket(subscriber, expired, lifetime else return :refused(409, "expiry_needed"))
@@ -192,7 +198,7 @@ fn Model.credit(edit self, visit: Int, units: Int, lifetime: Int?) -> Answer {
 
   for at in chosen {
     @visits[visit].credits.push(@units[at].bucket)
-    if @units[at].expiry <= @now {
+    if @units[at].is_expired(@now) {
       @units[at].is_replaced = true
     } else {
       @units[at].fate = :free
@@ -208,7 +214,7 @@ fn Model.withdraw(edit self, bucket: Int) -> Answer {
   var units = 0
   for edit unit in @units {
     if unit.bucket != bucket { continue }
-    if unit.expiry <= @now { return :refused(409, "bucket_closed") }
+    if unit.is_expired(@now) { return :refused(409, "bucket_closed") }
     unit.expiry = @now
     unit.withdrawal = @history.size
     if unit.fate is :free { units += 1 }
@@ -222,7 +228,7 @@ fn Model.withdraw(edit self, bucket: Int) -> Answer {
 fn Model.correct(edit self, bucket: Int, size: Int) -> Answer {
   own = @units.filter(unit => unit.bucket == bucket)
   (subscriber, expiry) = (own[0].subscriber, own[0].expiry)
-  if expiry <= @now { return :refused(409, "bucket_closed") }
+  if own[0].is_expired(@now) { return :refused(409, "bucket_closed") }
   taken = own.count(unit => unit.fate is not :free)
   if taken > size { return :refused(409, "size_too_small") }
 
@@ -376,6 +382,10 @@ fn Scene.act(edit self, action: Action, key: Str) {
       wait(3s)
       @model.tick()
     }
+    :set_clock_back(ticks) => {
+      move_clock(-2m * ticks)
+      @model.now -= ticks
+    }
   }
 }
 
@@ -447,7 +457,7 @@ fn Scene.check_subscriber(self, subscriber: Int) {
   shown = @root.get("/subscribers/{subscriber}/balance")
   fields: [Str] = ["purchased", "reserved", "consumed", "available"]
   unexpired =
-    @model.units.filter(unit => unit.subscriber == subscriber and unit.expiry > @model.now)
+    @model.units.filter(unit => unit.subscriber == subscriber and not unit.is_expired(@model.now))
   expect fields.map(field => shown.int_at(field)) == tally(unexpired)
 
   history = @root.get("/subscribers/{subscriber}/history")
@@ -502,6 +512,14 @@ fn Scene.check_all(self) {
   for visit in 0..@ids.size { @check_session(visit) }
 }
 
+// One opening gets all that staff see as available. This doesn't ask the model, or update it.
+fn Scene.check_available_is_granted(self, subscriber: Int) {
+  available = @root.get("/subscribers/{subscriber}/balance").int_at("available")
+  subscribe(@root, "{subscriber}", 999)
+  reply = open(@gateways[0][0], "all of {subscriber}", 999, "{subscriber}")
+  expect available == if reply.status() == 402 { 0 } else { reply.int_at("granted") }
+}
+
 fn compare_with_model(actions: [Action]) {
   with_server(() => {
     root = logged_in("root")
@@ -533,11 +551,25 @@ fn compare_with_model(actions: [Action]) {
 
     // A refused opening left no session.
     expect root.get("/sessions").int_at("items.size") == scene.ids.size
+    for subscriber in 0..2 { scene.check_available_is_granted(subscriber) }
   })
 }
 
 test "the server agrees with a model of each unit" (actions: Actions) {
   set_time_limit(10m)
+  compare_with_model(actions)
+}
+
+// In the test above, the clock seldom goes past an expiry and then back.
+test "the server agrees with the model after any calls that are made with the clock ahead" (
+  meanwhile: [Action; 12],
+  afterward: [Action; 12],
+) {
+  set_time_limit(10m)
+  var actions: List<Action> = [:tick, :tick, :tick, :tick]  // Now every bucket has expired.
+  actions.extend(meanwhile)
+  actions.push(:set_clock_back(4))
+  actions.extend(afterward)
   compare_with_model(actions)
 }
 
