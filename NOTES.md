@@ -19,6 +19,7 @@
 13. Each accepted purchase, credit, withdrawal and correction is in the history exactly once, and a refused one changes nothing. An entry never changes.
 14. No two buckets have the same reference, apart from those that were withdrawn.
 15. A correction changes its bucket's size, and no other bucket or session.
+16. Whatever the clock has done, the balance that staff see as available is what can be granted.
 
 ## Other rules
 - Units are whole numbers, of whatever the operator counts in. A size, a cap, a request or a session's usage is at most 10^14.
@@ -26,7 +27,8 @@
 - A bucket's expiry is an instant, which has to be in the future when it's loaded. From that instant it gives nothing. Of two that expire together, the older purchase goes first.
 - A purchase may have a `reference` of 1 to 64 ASCII letters, digits, hyphens and underscores, in which case matters. One that any subscriber's bucket has, however old, gets 409 `duplicate_reference`, which comes after `past_expiry` and `too_many_buckets`. A withdrawn bucket still shows its reference, but frees it.
 - A purchase with no reference that's sent again after a day, or by a colleague, is loaded twice even under the same idempotency key.
-- A subscriber has at most 1,000 live buckets. One doesn't count once it's used up, or has expired with nothing reserved in it.
+- Expiry goes by the database's clock as it now stands. If that's set back, a bucket that had expired gives its units again, unless it was withdrawn.
+- Staff can't leave a subscriber with more than 1,000 live buckets. One doesn't count once it's used up, or has expired with nothing reserved in it. Setting the clock back can leave more, which all give their units and all count toward `too_many_buckets`.
 - An expired bucket drops out of both sides of the balance and of rule 1, even while a session still holds units in it.
 - A withdrawn bucket counts as having expired at its `withdrawn_at`, in every rule here, including the order of charges. It's listed with the `expires_at` that it was loaded with. A gateway that holds units in it isn't told, and a repeated opening or slice still gets its first reply.
 - Any bucket that hasn't expired or been withdrawn can be withdrawn, even one that's used up or that a credit made. Any other gets 409 `bucket_closed`, and another subscriber's gets 404.

@@ -14,5 +14,6 @@ limits src/main.stet
   // One file changes a subscriber's units. It needs the opt-out to name a group by its key.
   only src/ledger may use server/db_group, db.unchecked, src/access.buckets_to_edit, src/access.own_sessions
   only src/ledger may use src/access.sessions_for_job, src/access.sessions_to_credit
+  only src/ledger may use src/access.buckets_to_unretire
   only src/ledger may use src/history.add
   only src/timeouts may use src/access.session_timeouts, src/ledger.lock_for_timeout

@@ -113,6 +113,9 @@ pub fn subscribers_to_edit(_: Billing) -> Table<Subscribers> { Subscribers.rows(
 pub fn buckets(_: Support) -> sql.Rows<Buckets> { Buckets.rows().read_only() }
 pub fn buckets_to_edit(_: Billing) -> Table<Buckets> { Buckets.rows() }
 
+// A gateway's calls and the job need this too, so it has no caller. Only the ledger may use it.
+pub fn buckets_to_unretire() -> Table<Buckets> { Buckets.rows() }
+
 pub fn gateways(_: Support) -> sql.Rows<Gateways> { Gateways.rows().read_only() }
 pub fn gateways_to_edit(_: Admin) -> Table<Gateways> { Gateways.rows() }
 

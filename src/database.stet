@@ -280,5 +280,14 @@ pub Migrations is db.Schema {
       "exists (select from history where bucket_id = new.id and kind in ('purchase', 'credit'))",
     ),
     db_rules.drop("new_bucket_is_in_history"),
+    // Each change looks here for buckets that are live again because the clock was set back.
+    db.step(
+      "index_retired_buckets_with_units",
+      """
+        create index concurrently if not exists retired_bucket_with_units
+        on bucket (subscriber_id, expires_at)
+        where is_retired and withdrawn_at is null and consumed < size
+        """,
+    ),
   ]
 }

@@ -38,8 +38,19 @@ fn lock_subscriber(edit tx: Tx, id: Str) {
 // The database's clock is the one that all copies of the server share.
 fn current_time(edit tx: Tx) -> Moment { row.required(tx.one<Moment>("select clock_timestamp()")) }
 
-// A retired bucket is kept for the record, but isn't loaded, so old purchases slow nothing down.
-fn buckets_key(subscriber: Str) -> db_group.Key { db_group.key(["{subscriber}", "false"]) }
+// Returns the key of a group that has all of the subscriber's live buckets. A retired bucket is
+// left out, so old purchases slow nothing down. But it may have been retired by a clock that has
+// since been set back, so this first brings back any that has units to give at `now`.
+fn live_buckets(edit tx: Tx, subscriber: Str, now: Moment) -> db_group.Key {
+  // The index retired_bucket_with_units has to match this condition.
+  tx.execute("""
+    update {access.buckets_to_unretire()} set is_retired = false
+    where subscriber_id = {subscriber} and expires_at > {now}
+      and is_retired and withdrawn_at is null and consumed < size
+    """)
+
+  db_group.key(["{subscriber}", "false"])
+}
 
 fn bucket_tables(edit buckets: Map<Int, Bucket>, edit tables: db_group.Tables) {
   tables.rows("bucket (subscriber_id, is_retired, id)", edit buckets)
@@ -80,7 +91,7 @@ pub fn add_bucket(
   lock_subscriber(edit tx, subscriber)
   now = current_time(edit tx)
   id = db_group.next_id(edit tx, "bucket (id)")
-  key = buckets_key(subscriber)
+  key = live_buckets(edit tx, subscriber, now)
   empty = Map<Int, Bucket>()
   (spent, _) = db_group.update(edit tx, key, empty, bucket_tables, none_is_overdrawn, buckets => {
     add_purchase(edit buckets, id, size, expires_at, now)
@@ -131,7 +142,7 @@ fn add_purchase(
     }
   }
 
-  // Retiring them strands nothing that a session holds, or that could ever be granted.
+  // They have nothing that a session holds, or that can be granted unless the clock is set back.
   claim every each: Int {
     if succeeds and result.has(each) {
       bucket = buckets[each]
@@ -192,7 +203,7 @@ pub fn withdraw(edit tx: Tx, billing: Billing, subscriber: Str, id: Int, reason:
   lock_subscriber(edit tx, subscriber)
   now = current_time(edit tx)
   unretire(edit tx, billing, subscriber, id)
-  key = buckets_key(subscriber)
+  key = live_buckets(edit tx, subscriber, now)
   empty = Map<Int, Bucket>()
   (units, saved) = db_group.update(
     edit tx,
@@ -258,7 +269,7 @@ pub fn correct(
   lock_subscriber(edit tx, subscriber)
   now = current_time(edit tx)
   unretire(edit tx, billing, subscriber, id)
-  key = buckets_key(subscriber)
+  key = live_buckets(edit tx, subscriber, now)
   empty = Map<Int, Bucket>()
   (old_size, saved) = db_group.update(
     edit tx,
@@ -386,7 +397,7 @@ pub fn update<T: Owned>(
   change: pure fn(edit Meter, Moment) -> T fails Refusal,
 ) -> (T, Meter) {
   now = current_time(edit tx)
-  buckets = buckets_key(session.subscriber_id)
+  buckets = live_buckets(edit tx, session.subscriber_id, now)
   key = session.key()
   db_group.update_several(
     edit tx,
@@ -518,7 +529,7 @@ pub fn credit(edit tx: Tx, billing: Billing, id: Int, wanted: Credit, reason: Re
       where reservation.session_id = {id} and reservation.consumed > reservation.credited)
     """)
 
-  buckets = buckets_key(session.subscriber_id)
+  buckets = live_buckets(edit tx, session.subscriber_id, now)
   key = session.key()
   (is_made, saved) = db_group.update_several(
     edit tx,

@@ -1,4 +1,5 @@
 // Whatever races or fails, the stored units add up.
+import sql
 import tasks
 import server/db
 import server/scenarios { Reply, becomes_true, move_clock, wait }
@@ -8,7 +9,7 @@ import ./charging { ask_for_more, in_each_bucket, is_refused, open, send_end, se
 import ./disputes { try_crediting }
 import ./gateways { connect_gateway }
 import ./history { history_of_ann }
-import ./main { with_server }
+import ./main { with_first_release, with_server }
 import ./staff { hire }
 import ./subscribers { ann, subscribe }
 
@@ -257,7 +258,7 @@ fn held_up(call: concurrent fn() -> Reply, meanwhile: concurrent fn()) -> Reply 
   with db.Pool = db.new_pool(), db.Db = test_db.of_scene() {
     (_, reply, _) = tasks.all(
       () => db.transaction(tx => {
-        (key, empty) = (buckets_key(ann), Map<Int, Bucket>())
+        (key, empty) = (live_buckets(edit tx, ann, current_time(edit tx)), Map<Int, Bucket>())
         _ = db_group.update(edit tx, key, empty, bucket_tables, none_is_overdrawn, _ => {})
 
         // A transaction may not sleep, so it keeps busy.
@@ -387,4 +388,37 @@ test "a correction may leave 1,000 live buckets but no more, and a used-up one d
   expect correct_bucket(edit buckets, 2, 5, now) == 20  // This makes room for one.
   expect correct_bucket(edit buckets, 0, 11, now) == 10
   expect correct_bucket(edit buckets, 1, 11, now) fails error.Error { status: 409, .. }
+}
+
+// Of ann's retired buckets, half are used up and the rest expired unused.
+const rows_with_old_buckets: Sql = """
+  insert into plan values ('basic', 500);
+  insert into subscriber values ('447700900001', 'basic');
+  insert into gateway (name) values ('pgw-0');
+  insert into bucket (subscriber_id, size, reserved, consumed, expires_at, is_retired)
+    select '447700900001', 10, 0, used, expiry::timestamptz, true from generate_series(1, 500),
+      (values (10, '2028-01-01'), (0, '2027-01-01')) as kind (used, expiry);
+  insert into data_session (subscriber_id, gateway_id, state, used, closed_at)
+    values ('447700900001', 1, 'ended', 5000, now());
+  insert into reservation select subscriber_id, 1, id, 0, 10, 0 from bucket where consumed > 0
+  """
+
+fn bucket_rows_read(edit tx: Tx) -> Int {
+  row.required(tx.one<Int>("""
+    select seq_tup_read + idx_tup_fetch from pg_stat_xact_user_tables where relname = 'bucket'
+    """))
+}
+
+test "looking for buckets to bring back reads none of a subscriber's old ones" {
+  with_first_release(rows_with_old_buckets, () => {
+    with db.Pool = db.new_pool(), db.Db = test_db.of_scene() {
+      rows_read = db.transaction(tx => {
+        before = bucket_rows_read(edit tx)
+        _ = live_buckets(edit tx, ann, current_time(edit tx))
+        bucket_rows_read(edit tx) - before
+      })
+
+      expect rows_read == 0
+    }
+  })
 }

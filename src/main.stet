@@ -36,6 +36,13 @@ claim before ledger.keep_rules(_, now, _) inside ledger.update {
   last ledger.current_time returned now
 }
 
+// The buckets that it's given are those that are live at that time.
+claim before ledger.live_buckets(_, subscriber, now) inside db.change, timeouts.time_out {
+  last ledger.lock_subscriber(_, id) returned _
+    and id == subscriber
+    and last ledger.current_time returned now
+}
+
 fn add_routes(edit router: http.Router<Text>) {
   staff.add_routes(edit router)
   subscribers.add_routes(edit router)
