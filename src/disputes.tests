@@ -214,6 +214,49 @@ test "units that are credited from an expired bucket become a new one, which nee
   })
 }
 
+// What's purchased, consumed and available.
+fn totals(staff: TestClient) -> (Int, Int, Int) {
+  shown = staff.get("/subscribers/{ann}/balance")
+  (shown.int_at("purchased"), shown.int_at("consumed"), shown.int_at("available"))
+}
+
+test "a credit lasts until its expiry, though the bucket that was charged is about to expire" {
+  with_server(() => {
+    (root, gateway) = set_up_large_cap()
+    load(root, ann, 100, "2027-03-01T09:01:00Z")
+    _ = send_end(gateway, open(gateway, "a", 100).int_at("id"), 100)
+
+    expect try_crediting(root, 1, 100, "K", next_week).int_at("bucket_id") == 2
+    expect root.get("/subscribers/{ann}/buckets").text_at("items.1.expires_at")
+      == "2027-03-08T00:00:00.000Z"
+    expect totals(root) == (200, 100, 100)
+
+    move_clock(1m)
+    expect totals(root) == (100, 0, 100)
+    expect is_refused(try_crediting(root, 1, 1, "L", next_week), "too_much_credit")
+  })
+}
+
+test "a credit goes back only to buckets that last until its expiry, if it has one" {
+  with_server(() => {
+    (root, gateway) = set_up_large_cap()
+    tomorrow = "2027-03-02T09:00:00Z"
+    load(root, ann, 100, tomorrow)
+    load(root, ann, 100)
+    _ = send_end(gateway, open(gateway, "a", 150).int_at("id"), 150)
+
+    expect try_crediting(root, 1, 80, "K", next_week).int_at("bucket_id") == 3
+    expect in_each_bucket(root, "size") == [100, 100, 30]
+    expect in_each_bucket(root, "consumed") == [100, 0, 0] and totals(root) == (230, 100, 130)
+
+    for entry in [try_crediting(root, 1, 20, "L"), try_crediting(root, 1, 10, "M", tomorrow)] {
+      expect entry.status() == 201 and not entry.contains("bucket_id")
+    }
+
+    expect in_each_bucket(root, "consumed") == [70, 0, 0] and available(root) == 160
+  })
+}
+
 test "a credit leaves an open session as it was, and no later report charges that usage again" {
   with_server(() => {
     (root, gateway) = set_up_large_cap()
