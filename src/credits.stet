@@ -56,6 +56,13 @@ pub fn apply(edit quota: Quota, credit: Credit, new_id: Int, now: Moment) -> Boo
     unreserved(quota.buckets, now) == unreserved((old quota).buckets, now) + credit.units
   }
 
+  // None of those units expires before the credit says.
+  claim every id, bucket in quota.buckets {
+    if succeeds and credit.expires_at is some(time) and bucket.expires_at < time {
+      (old quota).buckets.get(id) == some(bucket)
+    }
+  }
+
   // No unit is credited twice, and none that wasn't charged.
   claim every id: Int {
     (before, after) = ((old quota).reservation(id), quota.reservation(id))
