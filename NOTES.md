@@ -20,6 +20,7 @@
 14. No two buckets have the same reference, apart from those that were withdrawn.
 15. A correction changes its bucket's size, and no other bucket or session.
 16. Whatever the clock has done, the balance that staff see as available is what can be granted.
+17. No unit of a credit that has an `expires_at` expires before then, unless staff withdraw its bucket.
 
 ## Other rules
 - Units are whole numbers, of whatever the operator counts in. A size, a cap, a request or a session's usage is at most 10^14.
@@ -39,7 +40,7 @@
 - What's still uncovered is added to `overrun`, and the report is accepted. No later report, top-up, correction or refund charges it.
 - In a session's row for a bucket, `consumed` includes `extra`, and `granted` doesn't. A bucket that gave only extra units has a row too.
 - A credit gives back units that an open or a closed session was charged, granted or extra, and that haven't been credited yet. Overrun and charges to a withdrawn bucket can't be credited. It undoes the charges to the bucket with the latest expiry first, and of two that expire together, the newer.
-- Credited units go back to their bucket if it hasn't expired, even if it was used up, and its `consumed` falls. Those from expired buckets, which stay as they are, become one new bucket that expires at the credit's `expires_at`. Otherwise that field is unused.
+- Credited units go back to their bucket, even if it was used up, and its `consumed` falls. But a bucket that has expired, or that expires before the credit's `expires_at`, stays as it is. The units from all such buckets become one new bucket that expires at that `expires_at`.
 - A credit's refusals come in this order: 400 `past_expiry`, even if no expiry is needed, and then 409 `too_much_credit`, `expiry_needed` and `too_many_buckets`. The last counts the live buckets that it would leave, including used-up ones that it refills.
 - Staff see `credited` on a session, in a search too, and on each of its rows. A credit changes nothing else about the session: not its `used`, a row's `consumed`, what it holds, its timeout or the gateway's replies.
 - A credit, a withdrawal or a correction needs a `reason` of 1 to 500 characters (Unicode code points) that isn't blank. It's kept as it was sent.

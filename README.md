@@ -64,7 +64,7 @@ Each staff role can also do what the ones above it in this table can.
 | | `POST /subscribers/:id/buckets` † | `size`, `expires_at`, and optionally the payment's `reference` |
 | | `POST /subscribers/:id/buckets/:bucket_id/withdrawal` † | `reason` |
 | | `POST /subscribers/:id/buckets/:bucket_id/correction` † | `size`, `reason` |
-| | `POST /sessions/:id/credits` † | `units`, `reason`, and `expires_at` if any of the units have expired |
+| | `POST /sessions/:id/credits` † | `units`, `reason`, and an `expires_at` that they'll all last until, which is optional unless some have expired |
 | admin | `POST /staff` | `name`, `password`, `role` |
 | | `GET /staff`, `POST /staff/:id/disable` | |
 | | `POST /gateways` | `name` |
@@ -101,7 +101,7 @@ A withdrawn bucket counts as having expired when it was withdrawn. A bucket is *
 **Proved,** of a credit (src/credits.stet):
 - It credits exactly its units, and the unreserved balance rises by exactly that much. A session is never credited more for a bucket than it was charged there, and nothing for one that was withdrawn.
 - It undoes the charges with the latest expiry first, and of two that expire together, the one with the higher id.
-- Units go back to their bucket if it's unexpired. The rest become one unused bucket with the given expiry. Nothing else changes in any bucket, or in the session's rows for them, and no bucket goes below zero or above its size.
+- Units go back to their bucket if it's unexpired, and doesn't expire before the credit's expiry, if it has one. The rest become one unused bucket with that expiry, so none of them goes in a bucket that expires sooner. Nothing else changes in any bucket, or in the session's rows for them, and no bucket goes below zero or above its size.
 - It's refused only for an expiry that has passed, more units than can be credited, a missing expiry that's needed, or more than 1,000 live buckets afterward, and the reason given is the first of those.
 
 **Proved,** of a withdrawal (`withdraw_bucket` in src/ledger.stet):

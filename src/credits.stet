@@ -8,7 +8,7 @@ import ./quota {
 
 pub type Refusal = past_expiry | too_much_credit | expiry_needed | too_many_buckets
 
-// `expires_at` is for the new bucket, if any of the units are from buckets that have expired.
+// Units whose buckets expire before `expires_at` go in a new bucket, which expires then.
 pub data Credit { units: PositiveUnits, expires_at: Moment? = none }
 
 // Credits the session. Returns whether that made a new bucket, whose id is `new_id`. After a
@@ -31,7 +31,7 @@ pub fn apply(edit quota: Quota, credit: Credit, new_id: Int, now: Moment) -> Boo
 
   claim is_latest_first(old quota, quota)
   claim every id: Int {
-    if id != new_id { is_undone(old quota, quota, id, now) }
+    if id != new_id { is_undone(old quota, quota, id, credit, now) }
   }
 
   claim if succeeds {
@@ -77,27 +77,27 @@ pub fn apply(edit quota: Quota, credit: Credit, new_id: Int, now: Moment) -> Boo
   }
 
   if credit.expires_at is some(time) and time <= now { fail Refusal.past_expiry }
-  (undone, expired) = undo_charges(edit quota, credit.units, now)
+  (undone, replaced) = undo_charges(edit quota, credit, now)
   if undone < credit.units { fail Refusal.too_much_credit }
-  if expired > 0 {
+  if replaced > 0 {
     expires_at = credit.expires_at else fail Refusal.expiry_needed
-    quota.buckets[new_id] = Bucket { size: expired, expires_at }
+    quota.buckets[new_id] = Bucket { size: replaced, expires_at }
   }
 
   if quota.buckets.count((_, bucket) => not bucket.is_spent(now)) > max_live_buckets {
     fail Refusal.too_many_buckets
   }
 
-  expired > 0
+  replaced > 0
 }
 
-// Credits as many of the wanted units as it can. Returns how many that is, and how many of those
-// couldn't go back to their buckets, which have expired.
-fn undo_charges(edit quota: Quota, wanted: Units, now: Moment) -> (Units, Units) {
+// Credits as many of the units as it can. Returns how many that is, and how many of those couldn't
+// go back to their buckets, which have expired or will too soon.
+fn undo_charges(edit quota: Quota, credit: Credit, now: Moment) -> (Units, Units) {
   proved require quota.is_sound()
   claim quota.is_sound() and is_latest_first(old quota, quota)
-  claim every id: Int { is_undone(old quota, quota, id, now) }
-  claim result.0 == min(wanted, total_creditable(old quota))
+  claim every id: Int { is_undone(old quota, quota, id, credit, now) }
+  claim result.0 == min(credit.units, total_creditable(old quota))
   claim total_credited(quota) == total_credited(old quota) + result.0
   claim total_replaced(quota) == total_replaced(old quota) + result.1
   claim unreserved(quota.buckets, now) == unreserved((old quota).buckets, now) + result.0 - result.1
@@ -110,10 +110,11 @@ fn undo_charges(edit quota: Quota, wanted: Units, now: Moment) -> (Units, Units)
     }
   }
 
-  var left: Units = wanted, expired: Units = 0
+  wanted = credit.units
+  var left: Units = wanted, replaced: Units = 0
   for at, id in reverse ids {
-    invariant quota.is_sound() and left + expired <= wanted
-    invariant every each: Int { is_undone(old quota, quota, each, now) }
+    invariant quota.is_sound() and left + replaced <= wanted
+    invariant every each: Int { is_undone(old quota, quota, each, credit, now) }
     invariant every i in 0..at { quota.reservation(ids[i]) == (old quota).reservation(ids[i]) }
     invariant every i in at..ids.size { left == 0 or creditable(quota, ids[i]) == 0 }
     invariant every i in at..ids.size {
@@ -123,10 +124,10 @@ fn undo_charges(edit quota: Quota, wanted: Units, now: Moment) -> (Units, Units)
     }
 
     invariant total_credited(quota) == total_credited(old quota) + wanted - left
-    invariant total_replaced(quota) == total_replaced(old quota) + expired
+    invariant total_replaced(quota) == total_replaced(old quota) + replaced
     invariant wanted - left == min(wanted, ids[at..].sum(each => creditable(old quota, each)))
     invariant unreserved(quota.buckets, now)
-      == unreserved((old quota).buckets, now) + wanted - left - expired
+      == unreserved((old quota).buckets, now) + wanted - left - replaced
 
     edit bucket = quota.buckets[id]
     edit reservation = quota.reservations.get(id) else continue
@@ -134,15 +135,15 @@ fn undo_charges(edit quota: Quota, wanted: Units, now: Moment) -> (Units, Units)
     units = min(left, reservation.consumed - reservation.credited)
     reservation.credited += units
     left -= units
-    if bucket.is_expired(now) {
-      expired += units
+    if bucket.is_expired(now) or (credit.expires_at is some(time) and bucket.expires_at < time) {
+      replaced += units
     } else {
       reservation.restored += units
       bucket.consumed -= units
     }
   }
 
-  (wanted - left, expired)
+  (wanted - left, replaced)
 }
 
 // ## The ticket's terms, for the claims
@@ -179,9 +180,14 @@ spec fn is_latest_first(was: Quota, now: Quota) -> Bool {
   }
 }
 
-// What was credited for this bucket went back to it if it's unexpired. Nothing else changed in it,
-// or in the session's row for it.
-spec fn is_undone(was: Quota, quota: Quota, id: Int, now: Moment) -> Bool {
+// It's unexpired, and if the credit has an expiry, it expires then or later.
+spec fn takes_back(bucket: Bucket, credit: Credit, now: Moment) -> Bool {
+  is_unexpired(bucket, now) and if credit.expires_at is some(time) { bucket.expires_at >= time }
+}
+
+// What was credited for this bucket went back to it if it takes units back. Nothing else changed in
+// it, or in the session's row for it.
+spec fn is_undone(was: Quota, quota: Quota, id: Int, credit: Credit, now: Moment) -> Bool {
   (before, after) = (was.reservation(id), quota.reservation(id))
   (credited, restored) = (after.credited - before.credited, after.restored - before.restored)
   0 <= credited <= creditable(was, id)
@@ -191,7 +197,7 @@ spec fn is_undone(was: Quota, quota: Quota, id: Int, now: Moment) -> Bool {
       quota.buckets.get(id) is some(changed)
         and changed == Bucket { ..bucket, consumed: changed.consumed }
         and changed.consumed == bucket.consumed - restored
-        and restored == if is_unexpired(bucket, now) { credited } else { 0 }
+        and restored == if takes_back(bucket, credit, now) { credited } else { 0 }
     } else {
       not quota.buckets.has(id) and restored == 0
     }

@@ -19,7 +19,7 @@ test "a credit undoes the charges that expire latest first, and the newer of a t
   var quota = used_up([(30, 5), (100, 9), (30, 5), (10, 3)])
   expect not apply(edit quota, Credit { units: 110 }, 5, day(1))
   expect credited_in_each(quota) == [0, 100, 10, 0]
-  expect not apply(edit quota, Credit { units: 25, expires_at: day(20) }, 5, day(1))
+  expect not apply(edit quota, Credit { units: 25, expires_at: day(3) }, 5, day(1))
   expect credited_in_each(quota) == [5, 100, 30, 0] and quota.available(day(1)) == 135
   expect try_on_copy(quota, Credit { units: 36 }, day(1)) fails :too_much_credit
 }
@@ -34,6 +34,14 @@ test "units from buckets that have expired, even just now, become one new bucket
   expect quota.buckets[4] == Bucket { size: 35, expires_at: day(7) }
   expect quota.buckets.map((_, bucket) => Int(bucket.consumed)) == [10, 30, 0, 0]
   expect credited_in_each(quota) == [5, 30, 100]
+}
+
+test "units from buckets that expire before the credit does, even just before, join the new one" {
+  var quota = used_up([(10, 3), (30, 5), (100, 9)])
+  expect not try_on_copy(quota, Credit { units: 130, expires_at: day(5) }, day(4))
+  expect apply(edit quota, Credit { units: 135, expires_at: day(5) + 1us }, 4, day(4))
+  expect quota.buckets[4] == Bucket { size: 35, expires_at: day(5) + 1us }
+  expect quota.buckets.map((_, bucket) => Int(bucket.consumed)) == [10, 30, 0, 0]
 }
 
 test "charges to a withdrawn bucket are passed over, even if the clock has been set back" {

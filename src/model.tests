@@ -55,7 +55,7 @@ data Unit {
   expiry: Int,
   fate: Fate = :free,
   withdrawal: Int? = none,    // Its place in the history, which orders those within a tick.
-  is_replaced: Bool = false,  // It was credited after it had expired.
+  is_replaced: Bool = false,  // It was credited, and a unit in a new bucket took its place.
 }
 
 data Visit {
@@ -190,15 +190,16 @@ fn Model.credit(edit self, visit: Int, units: Int, lifetime: Int?) -> Answer {
 
   if chosen.size < units { return :refused(409, "too_much_credit") }
   chosen.truncate(units)
-  expired = chosen.count(at => @units[at].is_expired(@now))
+  lasts_until = @now + (lifetime else 0)
+  replaced = chosen.filter(at => @units[at].is_expired(@now) or @units[at].expiry < lasts_until)
   subscriber = @visits[visit].subscriber
-  if expired > 0 {
-    @add_bucket(subscriber, expired, lifetime else return :refused(409, "expiry_needed"))
+  if not replaced.is_empty() {
+    @add_bucket(subscriber, replaced.size, lifetime else return :refused(409, "expiry_needed"))
   }
 
   for at in chosen {
     @visits[visit].credits.push(@units[at].bucket)
-    if @units[at].is_expired(@now) {
+    if replaced.has(at) {
       @units[at].is_replaced = true
     } else {
       @units[at].fate = :free
