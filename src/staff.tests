@@ -1,4 +1,4 @@
-import server/scenarios { Reply, TestClient, anonymous, as_user, move_clock, start }
+import server/scenarios { Reply, TestClient, anonymous, as_user, checkpoint, move_clock, start }
 import ./main { with_server }
 
 with scenarios
@@ -142,4 +142,23 @@ fn id_of(admin: TestClient, name: Str) -> Text {
   }
 
   panic("{name} isn't listed")
+}
+
+// Restarts the server with this admin in its settings.
+fn does_start_warn(name: Str) -> Bool {
+  since = checkpoint()
+  start(["ADMIN_NAME={name}", "ADMIN_PASSWORD={password_of(name)}"])
+  since.was_logged("WARNING: no working admin has the admin's name")
+}
+
+test "a restart warns of its admin only once they've been disabled" {
+  with_server(() => {
+    expect not does_start_warn("root")
+    root_id = id_of(logged_in("root"), "root")
+
+    expect not does_start_warn("root2")
+    expect logged_in("root2").post("/staff/{root_id}/disable", "").status() == 204
+    expect does_start_warn("root")
+    expect try_password("root", password_of("root")).status() == 403
+  })
 }
