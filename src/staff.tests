@@ -162,3 +162,36 @@ test "a restart warns of its admin only once they've been disabled" {
     expect try_password("root", password_of("root")).status() == 403
   })
 }
+
+test "however staff arrived or left, a start warns just if the one that it names is no admin" (
+  people: [(Arrival, Bool); 4],
+) {
+  with_server(() => {
+    var chief = "root"
+    for at, (arrival, _) in people {
+      if arrival is :hired(role) {
+        _ = hire(logged_in(chief), "person{at}", role)
+      } else {
+        chief = "person{at}"
+        expect not does_start_warn(chief)
+      }
+    }
+
+    admin = logged_in(chief)
+    for at, (_, has_left) in people {
+      name = "person{at}"
+      if has_left and name != chief {
+        expect admin.post("/staff/{id_of(admin, name)}/disable", "").status() == 204
+      }
+
+      before = try_password(name, password_of(name))
+      is_admin = before.status() == 200 and logged_in(name).get("/staff").status() == 200
+      expect does_start_warn(name) == not is_admin
+
+      // Nor does it bring them back, or change their rank.
+      after = try_password(name, password_of(name))
+      expect after.status() == before.status()
+      if after.status() == 200 { expect after.int_at("role") == before.int_at("role") }
+    }
+  })
+}
