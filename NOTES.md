@@ -58,4 +58,4 @@
 - All of a gateway's keys share their idempotency keys, however they were issued, and different gateways never do. A reply from a build before that rule is found only by the key that got it, or by that key's replacement.
 - A replaced gateway key works for another hour. A revoked key stops at once, and the gateway's sessions stay open for its other keys.
 - Disabling an admin doesn't revoke what they set up. The gateway keys that they issued go on working, and so do the passwords that they chose for new staff, until those are revoked or changed.
-- A staff login lasts 12 hours. An admin chooses a new account's first password, and can disable only those of a lower rank. An admin from the settings outranks everyone who was there before, and everyone who's hired later. Going back to an earlier `ADMIN_NAME` changes nothing.
+- A staff login lasts 12 hours. An admin chooses a new account's first password, and can disable only those of a lower rank. An admin from the settings outranks everyone who was there before, and everyone who's hired later. Going back to an earlier `ADMIN_NAME`, or giving one that staff already have, changes nothing. The start logs a warning just if that account is disabled or isn't an admin.
