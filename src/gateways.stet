@@ -35,7 +35,10 @@ fn list_gateways(staff: access.Support, paging: owned.Wanted<100>) -> Page<Gatew
   db.page<GatewayView>(access.gateways(staff), "id", paging.page())
 }
 
-type GatewayName = Text where 1 <= it.char_count() <= 255
+// Postgres can't store a NUL.
+type Storable = Text where not it.has(0), "must not have a NUL"
+
+type GatewayName = Storable where 1 <= it.char_count() <= 255
 data NewGateway is Json { name: GatewayName }
 
 fn add_gateway(admin: Admin, edit tx: Tx, new: NewGateway) -> Created<GatewayId> {
@@ -57,7 +60,7 @@ fn list_keys(admin: Admin, id: Int) -> List<api_keys_sql.Key> {
 }
 
 // A key outlasts the login that made it, so the admin confirms their own password.
-data NewKey is Json { label: Text, password: account.Password, replaces: Text? = none }
+data NewKey is Json { label: Storable, password: account.Password, replaces: Storable? = none }
 
 // How long a replaced key goes on working, while the new one is deployed.
 const key_overlap = 1h

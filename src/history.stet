@@ -17,7 +17,10 @@ pub fn add_routes(edit router: http.Router<Text>) {
 pub type Kind = purchase | credit | withdrawal | correction
 pub Kind is Json, Row
 
-pub type Reason = Text where it.char_count() <= 500 and not it.is_blank()
+// Postgres can't store a NUL.
+pub type Reason = Text
+  where it.char_count() <= 500 and not it.is_blank() and not it.has(0),
+    "must have 1 to 500 characters, and can't be blank or have a NUL"
 
 pub data Entry {
   id: Id<access.History>,

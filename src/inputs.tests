@@ -42,6 +42,7 @@ test "a bad reference, reason, subscriber or plan is told its rule, and changes 
       "must be 1 to 64 lower-case ASCII letters, digits and hyphens",
     )
 
+    check_refusal(root.post("/gateways", `{"name":""}`), "name", "must have 1 to 255 characters")
     expect all_charging_rows() == before
     expect root.get("/subscribers/{ann}").text_at("plan") == "plan-{ann}"
   })

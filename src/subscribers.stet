@@ -17,14 +17,16 @@ pub fn add_routes(edit router: http.Router<Text>) {
 }
 
 // An MSISDN or an IMSI, in digits alone, so that each has one spelling.
-pub type SubscriberId = Text where 1 <= it.size <= 15 and it.bytes.all(byte => byte.is_digit())
+pub type SubscriberId = Text
+  where 1 <= it.size <= 15 and it.bytes.all(byte => byte.is_digit()), "must be 1 to 15 digits"
 
 pub fn check_exists(edit tx: Tx, rows: sql.Rows<access.Subscribers>, id: SubscriberId) {
   _ = error.found(tx.one<Text>("select id from {rows} where id = {id}"))
 }
 
 type PlanName = Text
-  where 1 <= it.size <= 64 and it.bytes.all(byte => byte is 'a'..='z' | '0'..='9' | '-')
+  where 1 <= it.size <= 64 and it.bytes.all(byte => byte is 'a'..='z' | '0'..='9' | '-'),
+    "must be 1 to 64 lower-case ASCII letters, digits and hyphens"
 
 data Plan is Json, Row { name: Text, slice_cap: Int }
 
