@@ -1,10 +1,13 @@
 // A body with a bad field is refused by that field's name, and told what's allowed.
 import json
+import sql
 import server/scenarios { Reply, TestClient }
-import ./buckets { april, load, try_paying, try_withdrawing }
-import ./charging { all_charging_rows, open, send_end, set_up }
-import ./main { with_server }
-import ./staff { password_of }
+import ./buckets { april, load, try_correcting, try_loading, try_paying, try_withdrawing }
+import ./charging { all_charging_rows, in_each_bucket, open, send_end, set_up }
+import ./disputes { try_crediting }
+import ./gateways { connect_gateway }
+import ./main { with_first_release, with_server }
+import ./staff { logged_in, password_of }
 import ./subscribers { ann }
 
 with scenarios
@@ -97,5 +100,54 @@ test "whatever text is in a field, a refusal has a code, or names the field and 
         }
       }
     }
+  })
+}
+
+// Sets up a session that can be credited, and returns the first admin.
+fn set_up_charge() -> TestClient {
+  (root, gateway) = set_up()
+  load(root, ann, 100)
+  _ = send_end(gateway, open(gateway, "a", 50).int_at("id"), 50)
+  root
+}
+
+const expiry_rule: Str = "must be no later than the year 9999, in UTC"
+
+test "an expiry can be at the end of the year 9999, but no later" {
+  with_server(() => {
+    root = set_up_charge()
+    before = all_charging_rows()
+    late: [Str] = ["9999-12-31T23:59:59-12:00", "+010000-01-01T00:00:00Z", "9999-12-31T23:59:60Z"]
+    for expiry in late {
+      check_refusal(try_loading(root, ann, 1, expiry, "a"), "expires_at", expiry_rule)
+      check_refusal(try_crediting(root, 1, 1, "K", expiry), "expires_at", expiry_rule)
+    }
+
+    expect all_charging_rows() == before
+
+    load(root, ann, 1, "9999-12-31T23:59:59Z")
+    load(root, ann, 1, "9999-12-31T23:59:59.9999999Z")
+    listed = root.get("/subscribers/{ann}/buckets")
+    expect listed.text_at("items.1.expires_at") == "9999-12-31T23:59:59.000Z"
+    expect listed.text_at("items.2.expires_at") == "9999-12-31T23:59:59.999999Z"
+  })
+}
+
+const rows_with_far_expiry: Sql = """
+  insert into plan values ('basic', 500);
+  insert into subscriber values ('447700900001', 'basic');
+  insert into bucket (subscriber_id, size, reserved, consumed, expires_at)
+    values ('447700900001', 100, 0, 0, '10000-01-01 11:59:59Z')
+  """
+
+test "a bucket that was loaded with an expiry after the year 9999 goes on working" {
+  with_first_release(rows_with_far_expiry, () => {
+    root = logged_in("root")
+    gateway = connect_gateway(root, "pgw-1")
+    expect send_end(gateway, open(gateway, "a", 50).int_at("id"), 30).status() == 200
+    expect try_crediting(root, 1, 10, "K", april).status() == 201
+    expect try_correcting(root, 1, 70, "c").status() == 201
+    expect in_each_bucket(root, "consumed") == [20]
+    expect try_withdrawing(root, 1, "w").int_at("units") == 50
   })
 }
