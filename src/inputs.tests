@@ -151,3 +151,39 @@ test "a bucket that was loaded with an expiry after the year 9999 goes on workin
     expect try_withdrawing(root, 1, "w").int_at("units") == 50
   })
 }
+
+type Hour = Int where 0 <= it <= 23
+
+// How many hours a time zone is ahead of UTC.
+type Offset = Int where -23 <= it <= 23
+
+test "in any time zone, an expiry is either listed in the year 9999 or refused for being later" (
+  times: [(Hour, Offset); 8],
+) {
+  with_server(() => {
+    root = set_up_charge()
+    for at, (hour, offset) in times {
+      zone = "{if offset < 0 { "-" } else { "+" }}{offset.abs().zero_pad(2)}:00"
+      days: [(Str, Int)] = [("9999-12-31", 0), ("+010000-01-01", 24)]
+      for (day, hours_on) in days {
+        (expiry, key) = ("{day}T{hour.zero_pad(2)}:00:00{zone}", "{at}-{hours_on}")
+        replies = [
+          try_loading(root, ann, 1, expiry, "a{key}"),
+          try_crediting(root, 1, 1, "K{key}", expiry),
+        ]
+        for reply in replies {
+          if hours_on + hour - offset < 24 {
+            expect reply.status() == 201
+          } else {
+            check_refusal(reply, "expires_at", expiry_rule)
+          }
+        }
+      }
+    }
+
+    listed = root.get("/subscribers/{ann}/buckets")
+    for at in 1..listed.int_at("items.size") {
+      expect listed.text_at("items.{at}.expires_at").starts_with("9999-")
+    }
+  })
+}
