@@ -26,6 +26,7 @@
 - Units are whole numbers, of whatever the operator counts in. A size, a cap, a request or a session's usage is at most 10^14.
 - A subscriber's id is 1 to 15 digits. A plan's name is 1 to 64 lower-case letters, digits and hyphens.
 - A bucket's expiry is an instant, which has to be in the future when it's loaded. From that instant it gives nothing. Of two that expire together, the older purchase goes first.
+- A purchase or a credit whose `expires_at` is after the year 9999, in UTC, gets 400, though a bucket that already has such an expiry works, and is listed with it.
 - A purchase may have a `reference` of 1 to 64 ASCII letters, digits, hyphens and underscores, in which case matters. One that any subscriber's bucket has, however old, gets 409 `duplicate_reference`, which comes after `past_expiry` and `too_many_buckets`. A withdrawn bucket still shows its reference, but frees it.
 - A purchase with no reference that's sent again after a day, or by a colleague, is loaded twice even under the same idempotency key.
 - Expiry goes by the database's clock as it now stands. If that's set back, a bucket that had expired gives its units again, unless it was withdrawn.

@@ -9,7 +9,7 @@ import server/verbs { Verbs }
 import ./access { Billing, Support }
 import ./history { Entry, Reason }
 import ./ledger
-import ./quota { PositiveUnits }
+import ./quota { Expiry, PositiveUnits }
 import ./subscribers { SubscriberId, check_exists }
 
 pub fn add_routes(edit router: http.Router<Text>) {
@@ -24,10 +24,10 @@ pub fn add_routes(edit router: http.Router<Text>) {
 // Names the payment, so that it can't be entered twice.
 type Reference = Text
   where 1 <= it.size <= 64
-    and it.bytes.all(byte => byte is 'a'..='z' | 'A'..='Z' | '0'..='9' | '-' | '_'),
+      and it.bytes.all(byte => byte is 'a'..='z' | 'A'..='Z' | '0'..='9' | '-' | '_'),
     "must be 1 to 64 ASCII letters, digits, hyphens and underscores"
 
-data Purchase is Json { size: PositiveUnits, expires_at: Moment, reference: Reference? }
+data Purchase is Json { size: PositiveUnits, expires_at: Expiry, reference: Reference? }
 data Loaded is Json { id: Int }
 
 fn load_bucket(billing: Billing, edit tx: Tx, id: SubscriberId, new: Purchase) -> Created<Loaded> {

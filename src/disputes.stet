@@ -17,7 +17,7 @@ import ./credits { Credit }
 import ./history { Entry, Reason }
 import ./ledger
 import ./meter { State }
-import ./quota { PositiveUnits }
+import ./quota { Expiry, PositiveUnits }
 import ./subscribers { SubscriberId }
 
 pub fn add_routes(edit router: http.Router<Text>) {
@@ -142,7 +142,7 @@ fn show_session(staff: Support, edit tx: Tx, id: Int) -> SessionDetail {
   SessionDetail { session: format.Flat(session), reservations }
 }
 
-data NewCredit is Json { units: PositiveUnits, reason: Reason, expires_at: Moment? }
+data NewCredit is Json { units: PositiveUnits, reason: Reason, expires_at: Expiry? }
 
 fn credit_session(billing: Billing, edit tx: Tx, id: Int, new: NewCredit) -> Created<Entry> {
   credit = Credit { units: new.units, expires_at: new.expires_at }

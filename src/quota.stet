@@ -14,6 +14,12 @@ pub const max_live_buckets = 1_000
 pub type Units = Int where 0 <= it <= max_units
 pub type PositiveUnits = Int where 1 <= it <= max_units
 
+const start_of_year_10000 = Moment.from_seconds(253_402_300_800)
+
+// An expiry that staff give, which has to be listed as an RFC 3339 time. A stored one may be later.
+pub type Expiry = Moment
+  where it < start_of_year_10000, "must be no later than the year 9999, in UTC"
+
 // One purchase. `reserved` and `consumed` count every session's units.
 pub data Bucket {
   size: PositiveUnits,
