@@ -134,6 +134,23 @@ def correction_keeps_to_the_most_buckets(root, key):
     assert balance(root, 5) == (0, 100, MAX_UNITS - 100 + 9_990)
 
 
+def slice_spans_buckets_that_came_back(root, key):
+    # These are as they'd be left by a clock that kept running ahead, and was then put right.
+    count = 20 * MAX_LIVE_BUCKETS
+    subscribe(root, 6)
+    subprocess.run(["psql", os.environ["DATABASE_URL"], "-qc", f"""
+        with loaded as (
+          insert into bucket (subscriber_id, size, reserved, consumed, expires_at, is_retired)
+          select '6', 10, 0, 0, '2999-01-01', true from generate_series(1, {count}) returning *)
+        insert into history (subscriber_id, kind, at, units, bucket_id)
+        select subscriber_id, 'purchase', loaded_at, size, id from loaded"""], check=True)
+
+    session = call(key, "POST", "/sessions", {"subscriber": "6", "requested": MAX_UNITS})
+    assert session["granted"] == 10 * count
+    call(key, "POST", f"/sessions/{session['id']}/end", {"used": 10 * count - 5})
+    assert balance(root, 6) == (0, 10 * count - 5, 5)
+
+
 def at_once(count, attempt):
     with ThreadPoolExecutor(count) as pool:
         return sorted((status, body.get("code")) for status, body in pool.map(attempt, range(count)))
@@ -233,6 +250,6 @@ def run_servers(timeout_seconds, checks):
 
 run_servers(300, [largest_slice_spans_the_most_buckets, largest_overshoot_spans_the_most_buckets,
                   largest_credit_refills_the_most_buckets, correction_keeps_to_the_most_buckets,
-                  charge_is_credited_once, correction_races_a_grant, payment_is_loaded_once,
-                  crowd_uses_exactly_the_balance])
+                  slice_spans_buckets_that_came_back, charge_is_credited_once,
+                  correction_races_a_grant, payment_is_loaded_once, crowd_uses_exactly_the_balance])
 run_servers(1, [silent_sessions_are_all_refunded])
