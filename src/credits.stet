@@ -3,7 +3,7 @@ must only panic explicitly
 
 import ./quota {
   Bucket, PositiveUnits, Quota, Reservation, Units, goes_before, is_live, is_unexpired,
-  max_live_buckets, unreserved,
+  max_live_buckets, soonest_first, unreserved,
 }
 
 pub type Refusal = past_expiry | too_much_credit | expiry_needed | too_many_buckets
@@ -102,14 +102,7 @@ fn undo_charges(edit quota: Quota, credit: Credit, now: Moment) -> (Units, Units
   claim total_replaced(quota) == total_replaced(old quota) + result.1
   claim unreserved(quota.buckets, now) == unreserved((old quota).buckets, now) + result.0 - result.1
 
-  // A long session can have been charged to any number of buckets, so they're sorted just once.
-  ids = quota.buckets.keys().sorted_by(id => (quota.buckets[id].ends_at(), id))
-  prove every i in 0..ids.size {
-    every j in i..ids.size {
-      not goes_before(ids[j], quota.buckets[ids[j]], ids[i], quota.buckets[ids[i]])
-    }
-  }
-
+  ids = soonest_first(quota.buckets)
   wanted = credit.units
   var left: Units = wanted, replaced: Units = 0
   for at, id in reverse ids {

@@ -8,7 +8,7 @@ import sql { Row }
 // If a unit is a byte, this is 100 TB.
 pub const max_units = 100_000_000_000_000
 
-// Every change loads all of the subscriber's live buckets.
+// Every change loads all of the subscriber's live buckets. Setting the clock back can leave more.
 pub const max_live_buckets = 1_000
 
 pub type Units = Int where 0 <= it <= max_units
@@ -196,34 +196,16 @@ pub spec fn is_drained(quota: Quota, now: Moment) -> Bool {
   }
 }
 
-// Returns the id of the wanted bucket that expires first. A tie goes to the older purchase.
-fn soonest(buckets: Map<Int, Bucket>, is_wanted: fn(Int, Bucket) -> Bool) -> Int? {
-  claim if result is some(id) { buckets.has(id) and is_wanted(id, buckets[id]) }
-  claim every id, bucket in buckets {
-    if is_wanted(id, bucket) {
-      result is some(chosen) and not goes_before(id, bucket, chosen, buckets[chosen])
+// The buckets' ids, soonest to expire first. A tie goes to the older purchase.
+pub fn soonest_first(buckets: Map<Int, Bucket>) -> List<Int> {
+  claim every id: Int { result.has(id) == buckets.has(id) }
+  claim every i in 0..result.size {
+    every j in i..result.size {
+      not goes_before(result[j], buckets[result[j]], result[i], buckets[result[i]])
     }
   }
 
-  var first: (Moment, Int)? = none
-  for id, bucket in buckets {
-    invariant if first is some((time, found)) {
-      buckets.has(found) and is_wanted(found, buckets[found]) and expiry(buckets[found]) == time
-    }
-
-    // None of the wanted buckets so far goes before the one that was found.
-    invariant every seen, other in buckets {
-      if not _rest.has(seen) and is_wanted(seen, other) {
-        first is some((_, found)) and not goes_before(seen, other, found, buckets[found])
-      }
-    }
-
-    if not is_wanted(id, bucket) { continue }
-    if first is some(earlier) and earlier < (bucket.ends_at(), id) { continue }
-    first = (bucket.ends_at(), id)
-  }
-
-  first.map(((_, id)) => id)
+  buckets.keys().sorted_by(id => (buckets[id].ends_at(), id))
 }
 
 // Reserves as many of the wanted units as there are, and returns how many that is.
@@ -236,12 +218,16 @@ pub fn Quota.reserve(edit self, wanted: Units, now: Moment) -> Units {
   claim only_adds(old self, self)
 
   var left: Units = wanted
-  while left > 0 {
+  ids = soonest_first(@buckets)
+  for at, id in ids {
     invariant left <= wanted and @available(now) == (old self).available(now) - (wanted - left)
+    invariant @is_sound() and moved_together(old self, self)
+    invariant is_soonest_first(old self, self, now)
+    invariant every i in 0..at { left == 0 or @buckets[ids[i]].available(now) == 0 }
 
-    id = soonest(@buckets, (_, bucket) => bucket.available(now) > 0) else break
     edit bucket = @buckets[id]
     units = min(left, bucket.available(now))
+    if units == 0 { continue }
     bucket.reserved += units
     @reservations.get_or_insert(id, Reservation {}).reserved += units
     left -= units
@@ -273,7 +259,9 @@ pub fn Quota.consume(edit self, used: Units) -> Units {
   }
 
   var left: Units = used
-  while left > 0 {
+  ids = soonest_first(@buckets)
+  for at, id in ids {
+    invariant every i in 0..at { left == 0 or @reservation(ids[i]).reserved == 0 }
     invariant left <= used and @reserved() == (old self).reserved() - (used - left)
     invariant @consumed() == (old self).consumed() + (used - left)
     invariant every now: Moment { @available(now) == (old self).available(now) }
@@ -291,10 +279,11 @@ pub fn Quota.consume(edit self, used: Units) -> Units {
       }
     }
 
-    id = soonest(@buckets, (each, _) => @reservation(each).reserved > 0) else break
+    units = min(left, @reservation(id).reserved)
+    if units == 0 { continue }
+    prove @reservation(id).consumed <= @consumed()
     edit reservation = @reservations[id]
     edit bucket = @buckets[id]
-    units = min(left, reservation.reserved)
     reservation.reserved -= units
     reservation.consumed += units
     bucket.reserved -= units
@@ -325,16 +314,20 @@ pub fn Quota.consume_extra(edit self, used: Units, now: Moment) -> Units {
   }
 
   var left: Units = used
-  while left > 0 {
+  ids = soonest_first(@buckets)
+  for at, id in ids {
+    invariant @is_sound() and moved_together(old self, self)
+    invariant is_soonest_first(old self, self, now)
+    invariant every i in 0..at { left == 0 or @buckets[ids[i]].available(now) == 0 }
     invariant left <= used and @available(now) == (old self).available(now) - (used - left)
     invariant @consumed() == (old self).consumed() + (used - left)
 
-    id = soonest(@buckets, (_, bucket) => bucket.available(now) > 0) else break
+    units = min(left, @buckets[id].available(now))
+    if units == 0 { continue }
     prove @buckets[id].available(now) <= @available(now)
     prove @reservation(id).consumed <= @consumed()
     edit reservation = @reservations.get_or_insert(id, Reservation {})
     edit bucket = @buckets[id]
-    units = min(left, bucket.available(now))
     bucket.consumed += units
     reservation.consumed += units
     reservation.extra += units

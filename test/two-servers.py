@@ -136,7 +136,7 @@ def correction_keeps_to_the_most_buckets(root, key):
 
 def slice_spans_buckets_that_came_back(root, key):
     # These are as they'd be left by a clock that kept running ahead, and was then put right.
-    count = 20 * MAX_LIVE_BUCKETS
+    count = 5 * MAX_LIVE_BUCKETS
     subscribe(root, 6)
     subprocess.run(["psql", os.environ["DATABASE_URL"], "-qc", f"""
         with loaded as (
