@@ -1,7 +1,7 @@
 # Notes
 
 ## Open questions
-- **What should a correction do if its size is less than the bucket has already given out?** Say that 1,000 was typed in as 10,000, and 3,000 are used or reserved. The ticket says that the size becomes `size`, even a lower one, and that no session or other bucket changes. That would overdraw the bucket, against rules 1 and 4, so it gets 409 `size_too_small`. Staff can correct it to 3,000, which leaves nothing to grant, and go lower once sessions have given units back or charges have been credited. Should the excess be written off, or charged somewhere else, instead?
+There are none.
 
 ## What must always hold
 1. Nobody gets more data than they paid for: a subscriber's reserved plus consumed units never exceed the units purchased in unexpired buckets. A bucket that a credit made counts as purchased. Here and in rule 4, a corrected bucket counts as purchased at its latest size.
@@ -24,6 +24,7 @@
 
 ## Other rules
 - Units are whole numbers, of whatever the operator counts in. A size, a cap, a request or a session's usage is at most 10^14.
+- A body whose `size`, `reference`, `reason`, `subscriber` or `plan` isn't allowed gets 400, with that `field` and an error that gives its rule. So does a NUL in a gateway's `name`, or in a key's `label` or `replaces`.
 - A subscriber's id is 1 to 15 digits. A plan's name is 1 to 64 lower-case letters, digits and hyphens.
 - A bucket's expiry is an instant, which has to be in the future when it's loaded. From that instant it gives nothing. Of two that expire together, the older purchase goes first.
 - A purchase or a credit whose `expires_at` is after the year 9999, in UTC, gets 400, though a bucket that already has such an expiry works, and is listed with it.
@@ -35,7 +36,7 @@
 - A withdrawn bucket counts as having expired at its `withdrawn_at`, in every rule here, including the order of charges. It's listed with the `expires_at` that it was loaded with. A gateway that holds units in it isn't told, and a repeated opening or slice still gets its first reply.
 - Any bucket that hasn't expired or been withdrawn can be withdrawn, even one that's used up or that a credit made. Any other gets 409 `bucket_closed`, and another subscriber's gets 404.
 - Any bucket that could be withdrawn can be corrected instead, any number of times, even to the size that it has. It keeps its id, expiry, reference and place in the order of grants, and its charges can still be credited. If it was used up, its new units can be granted.
-- A correction's refusals come in this order: 404 for another subscriber's bucket, and then 409 `bucket_closed`, `size_too_small` and `too_many_buckets`. The least size is the bucket's `reserved` plus its `consumed`. The last refusal counts the live buckets that it would leave, including a used-up one that it grows.
+- A correction's refusals come in this order: 404 for another subscriber's bucket, and then 409 `bucket_closed`, `size_too_small` and `too_many_buckets`. The least size is the bucket's `reserved` plus its `consumed`, so an excess is neither written off nor charged elsewhere. The last refusal counts the live buckets that it would leave, including a used-up one that it grows.
 - The gateway is told to report by the first expiry among the units that it holds. From that expiry until it reports, a further slice gets 409 `report_due`, which comes after `session_closed` and before `no_balance`. The report is still charged to the expired units that it holds, and the rest of them go back to their bucket.
 - New usage in a report or an end consumes the session's held units, those that expire soonest first. The rest is charged as `extra` to the subscriber's unreserved units in unexpired buckets, in the order that grants take them, whatever the cap.
 - What's still uncovered is added to `overrun`, and the report is accepted. No later report, top-up, correction or refund charges it.
@@ -43,16 +44,18 @@
 - A credit gives back units that an open or a closed session was charged, granted or extra, and that haven't been credited yet. Overrun and charges to a withdrawn bucket can't be credited. It undoes the charges to the bucket with the latest expiry first, and of two that expire together, the newer.
 - Credited units go back to their bucket, even if it was used up, and its `consumed` falls. But a bucket that has expired, or that expires before the credit's `expires_at`, stays as it is. The units from all such buckets become one new bucket that expires at that `expires_at`.
 - A credit's refusals come in this order: 400 `past_expiry`, even if no expiry is needed, and then 409 `too_much_credit`, `expiry_needed` and `too_many_buckets`. The last counts the live buckets that it would leave, including used-up ones that it refills.
+- A colleague's retry of a credit is a second credit, even under the same idempotency key.
 - Staff see `credited` on a session, in a search too, and on each of its rows. A credit changes nothing else about the session: not its `used`, a row's `consumed`, what it holds, its timeout or the gateway's replies.
-- A credit, a withdrawal or a correction needs a `reason` of 1 to 500 characters (Unicode code points) that isn't blank. It's kept as it was sent.
+- A credit, a withdrawal or a correction needs a `reason` of 1 to 500 characters (Unicode code points) that isn't blank and has no NUL. It's kept as it was sent.
 - The history is newest first, in the order that the changes took their turns. Each entry has `id`, `kind`, `at`, `by` and `units`. Purchases from before there was a history have their time of loading as `at`, and no `by`.
 - A `purchase` entry has the size that was loaded as `units`, its `bucket_id` and any `reference`. A `credit` has `session_id`, `reason` and the `bucket_id` of any bucket that it made, which has no `purchase` entry. A `withdrawal` has `bucket_id` and `reason`, and its `units` are what it took from the available balance, which may be 0. A `correction` has `bucket_id`, `reason`, the new size as `units` and the size before as `old_size`.
 - An opening that would be granted nothing leaves no session. A refused further slice leaves the session open, with what it held.
 - The plan's cap is for each grant. A session may ask for further slices, which add to what it holds. A new cap or plan applies from the next grant, even in an open session.
 - Calls for one subscriber take turns. One that has to wait goes by the time and the cap as they are when its turn comes.
 - Each accepted report or slice starts the timeout again, and a refused one doesn't, nor does a repeat under its idempotency key. A session is open until the background job closes it, about a second after its time, or later if thousands fall silent together.
-- A timeout charges only what had been reported. An outage of this service times sessions out too: after one that's longer than the timeout, every open session is refunded, its report is refused, and the usage since its last report is free.
+- A timeout charges only what had been reported. An outage of this service times sessions out too: after one that's longer than the timeout, the job starts closing every open session. A late report is accepted if its session hasn't been closed yet. Otherwise it's refused, and the usage since the last report is free.
 - An end that's sent again gets `session_closed`. But a write that's repeated within a day under its idempotency key changes nothing and gets its first reply. Once the session has closed, that's still so of a report or an end, while a repeated opening or slice gets `session_closed`.
+- A refusal isn't kept under its idempotency key, so a repeat of a refused call is judged afresh, and may be accepted.
 - Calls that carry a password or end a login keep no reply. A repeated hire or key issue gets 409 `already_done`, and a repeated logout or password change gets 401.
 - Any gateway may open a session for any subscriber. Another gateway's session gets 404.
 - A search's `from` and `to` are the first and last days, in UTC, on which a session was opened. The newest come first. An unknown parameter or a blank filter gets 400, with an error that names it. A blank `after` asks for the first page. Sessions and buckets are never deleted.

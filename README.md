@@ -17,6 +17,8 @@ It needs Postgres 14 or later. Build it with `stet build`, and then:
 
 A start that adds a database check reads the stored rows, and holds up writes meanwhile. That takes about 5 s for a million sessions, so with that many, stop the older build first. Always stop it first if it's from before the history, since it knows nothing of credits and withdrawals. One from before corrections fails to list a history that has one, so stop it before staff make any. Neither will start again once the newer one has migrated. If it's from before `extra`, the replies that it kept are honored for a day after the upgrade.
 
+Setting the database's clock back can leave a subscriber with more than 1,000 live buckets. One call has drawn on 20,000 of them, in about 10 s. One that draws on 40,000 runs out of CPU time and gets 500.
+
 Once it prints `ready`, set up a subscriber and a gateway, and run a session:
 
     field() { python3 -c "import json, sys; print(json.load(sys.stdin)['$1'])"; }
@@ -38,7 +40,7 @@ Once it prints `ready`, set up a subscriber and a gateway, and run a session:
     call $staff GET /subscribers/447700900001/history                              # the credit, and the purchase
 
 ## Routes
-Callers send a bearer token, which is a gateway's key or what `POST /login` gave for a `name` and `password`. A route marked † needs an `Idempotency-Key` header, which all of a gateway's keys share, and a retry under the same one gets the first reply, or `session_closed` if that was a grant and the session has since closed. An error is `{"error", "code"}`, where the code may be missing. A list with `items` is paged by `limit` and `after`, which takes the last page's `next`.
+Callers send a bearer token, which is a gateway's key or what `POST /login` gave for a `name` and `password`. A route marked † needs an `Idempotency-Key` header, which all of a gateway's keys share, and a retry under the same one gets the first reply, or `session_closed` if that was a grant and the session has since closed. A refusal isn't kept under its key, so its retry may be accepted. Each staff member has their own keys, so a colleague's retry of a credit is a second credit. An error is `{"error", "code"}`, where the code may be missing, and a bad input's has its `field`. A list with `items` is paged by `limit` and `after`, which takes the last page's `next`.
 
 | A gateway calls | With | To |
 |-|-|-|
@@ -48,7 +50,7 @@ Callers send a bearer token, which is a gateway's key or what `POST /login` gave
 | `POST /sessions/:id/end` | `used` | Report the final total, and refund the rest |
 | `GET /gateways/me` | | Try its key |
 
-The first four reply with the session's `id`, `state`, `reserved`, `used` and `overrun`, the slice that was `granted`, if any, and while it's open, the time to `report_by`. They refuse with 402 `no_balance`, 404 `unknown_subscriber`, 409 `session_closed`, 409 `report_due` or 409 `usage_went_back`.
+The first four reply with the session's `id`, `state`, `reserved`, `used` and `overrun`, the slice that was `granted`, if any, and while it's open, the time to `report_by`. They refuse with 402 `no_balance`, 404 `unknown_subscriber`, 409 `session_closed`, 409 `report_due` or 409 `usage_went_back`. After an outage, a late report is accepted if its session hasn't been closed yet.
 
 Each staff role can also do what the ones above it in this table can.
 
@@ -78,7 +80,7 @@ Anyone may call `GET /healthz`. It doesn't look at the database, so it says 200 
 ## What's proved, and what isn't
 The proofs are about what a change does to a subscriber's buckets and to one session, once those have been read from the database. Reading the right rows and saving the result are only tested.
 
-A withdrawn bucket counts as having expired when it was withdrawn. A bucket is *live* while a session holds units in it, or it has some left to grant. Any other can be *retired*: it's still listed, but grants no longer read it.
+A withdrawn bucket counts as having expired when it was withdrawn. A bucket is *live* while a session holds units in it, or it has some left to grant. Any other can be *retired*: it's still listed, but grants no longer read it, unless setting the clock back makes it live again.
 
 **Proved,** of a grant, a report, an end or a timeout (src/quota.stet, src/meter.stet and `keep_rules` in src/ledger.stet):
 - After any of them, the units reserved and consumed in unexpired buckets are within those purchased in them, and no bucket is below zero or above its size. Units that a session still holds in an expired bucket are outside that sum.
@@ -95,7 +97,7 @@ A withdrawn bucket counts as having expired when it was withdrawn. A bucket is *
 - `report_by` is worked out as the earliest of the session's timeout and the expiries of the units that it holds.
 
 **Proved,** of a purchase (`add_purchase` in src/ledger.stet):
-- It adds one unused bucket of the given size and expiry, and leaves the others as they were. Apart from a duplicate reference, which the database catches, it's refused only if that expiry has passed, the subscriber has 1,000 live buckets, or the new bucket's id is taken.
+- It adds one unused bucket of the given size and expiry, and leaves the others as they were. Apart from a duplicate reference, which the database catches, it's refused only if that expiry has passed, the subscriber has 1,000 live buckets or more, or the new bucket's id is taken.
 - It picks for retiring exactly the buckets that aren't live. A credit, a withdrawal or a correction retires buckets too, but it's only tested that those leave the live ones alone.
 
 **Proved,** of a credit (src/credits.stet):
@@ -115,6 +117,7 @@ A withdrawn bucket counts as having expired when it was withdrawn. A bucket is *
 **Proved,** of the order of calls (src/main.stet, `add_bucket`, `credit`, `withdraw` and `correct` in src/ledger.stet, and `grant` in src/charging.stet):
 - Every change to a subscriber's units asks for their lock before it reads the clock. For a credit, it's only tested that the lock is the right subscriber's.
 - A grant, a purchase, a credit, a withdrawal or a correction judges expiry by that reading of the clock.
+- Retired buckets that are live again are looked for under that subscriber's lock, and by that reading of the clock.
 - A grant is given the cap that was just looked up for the session's subscriber.
 - An accepted purchase, credit, withdrawal or correction asks for exactly one entry in the history, with its own kind, units, bucket and time. A correction's also has the size before.
 
@@ -133,12 +136,14 @@ The proofs stop at SQL and HTTP. They don't know what a statement does, or what 
 **Only tested:**
 - That the lock keeps other changes out, that the cap is read under it, and the statements that find the cap and the time.
 - Reading, saving and retiring rows. That includes that a refusal saves nothing, that a correction leaves sessions alone, and that a credit, a withdrawal or a correction finds the retired buckets that it needs.
+- That every change finds the buckets that are live again after the clock is set back, so the balance that staff see can all be granted.
 - Which reason is given when a report, an end, a purchase, a withdrawal or a correction is refused.
 - That older purchases get lower ids, and so go first in a tie.
 - The name, session, reason and reference in a history entry, and the entries for purchases from before there was a history.
 - Retries under an idempotency key. That includes that a gateway's keys share them, and that a repeat grants nothing to a closed session.
 - When a timeout fires.
+- What's said of a bad input, the latest expiry, and the warning about `ADMIN_NAME`.
 - The balance that staff see, searches and replies.
 - Logins, keys, who may call what, and that a gateway can't tell another's usage or state from its replies. Gateways can infer a subscriber's unreserved balance from their grants, and how many sessions there are from the ids.
 
-The tests include races, calls that wait on the lock while a bucket expires, injected faults, a clock that's set back, a repeat of each signed-in write, an upgrade from older rows, a model that follows each unit of two subscribers through two gateways and through credits, withdrawals and corrections, and two real servers on one database.
+The tests include races, calls that wait on the lock while a bucket expires, injected faults, a clock that's set back, a repeat of each signed-in write, an upgrade from older rows, a model that follows each unit of two subscribers through two gateways and through credits, withdrawals, corrections and changes of the clock, and two real servers on one database.
