@@ -157,9 +157,13 @@ test "a correction races an opening and an overshoot, and never leaves its bucke
     (root, gateway) = set_up()
     load(root, ann, 1_000)
     id = open(gateway, "a", 10).int_at("id")
+    delay = each(0s, 50ms)  // Without one, the correction nearly always comes first.
     simulate(only: [], () => {
       (corrected, opened, ended) = tasks.all(
-        () => try_correcting(root, 1, 40, "c"),
+        () => {
+          wait(delay)
+          try_correcting(root, 1, 40, "c")
+        },
         () => open(gateway, "b", 50),
         () => send_end(gateway, id, 30),
       )
