@@ -1,7 +1,6 @@
 import server/scenarios { anonymous, served_routes }
-import ./charging { set_up }
+import ./helpers { hire, set_up }
 import ./main { with_server }
-import ./staff { hire }
 
 with scenarios
 

@@ -1,35 +1,15 @@
 import tasks
 import server/scenarios { Reply, TestClient, day, move_clock }
 import server/test_db
-import ./charging {
-  all_charging_rows, ask_for_more, in_each_bucket, is_refused, open, send_end, send_report, set_up,
-  set_up_large_cap,
+import ./helpers {
+  all_charging_rows, ann, april, ask_for_more, balance, hire, history_of_ann, in_each_bucket,
+  is_refused, load, logged_in, next_week, open, rows_before_history, send_end, send_report, set_up,
+  set_up_large_cap, subscribe, try_correcting, try_crediting, try_loading, try_paying,
+  try_withdrawing,
 }
-import ./disputes { try_crediting }
-import ./history { history_of_ann, rows_before_history }
 import ./main { with_first_release, with_server }
-import ./staff { hire, logged_in }
-import ./subscribers { ann, subscribe }
 
 with scenarios
-
-// A scene begins on 2027-03-01, just after 09:00.
-pub const april: Str = "2027-04-01T00:00:00Z"
-
-pub fn try_loading(staff: TestClient, id: Str, size: Int, expires_at: Str, key: Str) -> Reply {
-  body = json.object().put("size", size).put("expires_at", expires_at).finish()
-  staff.with_header("idempotency-key", key).post("/subscribers/{id}/buckets", body)
-}
-
-pub fn load(staff: TestClient, id: Str, size: Int, expires_at: Str = april, key: Str = "") {
-  expect try_loading(staff, id, size, expires_at, "{id}/{size}/{expires_at}/{key}").status() == 201
-}
-
-// What's reserved, consumed and available.
-pub fn balance(staff: TestClient, id: Str) -> (Int, Int, Int) {
-  shown = staff.get("/subscribers/{id}/balance")
-  (shown.int_at("reserved"), shown.int_at("consumed"), shown.int_at("available"))
-}
 
 test "a purchase is credited once, even if it's sent again" {
   with_server(() => {
@@ -99,12 +79,6 @@ test "a purchase retires just that subscriber's spent buckets, and the rest can 
   })
 }
 
-// Loads 100 units.
-pub fn try_paying(staff: TestClient, id: Str, reference: Str, key: Str) -> Reply {
-  body = json.object().put("size", 100).put("expires_at", april).put("reference", reference)
-  staff.with_header("idempotency-key", key).post("/subscribers/{id}/buckets", body.finish())
-}
-
 test "a reference is refused for any subscriber once it's loaded, but a retry gets its reply" {
   with_server(() => {
     root = logged_in("root")
@@ -166,17 +140,6 @@ test "of ten purchases with one reference that are sent at once, exactly one is 
     expect test_db.rows("select id from bucket").size == 1
     expect test_db.rows("select id from history").size == 1
   })
-}
-
-pub fn try_withdrawing(
-  staff: TestClient,
-  bucket: Int,
-  key: Str,
-  subscriber: Str = ann,
-  reason: Str = "loaded by mistake",
-) -> Reply {
-  path = "/subscribers/{subscriber}/buckets/{bucket}/withdrawal"
-  staff.with_header("idempotency-key", key).post(path, json.object().put("reason", reason).finish())
 }
 
 test "a withdrawn bucket counts as having expired then, even for a session that holds its units" {
@@ -268,24 +231,9 @@ test "withdrawing a bucket frees its reference for one more purchase" {
   })
 }
 
-pub fn try_correcting(
-  staff: TestClient,
-  bucket: Int,
-  size: Int,
-  key: Str,
-  subscriber: Str = ann,
-  reason: Str = "a typo",
-) -> Reply {
-  path = "/subscribers/{subscriber}/buckets/{bucket}/correction"
-  body = json.object().put("size", size).put("reason", reason).finish()
-  staff.with_header("idempotency-key", key).post(path, body)
-}
-
 fn purchased(staff: TestClient) -> Int {
   staff.get("/subscribers/{ann}/balance").int_at("purchased")
 }
-
-const next_week: Str = "2027-03-08T00:00:00Z"
 
 test "a corrected bucket keeps its reference and its earlier entry, and can still be credited" {
   with_server(() => {

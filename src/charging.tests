@@ -1,62 +1,13 @@
 import server/scenarios { Reply, TestClient, anonymous, move_clock, wait }
 import server/test_db
 import server/two_worlds
-import ./buckets { balance, load }
-import ./gateways { connect_gateway }
+import ./helpers {
+  all_charging_rows, ann, ask_for_more, balance, connect_gateway, in_each_bucket, is_refused, load,
+  open, send_end, send_report, set_up, set_up_large_cap, subscribe,
+}
 import ./main { with_server }
-import ./staff { logged_in }
-import ./subscribers { ann, subscribe }
 
 with scenarios
-
-// Gives ann a plan with a cap of 50, and returns the first admin and a gateway.
-pub fn set_up() -> (TestClient, TestClient) {
-  root = logged_in("root")
-  subscribe(root, ann, 50)
-  (copy root, connect_gateway(root, "pgw-1"))
-}
-
-pub fn open(gateway: TestClient, key: Str, requested: Int, subscriber: Str = ann) -> Reply {
-  body = json.object().put("subscriber", subscriber).put("requested", requested).finish()
-  gateway.with_header("idempotency-key", key).post("/sessions", body)
-}
-
-pub fn ask_for_more(gateway: TestClient, id: Int, key: Str, requested: Int) -> Reply {
-  body = json.object().put("requested", requested).finish()
-  gateway.with_header("idempotency-key", key).post("/sessions/{id}/slices", body)
-}
-
-pub fn send_report(gateway: TestClient, id: Int, used: Int) -> Reply {
-  gateway.post("/sessions/{id}/reports", json.object().put("used", used).finish())
-}
-
-pub fn send_end(gateway: TestClient, id: Int, used: Int) -> Reply {
-  gateway.post("/sessions/{id}/end", json.object().put("used", used).finish())
-}
-
-pub fn is_refused(reply: Reply, code: Str) -> Bool {
-  reply.status() == 409 and reply.text_at("code") == code
-}
-
-pub fn all_charging_rows() -> List<List<Text?>> {
-  test_db.rows("select * from bucket order by id")
-    + test_db.rows("select * from data_session order by id")
-    + test_db.rows("select * from reservation order by session_id, bucket_id")
-    + test_db.rows("select * from history order by id")
-}
-
-// One field of each of ann's buckets, in the order that they were loaded.
-pub fn in_each_bucket(staff: TestClient, field: Str) -> List<Int> {
-  listed = staff.get("/subscribers/{ann}/buckets")
-  List.filled_by(listed.int_at("items.size"), at => listed.int_at("items.{at}.{field}"))
-}
-
-// The first admin and a gateway, for a plan with a cap of 500.
-pub fn set_up_large_cap() -> (TestClient, TestClient) {
-  (root, gateway) = set_up()
-  subscribe(root, ann, 500)
-  (root, gateway)
-}
 
 // What one of a session's buckets granted, gave as extra, was charged and got back.
 fn bucket_row(staff: TestClient, id: Int, at: Int) -> List<Int> {

@@ -1,13 +1,11 @@
 // The database's clock runs ahead while staff make a change, and is then put right.
 import sql
 import server/scenarios { TestClient, day, move_clock }
-import ./buckets { april, balance, load, try_correcting, try_loading, try_withdrawing }
-import ./charging { in_each_bucket, is_refused, open, send_end, set_up_large_cap }
-import ./disputes { try_crediting }
-import ./gateways { connect_gateway }
+import ./helpers {
+  ann, april, balance, connect_gateway, in_each_bucket, is_refused, load, logged_in, open, send_end,
+  set_up_large_cap, try_correcting, try_crediting, try_loading, try_withdrawing,
+}
 import ./main { with_first_release, with_server }
-import ./staff { logged_in }
-import ./subscribers { ann }
 
 with scenarios
 

@@ -4,12 +4,11 @@ import sql
 import server/db
 import server/scenarios
 import server/test_db
-import ./buckets { balance, load, try_withdrawing }
-import ./charging { all_charging_rows, open, send_end, send_report, set_up }
-import ./gateways { connect_gateway }
+import ./helpers {
+  all_charging_rows, ann, balance, connect_gateway, load, logged_in, open, send_end, send_report,
+  set_up, try_withdrawing,
+}
 import ./main { with_first_release, with_server }
-import ./staff { logged_in }
-import ./subscribers { ann }
 
 with scenarios
 

@@ -1,14 +1,11 @@
 import server/scenarios { Reply, TestClient, move_clock, wait }
 import server/test_db
-import ./buckets { april, balance, load, try_withdrawing }
-import ./charging {
-  all_charging_rows, ask_for_more, in_each_bucket, is_refused, open, send_end, send_report, set_up,
-  set_up_large_cap,
+import ./helpers {
+  all_charging_rows, ann, april, ask_for_more, balance, hire, history_of_ann, in_each_bucket,
+  is_refused, load, logged_in, next_week, open, rows_before_history, send_end, send_report, set_up,
+  set_up_large_cap, subscribe, try_crediting, try_withdrawing,
 }
-import ./history { history_of_ann, rows_before_history }
 import ./main { with_first_release, with_server }
-import ./staff { hire, logged_in }
-import ./subscribers { ann, subscribe }
 
 with scenarios
 
@@ -126,22 +123,7 @@ test "a session shows what became of each bucket's units" {
   })
 }
 
-pub fn try_crediting(
-  staff: TestClient,
-  id: Int,
-  units: Int,
-  key: Str,
-  expires_at: Str? = none,
-  reason: Str = "a wrong report",
-) -> Reply {
-  var body = json.object().put("units", units).put("reason", reason)
-  if expires_at is some(time) { body = body.put("expires_at", time) }
-  staff.with_header("idempotency-key", key).post("/sessions/{id}/credits", body.finish())
-}
-
 fn available(staff: TestClient) -> Int { balance(staff, ann).2 }
-
-const next_week: Str = "2027-03-08T00:00:00Z"
 
 test "a credit gives back what was charged, granted or extra, once, and never the overrun" {
   with_server(() => {

@@ -1,59 +1,11 @@
 import server/scenarios { Reply, TestClient, as_user, move_clock }
-import ./buckets { balance, load }
-import ./charging {
-  ask_for_more, is_refused, open, send_end, send_report, set_up, set_up_large_cap,
+import ./helpers {
+  ann, ask_for_more, balance, connect_gateway, hire, holder_of, is_refused, load, logged_in, open,
+  password_of, send_end, send_report, set_up, set_up_large_cap, try_issuing, with_key_issued,
 }
 import ./main { with_server }
-import ./staff { hire, logged_in, password_of }
-import ./subscribers { ann }
 
 with scenarios
-
-fn try_issuing(admin: TestClient, id: Int, password: Str, replaces: Str? = none) -> Reply {
-  var body = json.object().put("label", "primary").put("password", password)
-  if replaces is some(old_id) { body = body.put("replaces", old_id) }
-  admin.post("/gateways/{id}/keys", body.finish())
-}
-
-fn holder_of(name: Str, issued: Reply) -> TestClient {
-  as_user(name).with_header("authorization", "Bearer {issued.text_at("key")}")
-}
-
-// Returns a new gateway that's signed in.
-pub fn connect_gateway(root: TestClient, name: Str) -> TestClient {
-  id = root.post("/gateways", json.object().put("name", name).finish()).int_at("id")
-  with_new_key(root, id, name)
-}
-
-pub fn with_new_key(root: TestClient, id: Int, name: Str) -> TestClient {
-  holder_of(name, try_issuing(root, id, password_of("root")))
-}
-
-// How gateway 1 came by another key than its first.
-pub type Issue =
-  | separately
-  | by_another_admin
-  | as_replacement
-  | as_spares_replacement
-  | after_revocation
-
-pub fn with_key_issued(root: TestClient, how: Issue) -> TestClient {
-  password = password_of("root")
-  first_id = root.get("/gateways/1/keys").text_at("0.id")
-  holder_of("pgw-1", match how {
-    :separately => try_issuing(root, 1, password)
-    :by_another_admin => try_issuing(hire(root, "ada", :admin), 1, password_of("ada"))
-    :as_replacement => try_issuing(root, 1, password, replaces: first_id)
-    :as_spares_replacement => {
-      spare_id = try_issuing(root, 1, password).text_at("id")
-      try_issuing(root, 1, password, replaces: spare_id)
-    }
-    :after_revocation => {
-      expect root.delete("/gateways/1/keys/{first_id}").status() == 204
-      try_issuing(root, 1, password)
-    }
-  })
-}
 
 fn is_live(gateway: TestClient) -> Bool {
   status = gateway.get("/gateways/me").status()

@@ -1,20 +1,10 @@
-import sql
 import server/scenarios { TestClient, move_clock }
-import ./buckets { april, load, try_loading }
+import ./helpers {
+  ann, april, hire, history_of_ann, load, logged_in, rows_before_history, subscribe, try_loading,
+}
 import ./main { with_first_release, with_server }
-import ./staff { hire, logged_in }
-import ./subscribers { ann, subscribe }
 
 with scenarios
-
-// Each of ann's entries, as in "purchase of 100 by root".
-pub fn history_of_ann(staff: TestClient) -> List<Text> {
-  listed = staff.get("/subscribers/{ann}/history")
-  List.filled_by(listed.int_at("items.size"), at => {
-    (kind, units) = (listed.text_at("items.{at}.kind"), listed.int_at("items.{at}.units"))
-    "{kind} of {units} by {listed.text_at("items.{at}.by")}"
-  })
-}
 
 test "the history has each accepted purchase once, newest first, and says who loaded it" {
   with_server(() => {
@@ -39,19 +29,6 @@ test "the history has each accepted purchase once, newest first, and says who lo
     expect sue.get("/subscribers/3/history").status() == 404
   })
 }
-
-// A bucket of 100 was loaded and used up, and was retired when one of 10 was loaded.
-pub const rows_before_history: Sql = """
-  insert into plan values ('basic', 500);
-  insert into subscriber values ('447700900001', 'basic');
-  insert into gateway (name) values ('pgw-0');
-  insert into bucket (subscriber_id, size, reserved, consumed, loaded_at, expires_at, is_retired)
-    values ('447700900001', 100, 0, 100, '2027-01-05 10:00Z', '2028-01-01', true),
-      ('447700900001', 10, 0, 0, '2027-02-06 11:00Z', '2028-02-01', false);
-  insert into data_session (subscriber_id, gateway_id, state, used, closed_at)
-    values ('447700900001', 1, 'ended', 100, now());
-  insert into reservation values ('447700900001', 1, 1, 0, 100, 0)
-  """
 
 test "purchases from before there was a history are in it, with their time of loading and no name" {
   with_first_release(rows_before_history, () => {

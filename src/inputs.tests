@@ -2,13 +2,12 @@
 import json
 import sql
 import server/scenarios { Reply, TestClient }
-import ./buckets { april, load, try_correcting, try_loading, try_paying, try_withdrawing }
-import ./charging { all_charging_rows, in_each_bucket, open, send_end, set_up }
-import ./disputes { try_crediting }
-import ./gateways { connect_gateway }
+import ./helpers {
+  all_charging_rows, ann, april, connect_gateway, in_each_bucket, load, logged_in, open,
+  password_of, send_end, set_up, try_correcting, try_crediting, try_loading, try_paying,
+  try_withdrawing,
+}
 import ./main { with_first_release, with_server }
-import ./staff { logged_in, password_of }
-import ./subscribers { ann }
 
 with scenarios
 

@@ -4,14 +4,12 @@ import tasks
 import server/db
 import server/scenarios { Reply, becomes_true, move_clock, wait }
 import server/test_db
-import ./buckets { balance, load, try_correcting, try_loading, try_withdrawing }
-import ./charging { ask_for_more, in_each_bucket, is_refused, open, send_end, send_report, set_up }
-import ./disputes { try_crediting }
-import ./gateways { connect_gateway }
-import ./history { history_of_ann }
+import ./helpers {
+  ann, ask_for_more, balance, connect_gateway, hire, history_of_ann, in_each_bucket, is_refused,
+  load, open, send_end, send_report, set_up, subscribe, try_correcting, try_crediting, try_loading,
+  try_withdrawing,
+}
 import ./main { with_first_release, with_server }
-import ./staff { hire }
-import ./subscribers { ann, subscribe }
 
 with scenarios
 

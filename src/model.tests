@@ -2,13 +2,11 @@
 // from the spec and NOTES.md, and calls none of the program's code.
 import json
 import server/scenarios { Reply, TestClient, move_clock, wait }
-import ./buckets { try_correcting, try_loading, try_withdrawing }
-import ./charging { open }
-import ./disputes { try_crediting }
-import ./gateways { connect_gateway, with_new_key }
+import ./helpers {
+  connect_gateway, logged_in, open, subscribe, try_correcting, try_crediting, try_loading,
+  try_withdrawing, with_new_key,
+}
 import ./main { with_server }
-import ./staff { logged_in }
-import ./subscribers { subscribe }
 
 with scenarios
 

@@ -3,15 +3,12 @@ import sql
 import tasks
 import server/scenarios { TestClient, move_clock, served_routes, wait }
 import server/test_db
-import ./buckets { balance, load }
-import ./charging {
-  all_charging_rows, ask_for_more, is_refused, open, send_end, send_report, set_up,
-  set_up_large_cap,
+import ./helpers {
+  Issue, all_charging_rows, ann, ask_for_more, balance, connect_gateway, hire, is_refused, load,
+  logged_in, open, password_of, send_end, send_report, set_up, set_up_large_cap, with_key_issued,
+  with_new_key,
 }
-import ./gateways { Issue, connect_gateway, with_key_issued, with_new_key }
 import ./main { with_first_release, with_server }
-import ./staff { hire, logged_in, password_of }
-import ./subscribers { ann }
 
 with scenarios
 

@@ -1,27 +1,8 @@
 import server/scenarios { Reply, TestClient, anonymous, as_user, checkpoint, move_clock, start }
+import ./helpers { hire, logged_in, password_of, try_hiring, try_password }
 import ./main { with_server }
 
 with scenarios
-
-pub fn password_of(name: Str) -> Text { "a long secret for {name}" }
-
-fn try_password(name: Str, password: Str) -> Reply {
-  anonymous().post("/login", json.object().put("name", name).put("password", password).finish())
-}
-
-pub fn logged_in(name: Str) -> TestClient {
-  as_user(name).with_login(try_password(name, password_of(name)))
-}
-
-fn try_hiring(admin: TestClient, name: Str, role: Role) -> Reply {
-  body = json.object().put("name", name).put("password", password_of(name)).put("role", role.name)
-  admin.post("/staff", body.finish())
-}
-
-pub fn hire(admin: TestClient, name: Str, role: Role) -> TestClient {
-  expect try_hiring(admin, name, role).status() == 201
-  logged_in(name)
-}
 
 test "the first admin logs in with their password, and no other" {
   with_server(() => {

@@ -1,18 +1,8 @@
 import server/scenarios { TestClient }
+import ./helpers { ann, hire, logged_in, subscribe }
 import ./main { with_server }
-import ./staff { hire, logged_in }
 
 with scenarios
-
-pub const ann: Str = "447700900001"
-
-// Each subscriber gets a plan of their own.
-pub fn subscribe(staff: TestClient, id: Str, slice_cap: Int) {
-  terms = json.object().put("slice_cap", slice_cap).finish()
-  expect staff.put("/plans/plan-{id}", terms).status() == 204
-  subscription = json.object().put("plan", "plan-{id}").finish()
-  expect staff.put("/subscribers/{id}", subscription).status() == 204
-}
 
 test "billing staff set up plans and subscribers, and support staff only read them" {
   with_server(() => {

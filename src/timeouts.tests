@@ -1,12 +1,10 @@
 import server/scenarios { becomes_true, kill, move_clock, start, wait }
 import server/test_db
-import ./buckets { balance, load }
-import ./charging {
-  all_charging_rows, ask_for_more, in_each_bucket, open, send_end, send_report, set_up,
+import ./helpers {
+  all_charging_rows, ann, ask_for_more, balance, connect_gateway, in_each_bucket, load, open,
+  send_end, send_report, set_up,
 }
-import ./gateways { connect_gateway }
 import ./main { with_server }
-import ./subscribers { ann }
 
 with scenarios
 
