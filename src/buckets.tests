@@ -2,10 +2,10 @@ import tasks
 import server/scenarios { Reply, TestClient, day, move_clock }
 import server/test_db
 import ./helpers {
-  all_charging_rows, ann, april, ask_for_more, balance, hire, history_of_ann, in_each_bucket,
-  is_refused, load, logged_in, next_week, open, rows_before_history, send_end, send_report, set_up,
-  set_up_large_cap, subscribe, try_correcting, try_crediting, try_loading, try_paying,
-  try_withdrawing,
+  Totals, all_charging_rows, ann, april, ask_for_more, balance, hire, history_of_ann,
+  in_each_bucket, is_refused, load, logged_in, next_week, open, rows_before_history, send_end,
+  send_report, set_up, set_up_large_cap, subscribe, try_correcting, try_crediting, try_loading,
+  try_paying, try_withdrawing,
 }
 import ./main { with_first_release, with_server }
 
@@ -15,14 +15,14 @@ test "a purchase is credited once, even if it's sent again" {
   with_server(() => {
     root = logged_in("root")
     subscribe(root, ann, 50)
-    expect balance(root, ann) == (0, 0, 0)
+    expect balance(root) == Totals {}
     for key in ["a", "a", "b"] {
       expect try_loading(root, ann, 100, april, key).status() == 201
     }
 
     purchase = `{"size":1,"expires_at":"2028-01-01T00:00:00Z"}`
     expect root.post("/subscribers/{ann}/buckets", purchase).status() == 400  // It has no key.
-    expect balance(root, ann) == (0, 0, 200)
+    expect balance(root) == Totals { purchased: 200, available: 200 }
   })
 }
 
@@ -35,10 +35,10 @@ test "a purchase needs billing staff, a subscriber, a size in range and a future
     expect try_loading(root, ann, 0, april, "c").status() == 400
     expect try_loading(root, ann, quota.max_units + 1, april, "d").status() == 400
     expect try_loading(root, ann, 1, "2027-03-01T08:00:00Z", "e").text_at("code") == "past_expiry"
-    expect balance(root, ann) == (0, 0, 0)
+    expect balance(root) == Totals {}
 
     load(root, ann, quota.max_units, "9999-12-31T23:59:59.999999999Z")
-    expect balance(root, ann) == (0, 0, quota.max_units)
+    expect balance(root) == Totals { purchased: quota.max_units, available: quota.max_units }
   })
 }
 
@@ -49,7 +49,7 @@ test "an expired bucket leaves the balance, is retired at the next purchase, and
     move_clock(day)
 
     root = logged_in("root")
-    expect balance(root, ann) == (0, 0, 0)
+    expect balance(root) == Totals {}
     load(root, ann, 100)
     expect test_db.rows("select size from bucket where is_retired") == [[some("30")]]
     expect root.get("/subscribers/{ann}/buckets").int_at("items.size") == 2
@@ -73,7 +73,7 @@ test "a purchase retires just that subscriber's spent buckets, and the rest can 
     load(root, ann, 6)
     expect test_db.rows("select size from bucket where is_retired") == [[some("10")]]
 
-    expect balance(root, ann) == (0, 15, 96)
+    expect balance(root) == Totals { purchased: 111, consumed: 15, available: 96 }
     expect [open(gateway, "b", 50), open(gateway, "c", 50)].map(reply => reply.int_at("granted"))
       == [50, 46]
   })
@@ -153,8 +153,7 @@ test "a withdrawn bucket counts as having expired then, even for a session that 
     expect entry.status() == 201 and entry.int_at("units") == 950 and entry.int_at("bucket_id") == 2
     expect entry.text_at("reason") == "loaded by mistake"
     expect entry.body == root.get("/subscribers/{ann}/history").json_at("items.0")
-    expect root.get("/subscribers/{ann}/balance").int_at("purchased") == 100
-    expect balance(root, ann) == (100, 0, 0)
+    expect balance(root) == Totals { purchased: 100, reserved: 100 }
 
     listed = root.get("/subscribers/{ann}/buckets")
     expect listed.text_at("items.1.expires_at") == "2027-04-01T00:00:00.000Z"
@@ -198,7 +197,7 @@ test "a used-up bucket can be withdrawn, but not an expired one or another subsc
     expect try_withdrawing(root, 2, "w").int_at("units") == 0
     expect test_db.rows("select size from bucket where not is_retired") == [[some("30")]]
     expect is_refused(try_withdrawing(root, 2, "again"), "bucket_closed")
-    expect balance(root, ann) == (0, 0, 30)
+    expect balance(root) == Totals { purchased: 30, available: 30 }
   })
 }
 
@@ -231,10 +230,6 @@ test "withdrawing a bucket frees its reference for one more purchase" {
   })
 }
 
-fn purchased(staff: TestClient) -> Int {
-  staff.get("/subscribers/{ann}/balance").int_at("purchased")
-}
-
 test "a corrected bucket keeps its reference and its earlier entry, and can still be credited" {
   with_server(() => {
     (root, gateway) = set_up_large_cap()
@@ -248,7 +243,7 @@ test "a corrected bucket keeps its reference and its earlier entry, and can stil
     expect entry.status() == 201 and entry.is_time_near("at", 0s)
     expect entry.body.replace(entry.text_at("at"), "now")
       == `{"id":2,"kind":"correction","at":"now","by":"bill","units":1000,"old_size":10000,"bucket_id":1,"reason":"a typo"}`
-    expect purchased(root) == 1_000 and balance(root, ann) == (0, 300, 700)
+    expect balance(root) == Totals { purchased: 1_000, consumed: 300, available: 700 }
     expect root.get("/subscribers/{ann}/buckets").body
       == loaded.replace(`"size":10000`, `"size":1000`)
 
@@ -257,7 +252,8 @@ test "a corrected bucket keeps its reference and its earlier entry, and can stil
     expect history_of_ann(root) == ["correction of 1000 by bill", "purchase of 10000 by root"]
 
     expect is_refused(try_paying(root, ann, "pay-1", "b"), "duplicate_reference")
-    expect try_crediting(root, 1, 100, "K").status() == 201 and balance(root, ann) == (0, 200, 800)
+    expect try_crediting(root, 1, 100, "K").status() == 201
+    expect balance(root) == Totals { purchased: 1_000, consumed: 200, available: 800 }
   })
 }
 
@@ -272,7 +268,8 @@ test "a correction leaves an open session and the other buckets alone, and keeps
     before = all_but_first_bucket()
     expect try_correcting(root, 1, 400, "c").status() == 201
     expect all_but_first_bucket() == before
-    expect purchased(root) == 1_400 and balance(root, ann) == (150, 50, 1_200)
+    expect balance(root)
+      == Totals { purchased: 1_400, reserved: 150, consumed: 50, available: 1_200 }
 
     expect ask_for_more(gateway, id, "b", 500).int_at("granted") == 500
     expect in_each_bucket(root, "reserved") == [150 + 200, 300]
@@ -292,7 +289,7 @@ test "a bucket that was used up and retired can grow, and goes first again" {
     _ = send_end(gateway, open(gateway, "a", 100).int_at("id"), 100)
     load(root, ann, 50)
 
-    expect try_correcting(root, 1, 1_000, "c").status() == 201 and balance(root, ann).2 == 950
+    expect try_correcting(root, 1, 1_000, "c").status() == 201 and balance(root).available == 950
     expect open(gateway, "b", 30).int_at("granted") == 30
     expect in_each_bucket(root, "reserved") == [30, 0]
   })
@@ -305,7 +302,8 @@ test "a bucket can be corrected again, even to the same size, but a retry change
     first = try_correcting(root, 1, 300, "K")
     expect try_correcting(root, 1, 200, "L").int_at("old_size") == 300
     again = try_correcting(root, 1, 300, "K")
-    expect (again.status(), again.body) == (201, first.body) and balance(root, ann) == (0, 0, 200)
+    expect (again.status(), again.body) == (201, first.body)
+    expect balance(root) == Totals { purchased: 200, available: 200 }
 
     expect try_correcting(root, 1, 200, "M").int_at("old_size") == 200
     expect history_of_ann(root) == [
@@ -331,12 +329,13 @@ test "a bucket that a credit made can be corrected, but not an expired or a with
     }
 
     expect all_charging_rows() == before
-    expect try_correcting(root, made, 20, "c").status() == 201 and balance(root, ann) == (0, 0, 20)
+    expect try_correcting(root, made, 20, "c").status() == 201
+    expect balance(root) == Totals { purchased: 20, available: 20 }
 
     expect try_withdrawing(root, made, "w").int_at("units") == 20
     move_clock(each(0s, -30s))  // Setting the clock back doesn't undo the withdrawal.
     expect is_refused(try_correcting(root, made, 500, "d"), "bucket_closed")
-    expect balance(root, ann) == (0, 0, 0)
+    expect balance(root) == Totals {}
   })
 }
 
@@ -356,7 +355,8 @@ test "a size below what's reserved and consumed is refused, until those units co
 
     expect all_charging_rows() == before
     expect try_correcting(root, 1, 300, "c").status() == 201
-    expect balance(root, ann) == (200, 100, 1_000)
+    expect balance(root)
+      == Totals { purchased: 1_300, reserved: 200, consumed: 100, available: 1_000 }
 
     _ = send_end(gateway, id, 150)
     expect is_refused(try_correcting(root, 1, 149, "d"), "size_too_small")
@@ -365,7 +365,7 @@ test "a size below what's reserved and consumed is refused, until those units co
 
     _ = try_crediting(root, id, 50, "K")
     expect try_correcting(root, 1, 100, "e").status() == 201
-    expect balance(root, ann) == (0, 100, 1_000)
+    expect balance(root) == Totals { purchased: 1_100, consumed: 100, available: 1_000 }
   })
 }
 
@@ -395,7 +395,8 @@ test "a correction needs billing staff, a key, a size, a reason and that subscri
 
     expect try_correcting(root, 2, 50, "c").status() == 404
 
-    expect all_charging_rows() == before and balance(root, ann) == (0, 0, 100)
+    expect all_charging_rows() == before
+    expect balance(root) == Totals { purchased: 100, available: 100 }
     expect history_of_ann(root) == ["purchase of 100 by root"]
     expect try_correcting(root, 1, quota.max_units, "c").int_at("units") == quota.max_units
   })
@@ -405,7 +406,7 @@ test "a bucket from before there was a history can be corrected" {
   with_first_release(rows_before_history, () => {
     root = logged_in("root")
     expect try_correcting(root, 1, 130, "c").int_at("old_size") == 100
-    expect balance(root, ann) == (0, 100, 40)
+    expect balance(root) == Totals { purchased: 140, consumed: 100, available: 40 }
     expect root.get("/subscribers/{ann}/history").int_at("items.2.units") == 100
   })
 }

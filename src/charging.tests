@@ -2,8 +2,8 @@ import server/scenarios { Reply, TestClient, anonymous, move_clock, wait }
 import server/test_db
 import server/two_worlds
 import ./helpers {
-  all_charging_rows, ann, ask_for_more, balance, connect_gateway, in_each_bucket, is_refused, load,
-  open, send_end, send_report, set_up, set_up_large_cap, subscribe,
+  Totals, all_charging_rows, ann, ask_for_more, balance, connect_gateway, in_each_bucket,
+  is_refused, load, open, send_end, send_report, set_up, set_up_large_cap, subscribe,
 }
 import ./main { with_server }
 
@@ -31,7 +31,7 @@ test "a session is granted the least of its request, the cap and the balance, so
 
     refused = open(gateway, "d", 1)
     expect refused.status() == 402 and refused.text_at("code") == "no_balance"
-    expect balance(root, ann) == (100, 0, 0)
+    expect balance(root) == Totals { purchased: 100, reserved: 100 }
     expect test_db.rows("select id from data_session").size == 3
   })
 }
@@ -44,7 +44,7 @@ test "a repeated opening gets the same session, and a bad one gets none" {
     expect open(gateway, "b", 0).status() == 400
     expect open(gateway, "c", 5, subscriber: "1").text_at("code") == "unknown_subscriber"
     expect open(root, "d", 5).status() == 401
-    expect balance(root, ann) == (20, 0, 80)
+    expect balance(root) == Totals { purchased: 100, reserved: 20, available: 80 }
   })
 }
 
@@ -110,7 +110,7 @@ test "an overrun takes the balance, and nothing from another session" {
     id = open(gateway, "a", 40).int_at("id")
     _ = open(gateway, "b", 50)
     expect send_end(gateway, id, quota.max_units).int_at("overrun") == quota.max_units - 50
-    expect balance(root, ann) == (50, 50, 0)
+    expect balance(root) == Totals { purchased: 100, reserved: 50, consumed: 50 }
   })
 }
 
@@ -120,7 +120,7 @@ test "usage beyond a grant is charged to the balance, whatever the cap" {
     load(root, ann, 1_000)
     id = open(gateway, "a", 1).int_at("id")
     expect send_end(gateway, id, 900).int_at("overrun") == 0
-    expect balance(root, ann) == (0, 900, 100)
+    expect balance(root) == Totals { purchased: 1_000, consumed: 900, available: 100 }
     expect bucket_row(root, id, 0) == [1, 899, 900, 0]
   })
 }
@@ -132,14 +132,14 @@ test "overrun is what the balance couldn't cover, and a top-up pays only for lat
     id = open(gateway, "x", 20).int_at("id")
     other = open(gateway, "y", 50).int_at("id")
     expect send_report(gateway, id, 70).int_at("overrun") == 20
-    expect balance(root, ann) == (50, 50, 0)
+    expect balance(root) == Totals { purchased: 100, reserved: 50, consumed: 50 }
     expect root.get("/sessions/{other}").int_at("reservations.0.reserved") == 50
 
     load(root, ann, 100, "2027-05-01T00:00:00Z")
     expect send_report(gateway, id, 70).int_at("overrun") == 20
-    expect balance(root, ann) == (50, 50, 100)
+    expect balance(root) == Totals { purchased: 200, reserved: 50, consumed: 50, available: 100 }
     expect send_report(gateway, id, 75).int_at("overrun") == 20
-    expect balance(root, ann) == (50, 55, 95)
+    expect balance(root) == Totals { purchased: 200, reserved: 50, consumed: 55, available: 95 }
     expect bucket_row(root, id, 1) == [0, 5, 5, 0]
   })
 }
@@ -155,7 +155,7 @@ test "usage beyond a grant skips an expired bucket, and takes the others soonest
     expect send_report(gateway, id, 100).int_at("overrun") == 0
     expect List.filled_by(3, at => bucket_row(root, id, at))
       == [[60, 0, 60, 0], [0, 30, 30, 0], [0, 10, 10, 0]]
-    expect balance(root, ann) == (0, 40, 90)
+    expect balance(root) == Totals { purchased: 130, consumed: 40, available: 90 }
   })
 }
 
@@ -170,7 +170,7 @@ test "a bucket that expires in a session pays for one more report, and can then 
 
     move_clock(3m)
     load(root, ann, 1)  // The expired bucket is still held, so this doesn't retire it.
-    expect balance(root, ann) == (20, 0, 81)
+    expect balance(root) == Totals { purchased: 101, reserved: 20, available: 81 }
     expect send_report(gateway, id, 10).int_at("reserved") == 20
 
     load(root, ann, 2)
@@ -190,7 +190,8 @@ test "a session that holds expired units gets no slice until it reports" {
 
     before = all_charging_rows()  // These have the time at which it times out.
     expect is_refused(ask_for_more(gateway, id, "b", 100), "report_due")
-    expect all_charging_rows() == before and balance(root, ann) == (0, 0, 100)
+    expect all_charging_rows() == before
+    expect balance(root) == Totals { purchased: 100, available: 100 }
 
     expect send_report(gateway, id, 30).status() == 200
     expect bucket_row(root, id, 0) == [100, 0, 30, 70]
@@ -284,7 +285,7 @@ test "an opening or a slice is refused without an idempotency key" {
       expect tries.all(reply => reply.status() == 400 and reply.text_at("code") == "key_required")
     }
 
-    expect balance(root, ann) == (10, 0, 90)
+    expect balance(root) == Totals { purchased: 100, reserved: 10, available: 90 }
   })
 }
 

@@ -2,8 +2,8 @@
 import sql
 import server/scenarios { TestClient, day, move_clock }
 import ./helpers {
-  ann, april, balance, connect_gateway, in_each_bucket, is_refused, load, logged_in, open, send_end,
-  set_up_large_cap, try_correcting, try_crediting, try_loading, try_withdrawing,
+  Totals, ann, april, balance, connect_gateway, in_each_bucket, is_refused, load, logged_in, open,
+  send_end, set_up_large_cap, try_correcting, try_crediting, try_loading, try_withdrawing,
 }
 import ./main { with_first_release, with_server }
 
@@ -22,11 +22,11 @@ fn a_day_ahead(act: fn(TestClient)) -> TestClient {
 
 // Ann has a bucket of 1,000 that expires tonight, and then one of 10.
 fn check_first_bucket_gives(root: TestClient, gateway: TestClient) {
-  expect balance(root, ann) == (0, 0, 1_010)
+  expect balance(root) == Totals { purchased: 1_010, available: 1_010 }
   opened = open(gateway, "a", 500)
   expect opened.int_at("granted") == 500 and in_each_bucket(root, "reserved") == [500, 0]
   expect send_end(gateway, opened.int_at("id"), 300).int_at("overrun") == 0
-  expect balance(root, ann) == (0, 300, 710)
+  expect balance(root) == Totals { purchased: 1_010, consumed: 300, available: 710 }
   expect open(gateway, "b", 500).int_at("granted") == 500
 }
 
@@ -77,7 +77,7 @@ test "a bucket gives its units after a dispute that was settled with the clock a
       expect reply.status() == 201
     })
 
-    expect balance(root, ann).2 == dispute.leaves
+    expect balance(root).available == dispute.leaves
     expect open(gateway, "b", 500).int_at("granted") == 500
     expect in_each_bucket(root, "reserved") == [0, 500]
   })
@@ -93,7 +93,7 @@ const rows_with_most_buckets: Sql = """
 test "more than 1,000 buckets can be live once the clock is put right, and they all count" {
   with_first_release(rows_with_most_buckets, () => {
     root = a_day_ahead(staff => load(staff, ann, 10, june))
-    expect balance(root, ann) == (0, 0, 10_010)
+    expect balance(root) == Totals { purchased: 10_010, available: 10_010 }
     expect is_refused(try_loading(root, ann, 10, april, "a"), "too_many_buckets")
     expect open(connect_gateway(root, "pgw-1"), "a", 500).int_at("granted") == 500
   })

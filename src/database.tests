@@ -5,8 +5,8 @@ import server/db
 import server/scenarios
 import server/test_db
 import ./helpers {
-  all_charging_rows, ann, balance, connect_gateway, load, logged_in, open, send_end, send_report,
-  set_up, try_withdrawing,
+  Totals, all_charging_rows, ann, balance, connect_gateway, load, logged_in, open, send_end,
+  send_report, set_up, try_withdrawing,
 }
 import ./main { with_first_release, with_server }
 
@@ -126,7 +126,7 @@ test "the database itself refuses units that don't add up" {
       db.transaction(tx => charge(edit tx, bucket: 60, reservation: 60, reported: 60))
     }
 
-    expect balance(root, ann) == (40, 70, 0)
+    expect balance(root) == Totals { purchased: 110, reserved: 40, consumed: 70 }
   })
 }
 
@@ -163,7 +163,7 @@ test "usage from before the database counted charges is carried over" {
     root = logged_in("root")
     gateway = connect_gateway(root, "pgw-1")
     expect send_report(gateway, open(gateway, "a", 40).int_at("id"), 5).status() == 200
-    expect balance(root, ann) == (35, 30, 35)
+    expect balance(root) == Totals { purchased: 100, reserved: 35, consumed: 30, available: 35 }
   })
 }
 
@@ -174,6 +174,6 @@ test "an older release's sessions have no extra units, and their overrun stays u
     expect shown.int_at("overrun") == 2
       and shown.json_at("reservations.0")
         == `{"bucket_id":1,"granted":10,"extra":0,"reserved":0,"consumed":10,"refunded":0,"credited":0}`
-    expect balance(root, ann) == (0, 25, 75)
+    expect balance(root) == Totals { purchased: 100, consumed: 25, available: 75 }
   })
 }

@@ -1,9 +1,9 @@
 import server/scenarios { Reply, TestClient, move_clock, wait }
 import server/test_db
 import ./helpers {
-  all_charging_rows, ann, april, ask_for_more, balance, hire, history_of_ann, in_each_bucket,
-  is_refused, load, logged_in, next_week, open, rows_before_history, send_end, send_report, set_up,
-  set_up_large_cap, subscribe, try_crediting, try_withdrawing,
+  Totals, all_charging_rows, ann, april, ask_for_more, balance, hire, history_of_ann,
+  in_each_bucket, is_refused, load, logged_in, next_week, open, rows_before_history, send_end,
+  send_report, set_up, set_up_large_cap, subscribe, try_crediting, try_withdrawing,
 }
 import ./main { with_first_release, with_server }
 
@@ -123,8 +123,6 @@ test "a session shows what became of each bucket's units" {
   })
 }
 
-fn available(staff: TestClient) -> Int { balance(staff, ann).2 }
-
 test "a credit gives back what was charged, granted or extra, once, and never the overrun" {
   with_server(() => {
     (root, gateway) = set_up_large_cap()
@@ -134,12 +132,12 @@ test "a credit gives back what was charged, granted or extra, once, and never th
     expect is_refused(try_crediting(root, id, 1_001, "K"), "too_much_credit")
 
     first = try_crediting(root, id, 900, "K")
-    expect first.status() == 201 and available(root) == 900
+    expect first.status() == 201 and balance(root).available == 900
     expect first.body == root.get("/subscribers/{ann}/history").json_at("items.0")
     expect first.int_at("session_id") == id and first.text_at("reason") == "a wrong report"
     expect not first.contains("bucket_id")
     again = try_crediting(root, id, 900, "K")
-    expect (again.status(), again.body) == (201, first.body) and available(root) == 900
+    expect (again.status(), again.body) == (201, first.body) and balance(root).available == 900
 
     shown = root.get("/sessions/{id}")
     expect (shown.int_at("used"), shown.int_at("overrun"), shown.int_at("credited"))
@@ -150,7 +148,7 @@ test "a credit gives back what was charged, granted or extra, once, and never th
     expect in_each_bucket(root, "consumed") == [100]
 
     expect is_refused(try_crediting(root, id, 101, "L"), "too_much_credit")
-    expect try_crediting(root, id, 100, "L").status() == 201 and available(root) == 1_000
+    expect try_crediting(root, id, 100, "L").status() == 201 and balance(root).available == 1_000
   })
 }
 
@@ -163,7 +161,7 @@ test "a credit refills a bucket that was used up and retired, which can be grant
     load(root, ann, 10, "2027-05-01T00:00:00Z")
 
     expect try_crediting(root, 1, 70, "K").status() == 201
-    expect in_each_bucket(root, "consumed") == [80, 0, 0] and available(root) == 130
+    expect in_each_bucket(root, "consumed") == [80, 0, 0] and balance(root).available == 130
     expect open(gateway, "b", 30).int_at("granted") == 30
     expect in_each_bucket(root, "reserved") == [20, 10, 0]
   })
@@ -178,7 +176,8 @@ test "units that are credited from an expired bucket become a new one, which nee
     move_clock(3m)
 
     before = all_charging_rows()
-    expect is_refused(try_crediting(root, 1, 80, "K"), "expiry_needed") and available(root) == 50
+    expect is_refused(try_crediting(root, 1, 80, "K"), "expiry_needed")
+      and balance(root).available == 50
     expect all_charging_rows() == before
 
     made = try_crediting(root, 1, 80, "K", next_week).int_at("bucket_id")
@@ -186,20 +185,13 @@ test "units that are credited from an expired bucket become a new one, which nee
     listed = root.get("/subscribers/{ann}/buckets")
     expect (listed.int_at("items.2.id"), listed.int_at("items.2.size")) == (made, 30)
     expect listed.text_at("items.2.expires_at") == "2027-03-08T00:00:00.000Z"
-    expect root.get("/subscribers/{ann}/balance").int_at("purchased") == 130
-    expect available(root) == 130
+    expect balance(root) == Totals { purchased: 130, available: 130 }
     expect [0, 1].map(at => root.get("/sessions/1").int_at("reservations.{at}.credited"))
       == [30, 50]
     expect history_of_ann(root)
       == ["credit of 80 by root", "purchase of 100 by root", "purchase of 100 by root"]
     expect test_db.rows("select id from bucket where is_retired") == [[some("1")]]
   })
-}
-
-// What's purchased, consumed and available.
-fn totals(staff: TestClient) -> (Int, Int, Int) {
-  shown = staff.get("/subscribers/{ann}/balance")
-  (shown.int_at("purchased"), shown.int_at("consumed"), shown.int_at("available"))
 }
 
 test "a credit lasts until its expiry, though the bucket that was charged is about to expire" {
@@ -211,10 +203,10 @@ test "a credit lasts until its expiry, though the bucket that was charged is abo
     expect try_crediting(root, 1, 100, "K", next_week).int_at("bucket_id") == 2
     expect root.get("/subscribers/{ann}/buckets").text_at("items.1.expires_at")
       == "2027-03-08T00:00:00.000Z"
-    expect totals(root) == (200, 100, 100)
+    expect balance(root) == Totals { purchased: 200, consumed: 100, available: 100 }
 
     move_clock(1m)
-    expect totals(root) == (100, 0, 100)
+    expect balance(root) == Totals { purchased: 100, available: 100 }
     expect is_refused(try_crediting(root, 1, 1, "L", next_week), "too_much_credit")
   })
 }
@@ -229,13 +221,14 @@ test "a credit goes back only to buckets that last until its expiry, if it has o
 
     expect try_crediting(root, 1, 80, "K", next_week).int_at("bucket_id") == 3
     expect in_each_bucket(root, "size") == [100, 100, 30]
-    expect in_each_bucket(root, "consumed") == [100, 0, 0] and totals(root) == (230, 100, 130)
+    expect in_each_bucket(root, "consumed") == [100, 0, 0]
+    expect balance(root) == Totals { purchased: 230, consumed: 100, available: 130 }
 
     for entry in [try_crediting(root, 1, 20, "L"), try_crediting(root, 1, 10, "M", tomorrow)] {
       expect entry.status() == 201 and not entry.contains("bucket_id")
     }
 
-    expect in_each_bucket(root, "consumed") == [70, 0, 0] and available(root) == 160
+    expect in_each_bucket(root, "consumed") == [70, 0, 0] and balance(root).available == 160
   })
 }
 
@@ -248,12 +241,13 @@ test "a credit leaves an open session as it was, and no later report charges tha
     move_clock(1m)
 
     before = test_db.rows("select * from data_session")
-    expect try_crediting(root, id, 40, "K").status() == 201 and balance(root, ann) == (20, 0, 80)
+    expect try_crediting(root, id, 40, "K").status() == 201
+    expect balance(root) == Totals { purchased: 100, reserved: 20, available: 80 }
     expect test_db.rows("select * from data_session") == before  // This has its timeout.
     reported = send_report(gateway, id, 40)
     expect reported.int_at("used") == 40 and not reported.contains("credited")
-    expect available(root) == 80
-    expect send_end(gateway, id, 50).status() == 200 and available(root) == 90
+    expect balance(root).available == 80
+    expect send_end(gateway, id, 50).status() == 200 and balance(root).available == 90
   })
 }
 
@@ -268,7 +262,7 @@ test "charges to a withdrawn bucket can't be credited" {
     expect send_report(gateway, id, 70).int_at("reserved") == 80
 
     expect is_refused(try_crediting(root, id, 21, "K", april), "too_much_credit")
-    expect try_crediting(root, id, 20, "K").status() == 201 and available(root) == 20
+    expect try_crediting(root, id, 20, "K").status() == 201 and balance(root).available == 20
     expect is_refused(try_withdrawing(root, 2, "again"), "bucket_closed")
     expect history_of_ann(root) == [
       "credit of 20 by root",
@@ -309,6 +303,6 @@ test "a session from before there were credits has none, and can be given one" {
   with_first_release(rows_before_history, () => {
     root = logged_in("root")
     expect root.get("/sessions/1").int_at("credited") == 0
-    expect try_crediting(root, 1, 100, "K").status() == 201 and available(root) == 110
+    expect try_crediting(root, 1, 100, "K").status() == 201 and balance(root).available == 110
   })
 }

@@ -1,7 +1,7 @@
 import server/scenarios { Reply, TestClient, as_user, move_clock }
 import ./helpers {
-  ann, ask_for_more, balance, connect_gateway, hire, holder_of, is_refused, load, logged_in, open,
-  password_of, send_end, send_report, set_up, set_up_large_cap, try_issuing, with_key_issued,
+  Totals, ann, ask_for_more, balance, connect_gateway, hire, holder_of, is_refused, load, logged_in,
+  open, password_of, send_end, send_report, set_up, set_up_large_cap, try_issuing, with_key_issued,
 }
 import ./main { with_server }
 
@@ -80,7 +80,7 @@ test "a replaced key shares its idempotency keys with the new one" {
 
     more = ask_for_more(second, opened.int_at("id"), "b", 5)
     expect ask_for_more(first, opened.int_at("id"), "b", 5).body == more.body
-    expect balance(root, ann) == (45, 0, 55)
+    expect balance(root) == Totals { purchased: 100, reserved: 45, available: 55 }
 
     move_clock(61m)
     expect not is_live(first) and open(second, "a", 40).body == opened.body
@@ -93,10 +93,10 @@ test "keys that were issued separately share their idempotency keys, and gateway
     load(root, ann, 1_000)
     id = open(first, "K", 100).int_at("id")
     expect open(with_key_issued(root, :separately), "K", 100).int_at("id") == id
-    expect balance(root, ann) == (100, 0, 900)
+    expect balance(root) == Totals { purchased: 1_000, reserved: 100, available: 900 }
 
     expect open(connect_gateway(root, "pgw-2"), "K", 100).int_at("id") != id
-    expect balance(root, ann) == (200, 0, 800)
+    expect balance(root) == Totals { purchased: 1_000, reserved: 200, available: 800 }
   })
 }
 
@@ -116,12 +116,12 @@ test "a revoked key's sessions go on under the gateway's other key" {
       send_end(first, id, 9),
     ]
     expect tries.all(reply => reply.status() == 401)
-    expect balance(root, ann) == (40, 0, 60)
+    expect balance(root) == Totals { purchased: 100, reserved: 40, available: 60 }
 
     expect send_report(second, id, 10).int_at("reserved") == 30
     expect ask_for_more(second, id, "c", 5).int_at("reserved") == 35
     expect send_end(second, id, 20).text_at("state") == "ended"
-    expect balance(root, ann) == (0, 20, 80)
+    expect balance(root) == Totals { purchased: 100, consumed: 20, available: 80 }
 
     expect is_refused(open(second, "a", 40), "session_closed")
   })

@@ -181,10 +181,17 @@ pub fn is_refused(reply: Reply, code: Str) -> Bool {
   reply.status() == 409 and reply.text_at("code") == code
 }
 
-// What's reserved, consumed and available.
-pub fn balance(staff: TestClient, id: Str) -> (Int, Int, Int) {
-  shown = staff.get("/subscribers/{id}/balance")
-  (shown.int_at("reserved"), shown.int_at("consumed"), shown.int_at("available"))
+pub data Totals { purchased: Int = 0, reserved: Int = 0, consumed: Int = 0, available: Int = 0 }
+
+// Ann's balance, as staff see it.
+pub fn balance(staff: TestClient) -> Totals {
+  shown = staff.get("/subscribers/{ann}/balance")
+  Totals {
+    purchased: shown.int_at("purchased"),
+    reserved: shown.int_at("reserved"),
+    consumed: shown.int_at("consumed"),
+    available: shown.int_at("available"),
+  }
 }
 
 // One field of each of ann's buckets, in the order that they were loaded.

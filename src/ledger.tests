@@ -5,9 +5,9 @@ import server/db
 import server/scenarios { Reply, becomes_true, move_clock, wait }
 import server/test_db
 import ./helpers {
-  ann, ask_for_more, balance, connect_gateway, hire, history_of_ann, in_each_bucket, is_refused,
-  load, open, send_end, send_report, set_up, subscribe, try_correcting, try_crediting, try_loading,
-  try_withdrawing,
+  Totals, ann, ask_for_more, balance, connect_gateway, hire, history_of_ann, in_each_bucket,
+  is_refused, load, open, send_end, send_report, set_up, subscribe, try_correcting, try_crediting,
+  try_loading, try_withdrawing,
 }
 import ./main { with_first_release, with_server }
 
@@ -26,7 +26,7 @@ test "gateways that open sessions at once share the balance, and get no more" {
       expect replies.count(reply => reply.status() == 402) == 1
     })
 
-    expect balance(root, ann) == (100, 0, 0)
+    expect balance(root) == Totals { purchased: 100, reserved: 100 }
   })
 }
 
@@ -50,7 +50,7 @@ test "reports, an end, a purchase and the timeout race, and only accepted usage 
       expect [low, high, ended].all(status => status is 200 | 409)
       charged = if ended == 200 { 30 } else { 0 }
       if ended != 200 { expect low == 409 and high == 409 }  // It had timed out.
-      expect balance(root, ann) == (0, charged, 107 - charged)
+      expect balance(root) == Totals { purchased: 107, consumed: charged, available: 107 - charged }
     })
   })
 }
@@ -68,7 +68,7 @@ test "sessions that overshoot at once share the balance, and leave what another 
       expect [reported.int_at("overrun"), ended.int_at("overrun")].sorted() == [0, 20]
     })
 
-    expect balance(root, ann) == (20, 80, 0)
+    expect balance(root) == Totals { purchased: 100, reserved: 20, consumed: 80 }
   })
 }
 
@@ -86,7 +86,7 @@ test "a slice and a report that race their own repeats each count once" {
       expect replies.all(reply => reply.status() == 200) and replies[0].body == replies[1].body
     })
 
-    expect balance(root, ann) == (55, 15, 30)
+    expect balance(root) == Totals { purchased: 100, reserved: 55, consumed: 15, available: 30 }
   })
 }
 
@@ -127,7 +127,7 @@ test "two staff credit one charge at once, while its gateway reports, and only o
       expect replies.count(reply => is_refused(reply, "too_much_credit")) == 1
     })
 
-    expect balance(root, ann) == (0, 40, 60)
+    expect balance(root) == Totals { purchased: 100, consumed: 40, available: 60 }
   })
 }
 
@@ -145,7 +145,7 @@ test "a credit that races its bucket's withdrawal is either withdrawn with it or
       expect (credited.status(), withdrawn.int_at("units")) is (201, 60) | (409, 0)
     })
 
-    expect balance(root, ann) == (0, 0, 7)
+    expect balance(root) == Totals { purchased: 7, available: 7 }
   })
 }
 
@@ -168,9 +168,12 @@ test "a correction races an opening and an overshoot, and never leaves its bucke
 
       (granted, used) = (opened.int_at("granted"), 30 - ended.int_at("overrun"))
       if corrected.status() == 201 {
-        expect granted + used == 40 and balance(root, ann) == (granted, used, 0)
+        expect granted + used == 40
+        expect balance(root) == Totals { purchased: 40, reserved: granted, consumed: used }
       } else {
-        expect is_refused(corrected, "size_too_small") and balance(root, ann) == (50, 30, 920)
+        expect is_refused(corrected, "size_too_small")
+        expect balance(root)
+          == Totals { purchased: 1_000, reserved: 50, consumed: 30, available: 920 }
       }
     })
   })
@@ -209,7 +212,7 @@ test "whatever fails, staff who retry correct once" {
     simulate(() => { _ = try_correcting(root, 1, 70, "c") })
 
     expect becomes_true(1m, () => try_correcting(root, 1, 70, "c").end is :status(201))
-    expect balance(root, ann) == (0, 0, 70)
+    expect balance(root) == Totals { purchased: 70, available: 70 }
     expect history_of_ann(root) == ["correction of 70 by root", "purchase of 100 by root"]
   })
 }
@@ -228,7 +231,7 @@ test "whatever fails, staff who retry credit once and withdraw once" {
 
     expect becomes_true(1m, () => try_crediting(root, 1, 20, "K").end is :status(201))
     expect becomes_true(1m, () => try_withdrawing(root, 2, "w").end is :status(201))
-    expect balance(root, ann) == (0, 30, 70)
+    expect balance(root) == Totals { purchased: 100, consumed: 30, available: 70 }
     expect history_of_ann(root).sorted() == [
       "credit of 20 by root",
       "purchase of 100 by root",
@@ -251,7 +254,7 @@ test "whatever fails, a gateway that retries reserves once and is charged once" 
 
     expect becomes_true(1m, () => open(gateway, "b", 30).end is :status(201))
     expect send_end(gateway, first, 15).status() is 200 | 409
-    expect balance(root, ann) == (30, 15, 55)
+    expect balance(root) == Totals { purchased: 100, reserved: 30, consumed: 15, available: 55 }
   })
 }
 

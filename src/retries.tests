@@ -4,9 +4,9 @@ import tasks
 import server/scenarios { TestClient, move_clock, served_routes, wait }
 import server/test_db
 import ./helpers {
-  Issue, all_charging_rows, ann, ask_for_more, balance, connect_gateway, hire, is_refused, load,
-  logged_in, open, password_of, send_end, send_report, set_up, set_up_large_cap, with_key_issued,
-  with_new_key,
+  Issue, Totals, all_charging_rows, ann, ask_for_more, balance, connect_gateway, hire, is_refused,
+  load, logged_in, open, password_of, send_end, send_report, set_up, set_up_large_cap,
+  with_key_issued, with_new_key,
 }
 import ./main { with_first_release, with_server }
 
@@ -162,7 +162,7 @@ test "an opening that races its repeat under the gateway's other key reserves on
       expect replies.all(reply => reply.status() == 201) and replies[0].body == replies[1].body
     })
 
-    expect balance(root, ann) == (30, 0, 70)
+    expect balance(root) == Totals { purchased: 100, reserved: 30, available: 70 }
   })
 }
 
@@ -178,7 +178,8 @@ test "an opening that's repeated after its timeout isn't granted units that anot
     before = all_rows()
     expect is_refused(open(gateway, "K", 50), "session_closed")
     expect all_rows() == before
-    expect root.get("/sessions").int_at("items.size") == 2 and balance(root, ann) == (50, 0, 0)
+    expect root.get("/sessions").int_at("items.size") == 2
+    expect balance(root) == Totals { purchased: 50, reserved: 50 }
   })
 }
 
@@ -197,7 +198,7 @@ test "a repeated slice gets its first reply until the session ends, and a repeat
     expect is_refused(ask_for_more(gateway, id, "S", 20), "session_closed")
     again = send_end(ending, id, 5)
     expect (again.status(), again.body) == (200, ended.body)
-    expect balance(root, ann) == (0, 5, 95)
+    expect balance(root) == Totals { purchased: 100, consumed: 5, available: 95 }
   })
 }
 
@@ -252,7 +253,7 @@ test "a call that an older build answered is still a repeat after an upgrade" {
     expect is_refused(open(gateway, "open", 40), "session_closed")
     reported = send_report(gateway.with_header("idempotency-key", "report"), 1, 10)
     expect reported.status() == 200 and reported.int_at("reserved") == 30
-    expect balance(logged_in("root"), ann) == (0, 15, 85)
+    expect balance(logged_in("root")) == Totals { purchased: 100, consumed: 15, available: 85 }
   })
 }
 

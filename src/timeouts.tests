@@ -1,8 +1,8 @@
 import server/scenarios { becomes_true, kill, move_clock, start, wait }
 import server/test_db
 import ./helpers {
-  all_charging_rows, ann, ask_for_more, balance, connect_gateway, in_each_bucket, load, open,
-  send_end, send_report, set_up,
+  Totals, all_charging_rows, ann, ask_for_more, balance, connect_gateway, in_each_bucket, load,
+  open, send_end, send_report, set_up,
 }
 import ./main { with_server }
 
@@ -59,7 +59,7 @@ test "the timeout is a setting, and one that passes while the server is down sti
     kill()
     wait(30s)
     start([])
-    expect becomes_true(5s, () => balance(root, ann) == (0, 0, 100))
+    expect becomes_true(5s, () => balance(root) == Totals { purchased: 100, available: 100 })
   })
 }
 
@@ -83,6 +83,6 @@ test "a refused report or slice doesn't put the timeout off, and nor does a repe
     move_clock(1m)
     wait(3s)
     expect root.get("/sessions/{id}").text_at("state") == "timed_out"
-    expect balance(root, ann) == (0, 10, 30)
+    expect balance(root) == Totals { purchased: 40, consumed: 10, available: 30 }
   })
 }
