@@ -3,9 +3,9 @@ import server/scenarios { Reply, TestClient, day, move_clock }
 import server/test_db
 import ./helpers {
   Totals, all_charging_rows, ann, april, ask_for_more, balance, hire, history_of_ann,
-  in_each_bucket, is_refused, load, logged_in, next_week, open, rows_before_history, send_end,
-  send_report, set_up, set_up_large_cap, subscribe, try_correcting, try_crediting, try_loading,
-  try_paying, try_withdrawing,
+  in_each_bucket, is_refused, load, logged_in, next_week, open, open_and_end, rows_before_history,
+  send_end, send_report, set_up, set_up_large_cap, subscribe, try_correcting, try_crediting,
+  try_loading, try_paying, try_withdrawing,
 }
 import ./main { with_first_release, with_server }
 
@@ -180,7 +180,7 @@ test "a used-up bucket can be withdrawn, but not an expired one or another subsc
     load(root, ann, 10, "2027-03-01T09:02:00Z")
     move_clock(3m)
     load(root, ann, 20)
-    _ = send_end(gateway, open(gateway, "a", 20).int_at("id"), 20)
+    open_and_end(gateway, "a", 20, used: 20)
     load(root, ann, 30)  // This retires the others.
 
     before = all_charging_rows()
@@ -235,7 +235,7 @@ test "a corrected bucket keeps its reference and its earlier entry, and can stil
     (root, gateway) = set_up_large_cap()
     body = json.object().put("size", 10_000).put("expires_at", april).put("reference", "pay-1")
     _ = root.with_header("idempotency-key", "a").post("/subscribers/{ann}/buckets", body.finish())
-    _ = send_end(gateway, open(gateway, "a", 300).int_at("id"), 300)
+    open_and_end(gateway, "a", 300, used: 300)
     loaded = root.get("/subscribers/{ann}/buckets").body
     purchase = root.get("/subscribers/{ann}/history").json_at("items.0")
 
@@ -286,7 +286,7 @@ test "a bucket that was used up and retired can grow, and goes first again" {
   with_server(() => {
     (root, gateway) = set_up_large_cap()
     load(root, ann, 100, each(next_week, april))
-    _ = send_end(gateway, open(gateway, "a", 100).int_at("id"), 100)
+    open_and_end(gateway, "a", 100, used: 100)
     load(root, ann, 50)
 
     expect try_correcting(root, 1, 1_000, "c").status() == 201 and balance(root).available == 950
@@ -319,7 +319,7 @@ test "a bucket that a credit made can be corrected, but not an expired or a with
   with_server(() => {
     (root, gateway) = set_up_large_cap()
     load(root, ann, 100, "2027-03-01T09:02:00Z")
-    _ = send_end(gateway, open(gateway, "a", 100).int_at("id"), 100)
+    open_and_end(gateway, "a", 100, used: 100)
     move_clock(3m)
     made = try_crediting(root, 1, 30, "K", next_week).int_at("bucket_id")
 

@@ -3,7 +3,8 @@ import sql
 import server/scenarios { TestClient, day, move_clock }
 import ./helpers {
   Totals, ann, april, balance, connect_gateway, in_each_bucket, is_refused, load, logged_in, open,
-  send_end, set_up_large_cap, try_correcting, try_crediting, try_loading, try_withdrawing,
+  open_and_end, send_end, set_up_large_cap, try_correcting, try_crediting, try_loading,
+  try_withdrawing,
 }
 import ./main { with_first_release, with_server }
 
@@ -63,7 +64,7 @@ test "a bucket gives its units after a dispute that was settled with the clock a
   with_server(() => {
     (first_login, gateway) = set_up_large_cap()
     load(first_login, ann, 20, june)
-    _ = send_end(gateway, open(gateway, "a", 10).int_at("id"), 10)
+    open_and_end(gateway, "a", 10, used: 10)
     load(first_login, ann, 1_000, tonight)
 
     dispute = each(Dispute.all)

@@ -5,7 +5,7 @@ import server/db
 import server/scenarios
 import server/test_db
 import ./helpers {
-  Totals, all_charging_rows, ann, balance, connect_gateway, load, logged_in, open, send_end,
+  Totals, all_charging_rows, ann, balance, connect_gateway, load, logged_in, open, open_and_end,
   send_report, set_up, try_withdrawing,
 }
 import ./main { with_first_release, with_server }
@@ -108,7 +108,7 @@ test "the database itself refuses units that don't add up" {
     (root, gateway) = set_up()
     load(root, ann, 110)
     _ = open(gateway, "a", 40)
-    _ = send_end(gateway, open(gateway, "b", 30).int_at("id"), 10)
+    open_and_end(gateway, "b", 30, used: 10)
 
     before = all_charging_rows()
     with db.Pool = db.new_pool(), db.Db = test_db.of_scene() {

@@ -2,8 +2,8 @@ import server/scenarios { Reply, TestClient, move_clock, wait }
 import server/test_db
 import ./helpers {
   Totals, all_charging_rows, ann, april, ask_for_more, balance, hire, history_of_ann,
-  in_each_bucket, is_refused, load, logged_in, next_week, open, rows_before_history, send_end,
-  send_report, set_up, set_up_large_cap, subscribe, try_crediting, try_withdrawing,
+  in_each_bucket, is_refused, load, logged_in, next_week, open, open_and_end, rows_before_history,
+  send_end, send_report, set_up, set_up_large_cap, subscribe, try_crediting, try_withdrawing,
 }
 import ./main { with_first_release, with_server }
 
@@ -20,7 +20,7 @@ test "support staff find sessions by subscriber, state and date, newest first" {
     subscribe(root, "2", 50)
     for id in [ann, "2"] { load(root, id, 100) }
 
-    _ = send_end(gateway, open(gateway, "a", 10).int_at("id"), 5)
+    open_and_end(gateway, "a", 10, used: 5)
     move_clock(14h + 59m)
     _ = open(gateway, "b", 10)  // This is in the last minute of March 1.
     move_clock(6m)
@@ -111,7 +111,7 @@ test "a session shows what became of each bucket's units" {
     (root, gateway) = set_up()
     load(root, ann, 100)
     load(root, ann, 30, "2027-03-05T00:00:00Z")
-    _ = send_end(gateway, open(gateway, "a", 50).int_at("id"), 35)
+    open_and_end(gateway, "a", 50, used: 35)
 
     shown = root.get("/sessions/1")
     expect shown.text_at("subscriber") == ann and shown.int_at("used") == 35
@@ -157,7 +157,7 @@ test "a credit refills a bucket that was used up and retired, which can be grant
     (root, gateway) = set_up_large_cap()
     load(root, ann, 100, next_week)
     load(root, ann, 100)
-    _ = send_end(gateway, open(gateway, "a", 150).int_at("id"), 150)
+    open_and_end(gateway, "a", 150, used: 150)
     load(root, ann, 10, "2027-05-01T00:00:00Z")
 
     expect try_crediting(root, 1, 70, "K").status() == 201
@@ -172,7 +172,7 @@ test "units that are credited from an expired bucket become a new one, which nee
     (root, gateway) = set_up_large_cap()
     load(root, ann, 100, "2027-03-01T09:02:00Z")
     load(root, ann, 100)
-    _ = send_end(gateway, open(gateway, "a", 150).int_at("id"), 150)
+    open_and_end(gateway, "a", 150, used: 150)
     move_clock(3m)
 
     before = all_charging_rows()
@@ -198,7 +198,7 @@ test "a credit lasts until its expiry, though the bucket that was charged is abo
   with_server(() => {
     (root, gateway) = set_up_large_cap()
     load(root, ann, 100, "2027-03-01T09:01:00Z")
-    _ = send_end(gateway, open(gateway, "a", 100).int_at("id"), 100)
+    open_and_end(gateway, "a", 100, used: 100)
 
     expect try_crediting(root, 1, 100, "K", next_week).int_at("bucket_id") == 2
     expect root.get("/subscribers/{ann}/buckets").text_at("items.1.expires_at")
@@ -217,7 +217,7 @@ test "a credit goes back only to buckets that last until its expiry, if it has o
     tomorrow = "2027-03-02T09:00:00Z"
     load(root, ann, 100, tomorrow)
     load(root, ann, 100)
-    _ = send_end(gateway, open(gateway, "a", 150).int_at("id"), 150)
+    open_and_end(gateway, "a", 150, used: 150)
 
     expect try_crediting(root, 1, 80, "K", next_week).int_at("bucket_id") == 3
     expect in_each_bucket(root, "size") == [100, 100, 30]
@@ -277,7 +277,7 @@ test "a credit needs billing staff, a session, a key, units, a reason and no pas
   with_server(() => {
     (root, gateway) = set_up()
     load(root, ann, 100)
-    _ = send_end(gateway, open(gateway, "a", 50).int_at("id"), 100)
+    open_and_end(gateway, "a", 50, used: 100)
 
     before = all_charging_rows()
     expect try_crediting(hire(root, "sue", :support), 1, 5, "K").status() == 403

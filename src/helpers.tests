@@ -123,6 +123,10 @@ pub fn send_end(gateway: TestClient, id: Int, used: Int) -> Reply {
   gateway.post("/sessions/{id}/end", json.object().put("used", used).finish())
 }
 
+pub fn open_and_end(gateway: TestClient, key: Str, requested: Int, used: Int) {
+  expect send_end(gateway, open(gateway, key, requested).int_at("id"), used).status() == 200
+}
+
 // ## Staff's changes
 pub fn try_loading(staff: TestClient, id: Str, size: Int, expires_at: Str, key: Str) -> Reply {
   body = json.object().put("size", size).put("expires_at", expires_at).finish()

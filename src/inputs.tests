@@ -4,7 +4,7 @@ import sql
 import server/scenarios { Reply, TestClient }
 import ./helpers {
   all_charging_rows, ann, april, connect_gateway, in_each_bucket, load, logged_in, open,
-  password_of, send_end, set_up, try_correcting, try_crediting, try_loading, try_paying,
+  open_and_end, password_of, set_up, try_correcting, try_crediting, try_loading, try_paying,
   try_withdrawing,
 }
 import ./main { with_first_release, with_server }
@@ -85,7 +85,7 @@ test "whatever text is in a field, a refusal has a code, or names the field and 
   with_server(() => {
     (root, gateway) = set_up()
     load(root, ann, 100)
-    _ = send_end(gateway, open(gateway, "a", 50).int_at("id"), 50)
+    open_and_end(gateway, "a", 50, used: 50)
 
     texts: List<Text> = [drawn, "{drawn}\u{0}", "", " ", drawn + "x".repeat(501)]
     for field in TextField.all {
@@ -106,7 +106,7 @@ test "whatever text is in a field, a refusal has a code, or names the field and 
 fn set_up_charge() -> TestClient {
   (root, gateway) = set_up()
   load(root, ann, 100)
-  _ = send_end(gateway, open(gateway, "a", 50).int_at("id"), 50)
+  open_and_end(gateway, "a", 50, used: 50)
   root
 }
 
@@ -143,7 +143,7 @@ test "a bucket that was loaded with an expiry after the year 9999 goes on workin
   with_first_release(rows_with_far_expiry, () => {
     root = logged_in("root")
     gateway = connect_gateway(root, "pgw-1")
-    expect send_end(gateway, open(gateway, "a", 50).int_at("id"), 30).status() == 200
+    open_and_end(gateway, "a", 50, used: 30)
     expect try_crediting(root, 1, 10, "K", april).status() == 201
     expect try_correcting(root, 1, 70, "c").status() == 201
     expect in_each_bucket(root, "consumed") == [20]

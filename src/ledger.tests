@@ -6,8 +6,8 @@ import server/scenarios { Reply, becomes_true, move_clock, wait }
 import server/test_db
 import ./helpers {
   Totals, ann, ask_for_more, balance, connect_gateway, hire, history_of_ann, in_each_bucket,
-  is_refused, load, open, send_end, send_report, set_up, subscribe, try_correcting, try_crediting,
-  try_loading, try_withdrawing,
+  is_refused, load, open, open_and_end, send_end, send_report, set_up, subscribe, try_correcting,
+  try_crediting, try_loading, try_withdrawing,
 }
 import ./main { with_first_release, with_server }
 
@@ -136,7 +136,7 @@ test "a credit that races its bucket's withdrawal is either withdrawn with it or
   with_server(() => {
     (root, gateway) = set_up()
     load(root, ann, 100)
-    _ = send_end(gateway, open(gateway, "a", 50).int_at("id"), 100)
+    open_and_end(gateway, "a", 50, used: 100)
     load(root, ann, 7)
     simulate(only: [], () => {
       (credited, withdrawn) =
@@ -223,7 +223,7 @@ test "whatever fails, staff who retry credit once and withdraw once" {
     (root, gateway) = set_up()
     load(root, ann, 100)
     load(root, ann, 7)
-    _ = send_end(gateway, open(gateway, "a", 50).int_at("id"), 50)
+    open_and_end(gateway, "a", 50, used: 50)
     simulate(() => {
       _ = try_crediting(root, 1, 20, "K")
       _ = try_withdrawing(root, 2, "w")
@@ -361,7 +361,7 @@ test "a credit that waits for the lock puts nothing back in a bucket that expire
   with_server(() => {
     (root, gateway) = set_up()
     load(root, ann, 100, soon)
-    _ = send_end(gateway, open(gateway, "a", 50).int_at("id"), 50)
+    open_and_end(gateway, "a", 50, used: 50)
     expect is_refused(held_past_expiry(() => try_crediting(root, 1, 20, "K")), "expiry_needed")
   })
 }
