@@ -6,7 +6,7 @@ import ./helpers {
   open_and_end, send_end, set_up_large_cap, try_correcting, try_crediting, try_loading,
   try_withdrawing,
 }
-import ./main { with_first_release, with_server }
+import ./main { with_first_release, with_rows, with_server }
 
 with scenarios
 
@@ -40,8 +40,6 @@ test "a bucket gives its units after a purchase that was made with the clock ahe
 }
 
 const rows_with_bucket_retired_early: Sql = """
-  insert into plan values ('basic', 500);
-  insert into subscriber values ('447700900001', 'basic');
   insert into bucket (subscriber_id, size, reserved, consumed, expires_at, is_retired)
     values ('447700900001', 1000, 0, 0, '2027-03-01 21:00Z', true),
       ('447700900001', 10, 0, 0, '2027-06-01 00:00Z', false)
@@ -84,15 +82,17 @@ test "a bucket gives its units after a dispute that was settled with the clock a
   })
 }
 
+// Ann has 1,000 buckets of 10, which expire tonight.
 const rows_with_most_buckets: Sql = """
-  insert into plan values ('basic', 500);
-  insert into subscriber values ('447700900001', 'basic');
-  insert into bucket (subscriber_id, size, reserved, consumed, expires_at)
-    select '447700900001', 10, 0, 0, '2027-03-01 21:00Z' from generate_series(1, 1000)
+  with loaded as (
+    insert into bucket (subscriber_id, size, reserved, consumed, expires_at)
+    select '447700900001', 10, 0, 0, '2027-03-01 21:00Z' from generate_series(1, 1000) returning *)
+  insert into history (subscriber_id, kind, at, units, bucket_id)
+    select subscriber_id, 'purchase', loaded_at, size, id from loaded
   """
 
 test "more than 1,000 buckets can be live once the clock is put right, and they all count" {
-  with_first_release(rows_with_most_buckets, () => {
+  with_rows(rows_with_most_buckets, () => {
     root = a_day_ahead(staff => load(staff, ann, 10, june))
     expect balance(root) == Totals { purchased: 10_010, available: 10_010 }
     expect is_refused(try_loading(root, ann, 10, april, "a"), "too_many_buckets")

@@ -148,9 +148,6 @@ test "the database itself refuses to take more from a withdrawn bucket, or to re
 }
 
 const rows_of_first_release: Sql = """
-  insert into plan values ('basic', 50);
-  insert into subscriber values ('447700900001', 'basic');
-  insert into gateway (name) values ('pgw-0');
   insert into bucket (subscriber_id, size, reserved, consumed, expires_at)
     values ('447700900001', 100, 0, 25, '2028-01-01');
   insert into data_session (subscriber_id, gateway_id, state, used, overrun, closed_at)

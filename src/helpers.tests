@@ -220,12 +220,9 @@ pub fn all_charging_rows() -> List<List<Text?>> {
     + test_db.rows("select * from history order by id")
 }
 
-// ## Stored rows
+// ## Rows for with_first_release
 // A bucket of 100 was loaded and used up, and was retired when one of 10 was loaded.
 pub const rows_before_history: Sql = """
-  insert into plan values ('basic', 500);
-  insert into subscriber values ('447700900001', 'basic');
-  insert into gateway (name) values ('pgw-0');
   insert into bucket (subscriber_id, size, reserved, consumed, loaded_at, expires_at, is_retired)
     values ('447700900001', 100, 0, 100, '2027-01-05 10:00Z', '2028-01-01', true),
       ('447700900001', 10, 0, 0, '2027-02-06 11:00Z', '2028-02-01', false);

@@ -133,8 +133,6 @@ test "an expiry can be at the end of the year 9999, but no later" {
 }
 
 const rows_with_far_expiry: Sql = """
-  insert into plan values ('basic', 500);
-  insert into subscriber values ('447700900001', 'basic');
   insert into bucket (subscriber_id, size, reserved, consumed, expires_at)
     values ('447700900001', 100, 0, 0, '10000-01-01 11:59:59Z')
   """

@@ -9,7 +9,7 @@ import ./helpers {
   is_refused, load, open, open_and_end, send_end, send_report, set_up, subscribe, try_correcting,
   try_crediting, try_loading, try_withdrawing,
 }
-import ./main { with_first_release, with_server }
+import ./main { with_rows, with_server }
 
 with scenarios
 
@@ -395,17 +395,20 @@ test "a correction may leave 1,000 live buckets but no more, and a used-up one d
   expect correct_bucket(edit buckets, 1, 11, now) fails error.Error { status: 409, .. }
 }
 
-// Of ann's retired buckets, half are used up and the rest expired unused.
+// Of ann's retired buckets, half are used up and the rest expired unused. It's one statement, since
+// the database checks at each commit that the tables agree.
 const rows_with_old_buckets: Sql = """
-  insert into plan values ('basic', 500);
-  insert into subscriber values ('447700900001', 'basic');
-  insert into gateway (name) values ('pgw-0');
-  insert into bucket (subscriber_id, size, reserved, consumed, expires_at, is_retired)
+  with loaded as (
+    insert into bucket (subscriber_id, size, reserved, consumed, expires_at, is_retired)
     select '447700900001', 10, 0, used, expiry::timestamptz, true from generate_series(1, 500),
-      (values (10, '2028-01-01'), (0, '2027-01-01')) as kind (used, expiry);
-  insert into data_session (subscriber_id, gateway_id, state, used, closed_at)
-    values ('447700900001', 1, 'ended', 5000, now());
-  insert into reservation select subscriber_id, 1, id, 0, 10, 0 from bucket where consumed > 0
+      (values (10, '2028-01-01'), (0, '2027-01-01')) as kind (used, expiry) returning *),
+  entered as (
+    insert into history (subscriber_id, kind, at, units, bucket_id)
+    select subscriber_id, 'purchase', loaded_at, size, id from loaded),
+  ended as (
+    insert into data_session (subscriber_id, gateway_id, state, used, closed_at)
+    values ('447700900001', 1, 'ended', 5000, now()))
+  insert into reservation select subscriber_id, 1, id, 0, 10, 0 from loaded where consumed > 0
   """
 
 fn bucket_rows_read(edit tx: Tx) -> Int {
@@ -415,7 +418,7 @@ fn bucket_rows_read(edit tx: Tx) -> Int {
 }
 
 test "looking for buckets to bring back reads none of a subscriber's old ones" {
-  with_first_release(rows_with_old_buckets, () => {
+  with_rows(rows_with_old_buckets, () => {
     with db.Pool = db.new_pool(), db.Db = test_db.of_scene() {
       rows_read = db.transaction(tx => {
         before = bucket_rows_read(edit tx)

@@ -205,9 +205,6 @@ test "a repeated slice gets its first reply until the session ends, and a repeat
 // An open session, and the replies that an older build kept for its opening of 40 under "open", and
 // its report of 10 under "report".
 const rows_of_older_build: Sql = """
-  insert into plan values ('basic', 50);
-  insert into subscriber values ('447700900001', 'basic');
-  insert into gateway (name) values ('pgw-1');
   insert into data_session (subscriber_id, gateway_id, used, times_out_at)
     values ('447700900001', 1, 10, '2027-03-01 09:05Z');
   with held as (insert into reservation values ('447700900001', 1, 1, 30, 10, 0))
