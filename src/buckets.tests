@@ -230,6 +230,25 @@ test "withdrawing a bucket frees its reference for one more purchase" {
   })
 }
 
+test "a past expiry is refused before a duplicate reference, which even a used-up bucket frees" {
+  with_server(() => {
+    (root, gateway) = set_up_large_cap()
+    subscribe(root, "2", 500)
+    expect try_paying(root, ann, "pay-1", "a").status() == 201
+    open_and_end(gateway, "a", 100, used: 100)
+
+    late = try_paying(root, "2", "pay-1", "b", expires_at: "2027-03-01T08:00:00Z")
+    expect late.status() == 400 and late.text_at("code") == "past_expiry"
+    expect is_refused(try_paying(root, "2", "pay-1", "b"), "duplicate_reference")
+
+    expect try_withdrawing(root, 1, "w").int_at("units") == 0
+    paid = try_paying(root, "2", "pay-1", "b")
+    listed = root.get("/subscribers/2/history")
+    expect paid.status() == 201 and listed.int_at("items.size") == 1
+    expect listed.int_at("items.0.bucket_id") == paid.int_at("id")
+  })
+}
+
 test "a corrected bucket keeps its reference and its earlier entry, and can still be credited" {
   with_server(() => {
     (root, gateway) = set_up_large_cap()

@@ -2,19 +2,13 @@ import server/scenarios { Reply, TestClient, anonymous, move_clock, wait }
 import server/test_db
 import server/two_worlds
 import ./helpers {
-  Totals, all_charging_rows, ann, ask_for_more, balance, connect_gateway, in_each_bucket,
-  is_refused, load, open, send_end, send_report, set_up, set_up_large_cap, subscribe,
+  Totals, all_charging_rows, ann, ask_for_more, balance, bucket_row, connect_gateway,
+  in_each_bucket, is_refused, load, open, send_end, send_report, set_up, set_up_large_cap,
+  subscribe,
 }
 import ./main { with_server }
 
 with scenarios
-
-// What one of a session's buckets granted, gave as extra, was charged and got back.
-fn bucket_row(staff: TestClient, id: Int, at: Int) -> List<Int> {
-  shown = staff.get("/sessions/{id}")
-  fields: [Str] = ["granted", "extra", "consumed", "refunded"]
-  fields.map(field => shown.int_at("reservations.{at}.{field}"))
-}
 
 test "a session is granted the least of its request, the cap and the balance, soonest first" {
   with_server(() => {

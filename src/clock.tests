@@ -1,10 +1,10 @@
 // The database's clock runs ahead while staff make a change, and is then put right.
 import sql
-import server/scenarios { TestClient, day, move_clock }
+import server/scenarios { TestClient, day, move_clock, start }
 import ./helpers {
-  Totals, ann, april, balance, connect_gateway, in_each_bucket, is_refused, load, logged_in, open,
-  open_and_end, send_end, set_up_large_cap, try_correcting, try_crediting, try_loading,
-  try_withdrawing,
+  Totals, ann, april, balance, bucket_row, connect_gateway, in_each_bucket, is_refused, load,
+  logged_in, open, open_and_end, send_end, set_up_large_cap, try_correcting, try_crediting,
+  try_loading, try_paying, try_withdrawing,
 }
 import ./main { with_first_release, with_rows, with_server }
 
@@ -97,5 +97,42 @@ test "more than 1,000 buckets can be live once the clock is put right, and they 
     expect balance(root) == Totals { purchased: 10_010, available: 10_010 }
     expect is_refused(try_loading(root, ann, 10, april, "a"), "too_many_buckets")
     expect open(connect_gateway(root, "pgw-1"), "a", 500).int_at("granted") == 500
+  })
+}
+
+test "with over 1,000 live buckets, a credit or a correction is refused until one is withdrawn" {
+  with_rows(rows_with_most_buckets, () => {
+    open_and_end(connect_gateway(logged_in("root"), "pgw-1"), "a", 5, used: 5)
+    root = a_day_ahead(staff => {
+      expect try_paying(staff, ann, "pay-2", "a", 10, june).status() == 201
+    })
+
+    expect balance(root).available == 10_005
+    expect is_refused(try_crediting(root, 1, 5, "K"), "too_many_buckets")
+    expect is_refused(try_correcting(root, 1, 20, "c"), "too_many_buckets")
+    expect is_refused(try_correcting(root, 1, 4, "c"), "size_too_small")
+
+    withdrawn = try_withdrawing(root, 2, "w")
+    expect withdrawn.status() == 201 and withdrawn.int_at("units") == 10
+    expect try_crediting(root, 1, 5, "K").status() == 201
+    expect try_correcting(root, 1, 20, "c").status() == 201
+    expect balance(root).available == 10_010
+    expect is_refused(try_paying(root, ann, "pay-2", "b"), "too_many_buckets")
+  })
+}
+
+test "usage beyond a grant is charged to a bucket that came back when the clock was put right" {
+  with_server(() => {
+    start(["SESSION_TIMEOUT_SECONDS=604800"])
+    (first_login, gateway) = set_up_large_cap()
+    load(first_login, ann, 100, june)
+    id = open(gateway, "a", 100).int_at("id")
+    load(first_login, ann, 1_000, tonight)
+    root = a_day_ahead(staff => load(staff, ann, 10, "2027-07-01T00:00:00Z"))
+
+    expect send_end(gateway, id, 400).int_at("overrun") == 0
+    expect bucket_row(root, id, 0) == [100, 0, 100, 0]
+      and bucket_row(root, id, 1) == [0, 300, 300, 0]
+    expect balance(root) == Totals { purchased: 1_110, consumed: 400, available: 710 }
   })
 }

@@ -3,7 +3,8 @@ import server/test_db
 import ./helpers {
   Totals, all_charging_rows, ann, april, ask_for_more, balance, hire, history_of_ann,
   in_each_bucket, is_refused, load, logged_in, next_week, open, open_and_end, rows_before_history,
-  send_end, send_report, set_up, set_up_large_cap, subscribe, try_crediting, try_withdrawing,
+  send_end, send_report, set_up, set_up_large_cap, subscribe, tomorrow, try_crediting,
+  try_withdrawing,
 }
 import ./main { with_first_release, with_server }
 
@@ -214,7 +215,6 @@ test "a credit lasts until its expiry, though the bucket that was charged is abo
 test "a credit goes back only to buckets that last until its expiry, if it has one" {
   with_server(() => {
     (root, gateway) = set_up_large_cap()
-    tomorrow = "2027-03-02T09:00:00Z"
     load(root, ann, 100, tomorrow)
     load(root, ann, 100)
     open_and_end(gateway, "a", 150, used: 150)
@@ -229,6 +229,21 @@ test "a credit goes back only to buckets that last until its expiry, if it has o
     }
 
     expect in_each_bucket(root, "consumed") == [70, 0, 0] and balance(root).available == 160
+  })
+}
+
+test "a credit's new bucket outlasts the withdrawal of the one that was charged" {
+  with_server(() => {
+    (root, gateway) = set_up_large_cap()
+    load(root, ann, 100, tomorrow)
+    open_and_end(gateway, "a", 60, used: 60)
+    expect try_crediting(root, 1, 40, "K", next_week).int_at("bucket_id") == 2
+    expect balance(root) == Totals { purchased: 140, consumed: 60, available: 80 }
+
+    expect try_withdrawing(root, 1, "w").int_at("units") == 40
+    expect balance(root) == Totals { purchased: 40, available: 40 }
+    expect is_refused(try_crediting(root, 1, 1, "L"), "too_much_credit")
+    expect open(gateway, "b", 500).int_at("granted") == 40
   })
 }
 

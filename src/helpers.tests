@@ -7,9 +7,9 @@ import ./access { Role }
 
 // ## Dates
 // A scene begins on 2027-03-01, just after 09:00.
-pub const april: Str = "2027-04-01T00:00:00Z"
-
+pub const tomorrow: Str = "2027-03-02T09:00:00Z"
 pub const next_week: Str = "2027-03-08T00:00:00Z"
+pub const april: Str = "2027-04-01T00:00:00Z"
 
 // ## Staff
 pub fn password_of(name: Str) -> Text { "a long secret for {name}" }
@@ -137,9 +137,16 @@ pub fn load(staff: TestClient, id: Str, size: Int, expires_at: Str = april, key:
   expect try_loading(staff, id, size, expires_at, "{id}/{size}/{expires_at}/{key}").status() == 201
 }
 
-// Loads 100 units.
-pub fn try_paying(staff: TestClient, id: Str, reference: Str, key: Str) -> Reply {
-  body = json.object().put("size", 100).put("expires_at", april).put("reference", reference)
+// Loads a purchase that has a reference.
+pub fn try_paying(
+  staff: TestClient,
+  id: Str,
+  reference: Str,
+  key: Str,
+  size: Int = 100,
+  expires_at: Str = april,
+) -> Reply {
+  body = json.object().put("size", size).put("expires_at", expires_at).put("reference", reference)
   staff.with_header("idempotency-key", key).post("/subscribers/{id}/buckets", body.finish())
 }
 
@@ -202,6 +209,13 @@ pub fn balance(staff: TestClient) -> Totals {
 pub fn in_each_bucket(staff: TestClient, field: Str) -> List<Int> {
   listed = staff.get("/subscribers/{ann}/buckets")
   List.filled_by(listed.int_at("items.size"), at => listed.int_at("items.{at}.{field}"))
+}
+
+// What one of a session's buckets granted, gave as extra, was charged and got back.
+pub fn bucket_row(staff: TestClient, id: Int, at: Int) -> List<Int> {
+  shown = staff.get("/sessions/{id}")
+  fields: [Str] = ["granted", "extra", "consumed", "refunded"]
+  fields.map(field => shown.int_at("reservations.{at}.{field}"))
 }
 
 // Each of ann's entries, as in "purchase of 100 by root".

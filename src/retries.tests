@@ -4,9 +4,10 @@ import tasks
 import server/scenarios { TestClient, move_clock, served_routes, wait }
 import server/test_db
 import ./helpers {
-  Issue, Totals, all_charging_rows, ann, ask_for_more, balance, connect_gateway, hire, is_refused,
-  load, logged_in, open, password_of, send_end, send_report, set_up, set_up_large_cap,
-  with_key_issued, with_new_key,
+  Issue, Totals, all_charging_rows, ann, ask_for_more, balance, connect_gateway, hire,
+  history_of_ann, in_each_bucket, is_refused, load, logged_in, open, open_and_end, password_of,
+  send_end, send_report, set_up, set_up_large_cap, try_crediting, try_withdrawing, with_key_issued,
+  with_new_key,
 }
 import ./main { with_first_release, with_server }
 
@@ -199,6 +200,48 @@ test "a repeated slice gets its first reply until the session ends, and a repeat
     again = send_end(ending, id, 5)
     expect (again.status(), again.body) == (200, ended.body)
     expect balance(root) == Totals { purchased: 100, consumed: 5, available: 95 }
+  })
+}
+
+test "two staff who send one credit under one key each make their own, and get their own reply" {
+  with_server(() => {
+    (root, gateway) = set_up_large_cap()
+    staff = [hire(root, "bill", :billing), hire(root, "bea", :billing)]
+    load(root, ann, 1_000)
+    open_and_end(gateway, "a", 300, used: 300)
+
+    first = staff.map(person => try_crediting(person, 1, 100, "K"))
+    expect first.all(reply => reply.status() == 201)
+    expect first.map(reply => reply.text_at("by")) == ["bill", "bea"]
+    for at, person in staff {
+      again = try_crediting(person, 1, 100, "K")
+      expect (again.status(), again.body) == (201, first[at].body)
+    }
+
+    expect history_of_ann(root)
+      == ["credit of 100 by bea", "credit of 100 by bill", "purchase of 1000 by root"]
+    expect balance(root).available == 900
+  })
+}
+
+test "a refused opening isn't kept, and an accepted one is, even once its units are withdrawn" {
+  with_server(() => {
+    (root, gateway) = set_up_large_cap()
+    refused = open(gateway, "O", 500)
+    expect refused.status() == 402 and refused.text_at("code") == "no_balance"
+    load(root, ann, 1_000)
+    first = open(gateway, "O", 500)
+    expect first.int_at("granted") == 500
+
+    id = first.int_at("id")
+    expect try_withdrawing(root, 1, "w").int_at("units") == 500
+    expect send_report(gateway, id, 0).int_at("reserved") == 0
+    again = open(gateway, "O", 500)
+    expect (again.status(), again.body) == (201, first.body)
+    expect in_each_bucket(root, "reserved") == [0]
+
+    expect send_end(gateway, id, 30).int_at("overrun") == 30
+    expect is_refused(open(gateway, "O", 500), "session_closed")
   })
 }
 
