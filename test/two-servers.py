@@ -1,5 +1,6 @@
 #!/usr/bin/env python3
 # Runs two copies of the built program on one database, with the largest input and with a crowd.
+# Each check has subscribers of its own, so any of them can be run alone.
 import http.client, json, os, socket, subprocess, time, uuid
 from concurrent.futures import ThreadPoolExecutor
 
@@ -57,6 +58,17 @@ def balance(root, subscriber):
     return shown["reserved"], shown["consumed"], shown["available"]
 
 
+def insert_buckets(subscriber, count, size, is_retired=False):
+    # This is much quicker than loading them one at a time.
+    subprocess.run(["psql", os.environ["DATABASE_URL"], "-qc", f"""
+        with loaded as (
+          insert into bucket (subscriber_id, size, reserved, consumed, expires_at, is_retired)
+          select '{subscriber}', {size}, 0, 0, '2999-01-01', {is_retired}
+          from generate_series(1, {count}) returning *)
+        insert into history (subscriber_id, kind, at, units, bucket_id)
+        select subscriber_id, 'purchase', loaded_at, size, id from loaded"""], check=True)
+
+
 def largest_slice_spans_the_most_buckets(root, key):
     subscribe(root, 1)
     size = MAX_UNITS // MAX_LIVE_BUCKETS
@@ -91,21 +103,25 @@ def largest_overshoot_spans_the_most_buckets(root, key):
 
 
 def largest_credit_refills_the_most_buckets(root, key):
-    # Subscriber 4's session used up all of their buckets, and this purchase retires them.
-    session = call(root, "GET", "/sessions?subscriber=4")["items"][0]
-    spare = call(root, "POST", "/subscribers/4/buckets", purchase(1))["id"]
+    subscribe(root, 7)
+    insert_buckets(7, MAX_LIVE_BUCKETS, MAX_UNITS // MAX_LIVE_BUCKETS - 1)
+    session = call(key, "POST", "/sessions", {"subscriber": "7", "requested": 1})
+    call(key, "POST", f"/sessions/{session['id']}/reports", {"used": MAX_UNITS})
+
+    # The session has used up all of those buckets, and this purchase retires them.
+    spare = call(root, "POST", "/subscribers/7/buckets", purchase(1))["id"]
     path = f"/sessions/{session['id']}/credits"
     credit = {"units": MAX_UNITS - MAX_LIVE_BUCKETS, "reason": "\U0001f600" * 500}
     status, refusal = send(root, "POST", path, credit)
     assert (status, refusal["code"]) == (409, "too_many_buckets")
 
-    call(root, "POST", f"/subscribers/4/buckets/{spare}/withdrawal", {"reason": "in the way"})
+    call(root, "POST", f"/subscribers/7/buckets/{spare}/withdrawal", {"reason": "in the way"})
     call(root, "POST", path, credit)
-    assert balance(root, 4) == (0, 0, credit["units"])
+    assert balance(root, 7) == (0, 0, credit["units"])
 
     kinds, after = [], ""
     while after is not None:
-        page = call(root, "GET", f"/subscribers/4/history?after={after}")
+        page = call(root, "GET", f"/subscribers/7/history?after={after}")
         kinds += [entry["kind"] for entry in page["items"]]
         after = page.get("next")
     assert kinds == ["credit", "withdrawal"] + ["purchase"] * (MAX_LIVE_BUCKETS + 1)
@@ -138,12 +154,7 @@ def slice_spans_buckets_that_came_back(root, key):
     # These are as they'd be left by a clock that kept running ahead, and was then put right.
     count = 5 * MAX_LIVE_BUCKETS
     subscribe(root, 6)
-    subprocess.run(["psql", os.environ["DATABASE_URL"], "-qc", f"""
-        with loaded as (
-          insert into bucket (subscriber_id, size, reserved, consumed, expires_at, is_retired)
-          select '6', 10, 0, 0, '2999-01-01', true from generate_series(1, {count}) returning *)
-        insert into history (subscriber_id, kind, at, units, bucket_id)
-        select subscriber_id, 'purchase', loaded_at, size, id from loaded"""], check=True)
+    insert_buckets(6, count, 10, is_retired=True)
 
     session = call(key, "POST", "/sessions", {"subscriber": "6", "requested": MAX_UNITS})
     assert session["granted"] == 10 * count
