@@ -75,7 +75,8 @@ pub fn admit_gateway(edit tx: Tx, caller: http.SignedIn<Text>) -> Gateway {
 }
 
 // ## Tables
-// A statement can only get a table from these functions, each of which asks for a caller.
+// A statement gets its tables from these functions. Most of them ask for a caller, whose type says
+// who may reach those rows. Each of the others says what it's for.
 pub type Table<T> = sql.Writable<T, sql.Everyone>
 
 pub type Plans {}

@@ -11,7 +11,7 @@ import ./main { with_first_release, with_server }
 
 with scenarios
 
-test "a purchase is credited once, even if it's sent again" {
+test "a purchase is loaded once, even if it's sent again" {
   with_server(() => {
     root = logged_in("root")
     subscribe(root, ann, 50)
@@ -56,7 +56,7 @@ test "an expired bucket leaves the balance, is retired at the next purchase, and
   })
 }
 
-test "a purchase retires just that subscriber's spent buckets, and the rest can still be granted" {
+test "a purchase retires just that subscriber's buckets that aren't live, and the rest are granted" {
   with_server(() => {
     (root, gateway) = set_up()
     subscribe(root, "2", 50)

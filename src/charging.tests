@@ -97,7 +97,7 @@ test "a gateway can't reach another's session" {
   })
 }
 
-test "an overrun takes the balance, and nothing from another session" {
+test "usage beyond a grant takes the balance, and nothing from another session" {
   with_server(() => {
     (root, gateway) = set_up()
     load(root, ann, 100)

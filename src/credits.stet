@@ -84,7 +84,7 @@ pub fn apply(edit quota: Quota, credit: Credit, new_id: Int, now: Moment) -> Boo
     quota.buckets[new_id] = Bucket { size: replaced, expires_at }
   }
 
-  if quota.buckets.count((_, bucket) => not bucket.is_spent(now)) > max_live_buckets {
+  if quota.buckets.count((_, bucket) => bucket.is_live(now)) > max_live_buckets {
     fail Refusal.too_many_buckets
   }
 
@@ -139,7 +139,7 @@ fn undo_charges(edit quota: Quota, credit: Credit, now: Moment) -> (Units, Units
   (wanted - left, replaced)
 }
 
-// ## The ticket's terms, for the claims
+// ## Definitions for the claims
 // What the session was charged to a bucket that hasn't been withdrawn, and hasn't been credited.
 spec fn creditable(quota: Quota, id: Int) -> Int {
   if quota.buckets.get(id) is some(bucket) and bucket.withdrawn_at is none {

@@ -77,7 +77,7 @@ pub fn add_bucket(
       and last current_time returned time
   }
 
-  claim before retire(_, _, ids) { last add_purchase returned spent and ids == spent }
+  claim before retire(_, _, ids) { last add_purchase returned ids }
   claim if succeeds { history.add.calls.size == 1 }
   claim before history.add(_, _, whose, entry) {
     whose == subscriber
@@ -154,21 +154,21 @@ fn add_purchase(
 
   if expires_at <= now { fail past_expiry() }
 
-  if buckets.count((_, bucket) => not bucket.is_spent(now)) >= max_live_buckets {
+  if buckets.count((_, bucket) => bucket.is_live(now)) >= max_live_buckets {
     fail too_many_buckets()
   }
 
   maps.insert(edit buckets, id, Bucket { size, expires_at })
-  spent_ids(buckets, now)
+  ids_to_retire(buckets, now)
 }
 
 // The buckets that can be retired.
-fn spent_ids(buckets: Map<Int, Bucket>, now: Moment) -> List<Int> {
+fn ids_to_retire(buckets: Map<Int, Bucket>, now: Moment) -> List<Int> {
   claim every id: Int {
     result.has(id) == (buckets.has(id) and not is_live(buckets[id], now))
   }
 
-  buckets.keys().filter(id => buckets[id].is_spent(now))
+  buckets.keys().filter(id => not buckets[id].is_live(now))
 }
 
 fn retire(edit tx: Tx, billing: Billing, ids: List<Int>) {
@@ -189,7 +189,7 @@ pub fn withdraw(edit tx: Tx, billing: Billing, subscriber: Str, id: Int, reason:
     chosen == id and lock_subscriber(id: subscriber) returned _ and last current_time returned time
   }
 
-  claim before retire(_, _, ids) { last spent_ids returned spent and ids == spent }
+  claim before retire(_, _, ids) { last ids_to_retire returned ids }
   claim if succeeds { history.add.calls.size == 1 }
   claim before history.add(_, _, whose, entry) {
     whose == subscriber
@@ -214,7 +214,7 @@ pub fn withdraw(edit tx: Tx, billing: Billing, subscriber: Str, id: Int, reason:
     buckets => withdraw_bucket(edit buckets, id, now),
   )
 
-  retire(edit tx, billing, spent_ids(saved, now))
+  retire(edit tx, billing, ids_to_retire(saved, now))
   entry = NewEntry { kind: :withdrawal, at: now, units, bucket_id: id, reason }
   history.add(edit tx, billing, subscriber, entry)
 }
@@ -254,7 +254,7 @@ pub fn correct(
       and last current_time returned time
   }
 
-  claim before retire(_, _, ids) { last spent_ids returned spent and ids == spent }
+  claim before retire(_, _, ids) { last ids_to_retire returned ids }
   claim if succeeds { history.add.calls.size == 1 }
   claim before history.add(_, _, whose, entry) {
     whose == subscriber
@@ -280,7 +280,7 @@ pub fn correct(
     buckets => correct_bucket(edit buckets, id, size, now),
   )
 
-  retire(edit tx, billing, spent_ids(saved, now))
+  retire(edit tx, billing, ids_to_retire(saved, now))
   entry = NewEntry { kind: :correction, at: now, units: size, old_size, bucket_id: id, reason }
   history.add(edit tx, billing, subscriber, entry)
 }
@@ -329,9 +329,7 @@ fn correct_bucket(
   }
 
   old_size = replace(edit bucket.size, size)
-  if buckets.count((_, each) => not each.is_spent(now)) > max_live_buckets {
-    fail too_many_buckets()
-  }
+  if buckets.count((_, each) => each.is_live(now)) > max_live_buckets { fail too_many_buckets() }
 
   old_size
 }
@@ -505,7 +503,7 @@ pub fn credit(edit tx: Tx, billing: Billing, id: Int, wanted: Credit, reason: Re
     given == wanted and lock_subscriber returned _ and last current_time returned time
   }
 
-  claim before retire(_, _, ids) { last spent_ids returned spent and ids == spent }
+  claim before retire(_, _, ids) { last ids_to_retire returned ids }
   claim if succeeds { history.add.calls.size == 1 }
   claim before history.add(_, _, whose, entry) {
     lock_subscriber(id: whose) returned _
@@ -547,7 +545,7 @@ pub fn credit(edit tx: Tx, billing: Billing, id: Int, wanted: Credit, reason: Re
     },
   )
 
-  retire(edit tx, billing, spent_ids(saved.buckets, now))
+  retire(edit tx, billing, ids_to_retire(saved.buckets, now))
   history.add(edit tx, billing, session.subscriber_id, NewEntry {
     kind: :credit,
     at: now,

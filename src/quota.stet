@@ -20,7 +20,8 @@ const start_of_year_10000 = Moment.from_seconds(253_402_300_800)
 pub type Expiry = Moment
   where it < start_of_year_10000, "must be no later than the year 9999, in UTC"
 
-// One purchase. `reserved` and `consumed` count every session's units.
+// Units that expire together, which a purchase or a credit added. `reserved` and `consumed` count
+// every session's units.
 pub data Bucket {
   size: PositiveUnits,
   expires_at: Moment,
@@ -65,8 +66,9 @@ pub fn Bucket.available(self, now: Moment) -> Int {
   if @is_expired(now) { 0 } else { @size - @reserved - @consumed }
 }
 
-// Nothing is held in it, and it will never have anything more to give.
-pub fn Bucket.is_spent(self, now: Moment) -> Bool { @reserved == 0 and @available(now) == 0 }
+// A session holds units in it, or it has some to grant. One that isn't live can become so again,
+// through a credit or a correction, or when the clock is set back.
+pub fn Bucket.is_live(self, now: Moment) -> Bool { @reserved > 0 or @available(now) != 0 }
 
 // The subscriber's unreserved balance.
 pub fn Quota.available(self, now: Moment) -> i128 {
@@ -98,7 +100,7 @@ pub fn Quota.is_sound(self) -> Bool {
     })
 }
 
-// These two are for claims, which shouldn't share a slip with `is_expired` or `ends_at`.
+// These three are for claims, which shouldn't share a slip with Bucket's methods.
 pub spec fn is_unexpired(bucket: Bucket, now: Moment) -> Bool {
   bucket.withdrawn_at is none and now < bucket.expires_at
 }
@@ -107,7 +109,7 @@ pub spec fn expiry(bucket: Bucket) -> Moment {
   if bucket.withdrawn_at is some(time) { time } else { bucket.expires_at }
 }
 
-// In NOTES.md's words, it isn't used up, and hasn't expired with nothing reserved in it.
+// It isn't used up, and hasn't expired with nothing reserved in it.
 pub spec fn is_live(bucket: Bucket, now: Moment) -> Bool {
   bucket.reserved > 0 or (is_unexpired(bucket, now) and bucket.consumed != bucket.size)
 }
@@ -139,7 +141,7 @@ pub spec fn moved_together(was: Quota, now: Quota) -> Bool {
   }
 }
 
-// The first bucket expires sooner, or is the older purchase of two that expire together.
+// The first bucket expires sooner, or is the older of two that expire together.
 pub spec fn goes_before(id: Int, bucket: Bucket, other_id: Int, other: Bucket) -> Bool {
   expiry(bucket) < expiry(other) or (expiry(bucket) == expiry(other) and id < other_id)
 }
@@ -196,7 +198,7 @@ pub spec fn is_drained(quota: Quota, now: Moment) -> Bool {
   }
 }
 
-// The buckets' ids, soonest to expire first. A tie goes to the older purchase.
+// The buckets' ids, soonest to expire first. A tie goes to the older bucket.
 pub fn soonest_first(buckets: Map<Int, Bucket>) -> List<Int> {
   claim every id: Int { result.has(id) == buckets.has(id) }
   claim every i in 0..result.size {

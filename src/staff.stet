@@ -28,11 +28,18 @@ pub fn add_admin_from_settings() {
   var highest = Role.admin.rank
   for member in members_sql.list().items { highest = max(highest, member.role) }
 
-  // For a name that's taken, the library changes nothing, and warns unless its owner has this rank.
   // Look after reading the ranks, in case another copy is adding the same admin.
-  is_taken = Env.get("ADMIN_NAME") is some(name) and members_sql.by_name(name) is not none
-  rank = if is_taken { Role.admin.rank } else { highest + 1 }
-  members.add_admin_from_env("ADMIN_NAME", "ADMIN_PASSWORD", accounts, rank)
+  if Env.get("ADMIN_NAME") is some(name) and members_sql.by_name(name) is not none {
+    warn_unless_working_admin()
+  } else {
+    members.add_admin_from_env("ADMIN_NAME", "ADMIN_PASSWORD", accounts, highest + 1)
+  }
+}
+
+// This is for a name that's taken, so the library adds nobody and changes nobody's rank. It only
+// logs a warning if that account is disabled, or is below the rank that it's passed.
+fn warn_unless_working_admin() {
+  members.add_admin_from_env("ADMIN_NAME", "ADMIN_PASSWORD", accounts, Role.admin.rank)
 }
 
 // server/members slows down guessers itself.
