@@ -3,10 +3,9 @@ must only panic explicitly
 
 import ./quota {
   Bucket, PositiveUnits, Quota, Reservation, Units, goes_before, is_live, is_unexpired,
-  max_live_buckets, soonest_first, unreserved,
+  soonest_first, unreserved,
 }
-
-pub type Refusal = past_expiry | too_much_credit | expiry_needed | too_many_buckets
+import ./staff_changes { Refusal, check_live_limit }
 
 // Units whose buckets expire before `expires_at` go in a new bucket, which expires then.
 pub data Credit { units: PositiveUnits, expires_at: Moment? = none }
@@ -84,10 +83,7 @@ pub fn apply(edit quota: Quota, credit: Credit, new_id: Int, now: Moment) -> Boo
     quota.buckets[new_id] = Bucket { size: replaced, expires_at }
   }
 
-  if quota.buckets.count((_, bucket) => bucket.is_live(now)) > max_live_buckets {
-    fail Refusal.too_many_buckets
-  }
-
+  check_live_limit(quota.buckets, now)
   replaced > 0
 }
 

@@ -1,7 +1,6 @@
 // Makes every change to a subscriber's units. Each takes the subscriber's lock, so their changes
 // take turns across all copies of the server.
 import error
-import maps
 import sql
 import server/db { Tx }
 import server/db_group
@@ -11,9 +10,11 @@ import ./credits { Credit }
 import ./history { Entry, NewEntry, Reason }
 import ./meter { Meter, Refusal, Session }
 import ./quota {
-  Bucket, PositiveUnits, Quota, Reservation, is_live, is_unexpired, max_live_buckets,
-  moved_together, unreserved,
+  Bucket, PositiveUnits, Quota, Reservation, ids_to_retire, is_unexpired, moved_together,
+  none_is_overdrawn,
 }
+import ./refusals
+import ./staff_changes { add_purchase, correct_bucket, withdraw_bucket }
 
 // None of the subscriber's columns are loaded, since billing staff change them without the lock.
 data Subscriber is sql.Row {}
@@ -57,10 +58,6 @@ fn bucket_tables(edit buckets: Map<Int, Bucket>, edit tables: db_group.Tables) {
   tables.lock_by(["subscriber_id"])
 }
 
-fn none_is_overdrawn(buckets: Map<Int, Bucket>) -> Bool {
-  buckets.all((_, bucket) => bucket.reserved + bucket.consumed <= bucket.size)
-}
-
 // Adds a purchase, and returns its id.
 pub fn add_bucket(
   edit tx: Tx,
@@ -77,7 +74,7 @@ pub fn add_bucket(
       and last current_time returned time
   }
 
-  claim before retire(_, _, ids) { last add_purchase returned ids }
+  claim before retire(_, _, ids) { last ids_to_retire returned ids }
   claim if succeeds { history.add.calls.size == 1 }
   claim before history.add(_, _, whose, entry) {
     whose == subscriber
@@ -93,12 +90,14 @@ pub fn add_bucket(
   id = db_group.next_id(edit tx, "bucket (id)")
   key = live_buckets(edit tx, subscriber, now)
   empty = Map<Int, Bucket>()
-  (spent, _) = db_group.update(edit tx, key, empty, bucket_tables, none_is_overdrawn, buckets => {
-    add_purchase(edit buckets, id, size, expires_at, now)
+  (_, saved) = db_group.update(edit tx, key, empty, bucket_tables, none_is_overdrawn, buckets => {
+    add_purchase(edit buckets, id, size, expires_at, now) catch refusal {
+      fail refusals.for_staff(refusal)
+    }
   })
 
   label_purchase(edit tx, billing, id, now, reference)
-  retire(edit tx, billing, spent)
+  retire(edit tx, billing, ids_to_retire(saved, now))
   entry = NewEntry { kind: :purchase, at: now, units: size, bucket_id: id, reference }
   _ = history.add(edit tx, billing, subscriber, entry)
   id
@@ -112,63 +111,6 @@ fn label_purchase(edit tx: Tx, billing: Billing, id: Int, now: Moment, reference
     """)) catch error.Error { cause: :duplicate("bucket_by_reference"), .. } {
     fail error.conflict("That payment has already been loaded.", code: "duplicate_reference")
   }
-}
-
-// Adds a bucket to the subscriber's others, and returns the ids of those that can be retired.
-fn add_purchase(
-  edit buckets: Map<Int, Bucket>,
-  id: Int,
-  size: PositiveUnits,
-  expires_at: Moment,
-  now: Moment,
-) -> List<Int> {
-  claim fails
-    == (expires_at <= now
-      or (old buckets).has(id)
-      or (old buckets).values().count(bucket => is_live(bucket, now)) >= 1_000)
-
-  claim if succeeds {
-    buckets.get(id)
-      == some(Bucket { size, expires_at, reserved: 0, consumed: 0, withdrawn_at: none })
-  }
-
-  claim every other: Int {
-    if fails or other != id { buckets.get(other) == (old buckets).get(other) }
-  }
-
-  claim every each: Int {
-    if succeeds {
-      result.has(each) == (buckets.has(each) and not is_live(buckets[each], now))
-    }
-  }
-
-  // They have nothing that a session holds, or that can be granted unless the clock is set back.
-  claim every each: Int {
-    if succeeds and result.has(each) {
-      bucket = buckets[each]
-      bucket.reserved == 0 and every later: Moment {
-        if now <= later and is_unexpired(bucket, later) { bucket.size - bucket.consumed == 0 }
-      }
-    }
-  }
-
-  if expires_at <= now { fail past_expiry() }
-
-  if buckets.count((_, bucket) => bucket.is_live(now)) >= max_live_buckets {
-    fail too_many_buckets()
-  }
-
-  maps.insert(edit buckets, id, Bucket { size, expires_at })
-  ids_to_retire(buckets, now)
-}
-
-// The buckets that can be retired.
-fn ids_to_retire(buckets: Map<Int, Bucket>, now: Moment) -> List<Int> {
-  claim every id: Int {
-    result.has(id) == (buckets.has(id) and not is_live(buckets[id], now))
-  }
-
-  buckets.keys().filter(id => not buckets[id].is_live(now))
 }
 
 fn retire(edit tx: Tx, billing: Billing, ids: List<Int>) {
@@ -211,31 +153,14 @@ pub fn withdraw(edit tx: Tx, billing: Billing, subscriber: Str, id: Int, reason:
     empty,
     bucket_tables,
     none_is_overdrawn,
-    buckets => withdraw_bucket(edit buckets, id, now),
+    buckets => withdraw_bucket(edit buckets, id, now) catch refusal {
+      fail refusals.for_staff(refusal)
+    },
   )
 
   retire(edit tx, billing, ids_to_retire(saved, now))
   entry = NewEntry { kind: :withdrawal, at: now, units, bucket_id: id, reason }
   history.add(edit tx, billing, subscriber, entry)
-}
-
-// Returns the units that this takes from the available balance.
-fn withdraw_bucket(edit buckets: Map<Int, Bucket>, id: Int, now: Moment) -> Int {
-  claim succeeds == ((old buckets).get(id) is some(was) and is_unexpired(was, now))
-  claim if succeeds {
-    buckets.get(id) == some(Bucket { ..(old buckets)[id], withdrawn_at: now })
-      and result == unreserved(old buckets, now) - unreserved(buckets, now)
-  }
-
-  claim every other: Int {
-    if fails or other != id { buckets.get(other) == (old buckets).get(other) }
-  }
-
-  edit bucket = buckets.get(id) else fail error.not_found()
-  if bucket.is_expired(now) { fail bucket_closed() }
-  units = bucket.available(now)
-  bucket.withdrawn_at = now
-  units
 }
 
 // Gives a bucket the size that it should have been loaded with.
@@ -277,73 +202,14 @@ pub fn correct(
     empty,
     bucket_tables,
     none_is_overdrawn,
-    buckets => correct_bucket(edit buckets, id, size, now),
+    buckets => correct_bucket(edit buckets, id, size, now) catch refusal {
+      fail refusals.for_staff(refusal)
+    },
   )
 
   retire(edit tx, billing, ids_to_retire(saved, now))
   entry = NewEntry { kind: :correction, at: now, units: size, old_size, bucket_id: id, reason }
   history.add(edit tx, billing, subscriber, entry)
-}
-
-// Returns the size that it had. After a refusal, the buckets mustn't be saved.
-fn correct_bucket(
-  edit buckets: Map<Int, Bucket>,
-  id: Int,
-  size: PositiveUnits,
-  now: Moment,
-) -> Int {
-  claim succeeds
-    == ((old buckets).get(id) is some(was)
-      and is_unexpired(was, now)
-      and was.reserved + was.consumed <= size
-      and live_count_with(old buckets, id, size, now) <= 1_000)
-
-  claim if succeeds {
-    buckets.get(id) == some(Bucket { ..(old buckets)[id], size })
-      and result == (old buckets)[id].size
-  }
-
-  claim every other: Int {
-    if other != id { buckets.get(other) == (old buckets).get(other) }
-  }
-
-  // Nobody is left holding, or having used, more than a bucket has.
-  claim if succeeds and none_is_overdrawn(old buckets) {
-    every _, each in buckets { each.reserved + each.consumed <= each.size }
-  }
-
-  // The subscriber gains or loses just the difference.
-  claim if succeeds {
-    unreserved(buckets, now) == unreserved(old buckets, now) + size - result
-  }
-
-  claim if succeeds { buckets.values().count(each => is_live(each, now)) <= 1_000 }
-
-  edit bucket = buckets.get(id) else fail error.not_found()
-  if bucket.is_expired(now) { fail bucket_closed() }
-
-  // Sessions keep what they hold and were charged, so a smaller size would overdraw it.
-  least = bucket.reserved + bucket.consumed
-  if size < least {
-    fail error.conflict("That bucket has {least} units reserved or used.", code: "size_too_small")
-  }
-
-  old_size = replace(edit bucket.size, size)
-  if buckets.count((_, each) => each.is_live(now)) > max_live_buckets { fail too_many_buckets() }
-
-  old_size
-}
-
-// How many buckets would be live if this one had that size.
-spec fn live_count_with(
-  buckets: Map<Int, Bucket>,
-  id: Int,
-  size: PositiveUnits,
-  now: Moment,
-) -> Int {
-  buckets.values().count(bucket => is_live(bucket, now))
-    - (if is_live(buckets[id], now) { 1 } else { 0 })
-    + (if is_live(Bucket { ..buckets[id], size }, now) { 1 } else { 0 })
 }
 
 // A session whose row and subscriber this transaction has locked. Every change takes the locks in
@@ -407,7 +273,7 @@ pub fn update<T: Owned>(
     },
     meter => keep_rules(edit meter, now, change),
   ) catch Refusal(refusal) {
-    fail explain(refusal)
+    fail refusals.for_gateway(refusal)
   }
 }
 
@@ -486,16 +352,6 @@ spec fn unexpired(meter: Meter, now: Moment) -> [Bucket] {
   meter.quota.buckets.values().filter(bucket => is_unexpired(bucket, now))
 }
 
-pub fn explain(refusal: Refusal) -> error.Error {
-  match refusal {
-    :no_balance => error.new(402, "The subscriber has no units left.", code: "{refusal}")
-    :session_closed => error.conflict("That session is closed.", code: "{refusal}")
-    :report_due =>
-      error.conflict("That session holds expired units, and has to report.", code: "{refusal}")
-    :usage_went_back => error.conflict("A higher total has been reported.", code: "{refusal}")
-  }
-}
-
 // Gives back units that a session was charged. It may be open or closed, and its own row is left
 // alone.
 pub fn credit(edit tx: Tx, billing: Billing, id: Int, wanted: Credit, reason: Reason) -> Entry {
@@ -541,7 +397,9 @@ pub fn credit(edit tx: Tx, billing: Billing, id: Int, wanted: Credit, reason: Re
         fail error.other("a stored session doesn't match its buckets")
       }
 
-      credits.apply(edit quota, wanted, new_id, now) catch refusal { fail explain_credit(refusal) }
+      credits.apply(edit quota, wanted, new_id, now) catch refusal {
+        fail refusals.for_staff(refusal)
+      }
     },
   )
 
@@ -554,27 +412,4 @@ pub fn credit(edit tx: Tx, billing: Billing, id: Int, wanted: Credit, reason: Re
     session_id: id,
     reason,
   })
-}
-
-fn explain_credit(refusal: credits.Refusal) -> error.Error {
-  match refusal {
-    :past_expiry => past_expiry()
-    :too_much_credit =>
-      error.conflict("That's more than the session has left to credit.", code: "{refusal}")
-    :expiry_needed =>
-      error.conflict("Some of those units have expired, and need a new expiry.", code: "{refusal}")
-    :too_many_buckets => too_many_buckets()
-  }
-}
-
-fn past_expiry() -> error.Error {
-  error.bad_request("That expiry has passed.", code: "past_expiry")
-}
-
-fn bucket_closed() -> error.Error {
-  error.conflict("That bucket has expired or been withdrawn.", code: "bucket_closed")
-}
-
-fn too_many_buckets() -> error.Error {
-  error.conflict("That subscriber has too many live buckets.", code: "too_many_buckets")
 }

@@ -8,9 +8,6 @@ import sql { Row }
 // If a unit is a byte, this is 100 TB.
 pub const max_units = 100_000_000_000_000
 
-// Every change loads all of the subscriber's live buckets. Setting the clock back can leave more.
-pub const max_live_buckets = 1_000
-
 pub type Units = Int where 0 <= it <= max_units
 pub type PositiveUnits = Int where 1 <= it <= max_units
 
@@ -69,6 +66,29 @@ pub fn Bucket.available(self, now: Moment) -> Int {
 // A session holds units in it, or it has some to grant. One that isn't live can become so again,
 // through a credit or a correction, or when the clock is set back.
 pub fn Bucket.is_live(self, now: Moment) -> Bool { @reserved > 0 or @available(now) != 0 }
+
+pub fn none_is_overdrawn(buckets: Map<Int, Bucket>) -> Bool {
+  buckets.all((_, bucket) => bucket.reserved + bucket.consumed <= bucket.size)
+}
+
+// The buckets that aren't live, which later changes needn't load.
+pub fn ids_to_retire(buckets: Map<Int, Bucket>, now: Moment) -> List<Int> {
+  claim every id: Int {
+    result.has(id) == (buckets.has(id) and not is_live(buckets[id], now))
+  }
+
+  // They have nothing that a session holds, or that can be granted unless the clock is set back.
+  claim every id: Int {
+    if result.has(id) {
+      bucket = buckets[id]
+      bucket.reserved == 0 and every later: Moment {
+        if now <= later and is_unexpired(bucket, later) { bucket.size - bucket.consumed == 0 }
+      }
+    }
+  }
+
+  buckets.keys().filter(id => not buckets[id].is_live(now))
+}
 
 // The subscriber's unreserved balance.
 pub fn Quota.available(self, now: Moment) -> i128 {

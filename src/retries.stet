@@ -9,7 +9,7 @@ import server/idempotency_sql
 import server/marks
 import server/repeats { SavedResponse }
 import ./access { Gateway }
-import ./ledger
+import ./refusals
 
 // Makes a gateway's change in one transaction. A repeat changes nothing and gets the first reply,
 // unless that was a grant to a session that has since closed.
@@ -54,7 +54,7 @@ data Kept is Json { id: Int, granted: Int? }
 fn refuse_stale_grant(caller: SignedIn<Text>, first: Response) {
   kept = json.decode<Kept>(first.bytes() else panic("a kept reply has its body"))
   if kept.granted is not none and not access.is_open(caller, kept.id) {
-    fail ledger.explain(:session_closed)
+    fail refusals.for_gateway(:session_closed)
   }
 }
 
