@@ -1,4 +1,4 @@
-// The routes that load, withdraw, correct and show a subscriber's prepaid balance.
+// The routes that load, withdraw, correct, credit and show a subscriber's prepaid balance.
 import json { Json }
 import sql { Row }
 import server/db { Page, Tx }
@@ -7,16 +7,18 @@ import server/owned
 import server/row
 import server/verbs { Verbs }
 import ./access { Billing, Support }
+import ./credits { Credit }
 import ./history { Entry, Reason }
 import ./ledger
 import ./quota { Expiry, PositiveUnits }
 import ./subscribers { SubscriberId, check_exists }
 
 pub fn add_routes(edit router: http.Router<Text>) {
-  // Without a key, a retry would load the purchase twice.
+  // Without a key, a retry would make the change twice.
   router.change("POST /subscribers/:id/buckets", load_bucket, key: :required)
   router.change("POST /subscribers/:id/buckets/:bucket_id/withdrawal", withdraw, key: :required)
   router.change("POST /subscribers/:id/buckets/:bucket_id/correction", correct, key: :required)
+  router.change("POST /sessions/:id/credits", credit, key: :required)
   router.query("GET /subscribers/:id/buckets", list_buckets)
   router.query("GET /subscribers/:id/balance", show_balance)
 }
@@ -58,6 +60,13 @@ fn correct(
   correction: Correction,
 ) -> Created<Entry> {
   Created(ledger.correct(edit tx, billing, id, bucket_id, correction.size, correction.reason))
+}
+
+data NewCredit is Json { units: PositiveUnits, reason: Reason, expires_at: Expiry? }
+
+fn credit(billing: Billing, edit tx: Tx, id: Int, new: NewCredit) -> Created<Entry> {
+  wanted = Credit { units: new.units, expires_at: new.expires_at }
+  Created(ledger.credit(edit tx, billing, id, wanted, new.reason))
 }
 
 data BucketView is Json, Row {

@@ -4,13 +4,14 @@ import server/test_db
 import ./helpers {
   Totals, all_charging_rows, ann, april, ask_for_more, balance, hire, history_of_ann,
   in_each_bucket, is_refused, load, logged_in, next_week, open, open_and_end, rows_before_history,
-  send_end, send_report, set_up, set_up_large_cap, subscribe, try_correcting, try_crediting,
-  try_loading, try_paying, try_withdrawing,
+  send_end, send_report, set_up, set_up_large_cap, subscribe, tomorrow, try_correcting,
+  try_crediting, try_loading, try_paying, try_withdrawing,
 }
 import ./main { with_first_release, with_server }
 
 with scenarios
 
+// ## Purchases
 test "a purchase is loaded once, even if it's sent again" {
   with_server(() => {
     root = logged_in("root")
@@ -142,6 +143,7 @@ test "of ten purchases with one reference that are sent at once, exactly one is 
   })
 }
 
+// ## Withdrawals
 test "a withdrawn bucket counts as having expired then, even for a session that holds its units" {
   with_server(() => {
     (root, gateway) = set_up_large_cap()
@@ -249,6 +251,7 @@ test "a past expiry is refused before a duplicate reference, which even a used-u
   })
 }
 
+// ## Corrections
 test "a corrected bucket keeps its reference and its earlier entry, and can still be credited" {
   with_server(() => {
     (root, gateway) = set_up_large_cap()
@@ -427,5 +430,204 @@ test "a bucket from before there was a history can be corrected" {
     expect try_correcting(root, 1, 130, "c").int_at("old_size") == 100
     expect balance(root) == Totals { purchased: 140, consumed: 100, available: 40 }
     expect root.get("/subscribers/{ann}/history").int_at("items.2.units") == 100
+  })
+}
+
+// ## Credits
+test "a credit gives back what was charged, granted or extra, once, and never the overrun" {
+  with_server(() => {
+    (root, gateway) = set_up_large_cap()
+    load(root, ann, 1_000)
+    id = open(gateway, "a", 1).int_at("id")
+    _ = send_end(gateway, id, 1_200)
+    expect is_refused(try_crediting(root, id, 1_001, "K"), "too_much_credit")
+
+    first = try_crediting(root, id, 900, "K")
+    expect first.status() == 201 and balance(root).available == 900
+    expect first.body == root.get("/subscribers/{ann}/history").json_at("items.0")
+    expect first.int_at("session_id") == id and first.text_at("reason") == "a wrong report"
+    expect not first.contains("bucket_id")
+    again = try_crediting(root, id, 900, "K")
+    expect (again.status(), again.body) == (201, first.body) and balance(root).available == 900
+
+    shown = root.get("/sessions/{id}")
+    expect (shown.int_at("used"), shown.int_at("overrun"), shown.int_at("credited"))
+      == (1_200, 200, 900)
+    expect shown.json_at("reservations.0")
+      == `{"bucket_id":1,"granted":1,"extra":999,"reserved":0,"consumed":1000,"refunded":0,"credited":900}`
+    expect root.get("/sessions").int_at("items.0.credited") == 900
+    expect in_each_bucket(root, "consumed") == [100]
+
+    expect is_refused(try_crediting(root, id, 101, "L"), "too_much_credit")
+    expect try_crediting(root, id, 100, "L").status() == 201 and balance(root).available == 1_000
+  })
+}
+
+test "a credit refills a bucket that was used up and retired, which can be granted again" {
+  with_server(() => {
+    (root, gateway) = set_up_large_cap()
+    load(root, ann, 100, next_week)
+    load(root, ann, 100)
+    open_and_end(gateway, "a", 150, used: 150)
+    load(root, ann, 10, "2027-05-01T00:00:00Z")
+
+    expect try_crediting(root, 1, 70, "K").status() == 201
+    expect in_each_bucket(root, "consumed") == [80, 0, 0] and balance(root).available == 130
+    expect open(gateway, "b", 30).int_at("granted") == 30
+    expect in_each_bucket(root, "reserved") == [20, 10, 0]
+  })
+}
+
+test "units that are credited from an expired bucket become a new one, which needs an expiry" {
+  with_server(() => {
+    (root, gateway) = set_up_large_cap()
+    load(root, ann, 100, "2027-03-01T09:02:00Z")
+    load(root, ann, 100)
+    open_and_end(gateway, "a", 150, used: 150)
+    move_clock(3m)
+
+    before = all_charging_rows()
+    expect is_refused(try_crediting(root, 1, 80, "K"), "expiry_needed")
+      and balance(root).available == 50
+    expect all_charging_rows() == before
+
+    made = try_crediting(root, 1, 80, "K", next_week).int_at("bucket_id")
+    expect in_each_bucket(root, "consumed") == [100, 0, 0]
+    listed = root.get("/subscribers/{ann}/buckets")
+    expect (listed.int_at("items.2.id"), listed.int_at("items.2.size")) == (made, 30)
+    expect listed.text_at("items.2.expires_at") == "2027-03-08T00:00:00.000Z"
+    expect balance(root) == Totals { purchased: 130, available: 130 }
+    expect [0, 1].map(at => root.get("/sessions/1").int_at("reservations.{at}.credited"))
+      == [30, 50]
+    expect history_of_ann(root)
+      == ["credit of 80 by root", "purchase of 100 by root", "purchase of 100 by root"]
+    expect test_db.rows("select id from bucket where is_retired") == [[some("1")]]
+  })
+}
+
+test "a credit lasts until its expiry, though the bucket that was charged is about to expire" {
+  with_server(() => {
+    (root, gateway) = set_up_large_cap()
+    load(root, ann, 100, "2027-03-01T09:01:00Z")
+    open_and_end(gateway, "a", 100, used: 100)
+
+    expect try_crediting(root, 1, 100, "K", next_week).int_at("bucket_id") == 2
+    expect root.get("/subscribers/{ann}/buckets").text_at("items.1.expires_at")
+      == "2027-03-08T00:00:00.000Z"
+    expect balance(root) == Totals { purchased: 200, consumed: 100, available: 100 }
+
+    move_clock(1m)
+    expect balance(root) == Totals { purchased: 100, available: 100 }
+    expect is_refused(try_crediting(root, 1, 1, "L", next_week), "too_much_credit")
+  })
+}
+
+test "a credit goes back only to buckets that last until its expiry, if it has one" {
+  with_server(() => {
+    (root, gateway) = set_up_large_cap()
+    load(root, ann, 100, tomorrow)
+    load(root, ann, 100)
+    open_and_end(gateway, "a", 150, used: 150)
+
+    expect try_crediting(root, 1, 80, "K", next_week).int_at("bucket_id") == 3
+    expect in_each_bucket(root, "size") == [100, 100, 30]
+    expect in_each_bucket(root, "consumed") == [100, 0, 0]
+    expect balance(root) == Totals { purchased: 230, consumed: 100, available: 130 }
+
+    for entry in [try_crediting(root, 1, 20, "L"), try_crediting(root, 1, 10, "M", tomorrow)] {
+      expect entry.status() == 201 and not entry.contains("bucket_id")
+    }
+
+    expect in_each_bucket(root, "consumed") == [70, 0, 0] and balance(root).available == 160
+  })
+}
+
+test "a credit's new bucket outlasts the withdrawal of the one that was charged" {
+  with_server(() => {
+    (root, gateway) = set_up_large_cap()
+    load(root, ann, 100, tomorrow)
+    open_and_end(gateway, "a", 60, used: 60)
+    expect try_crediting(root, 1, 40, "K", next_week).int_at("bucket_id") == 2
+    expect balance(root) == Totals { purchased: 140, consumed: 60, available: 80 }
+
+    expect try_withdrawing(root, 1, "w").int_at("units") == 40
+    expect balance(root) == Totals { purchased: 40, available: 40 }
+    expect is_refused(try_crediting(root, 1, 1, "L"), "too_much_credit")
+    expect open(gateway, "b", 500).int_at("granted") == 40
+  })
+}
+
+test "a credit leaves an open session as it was, and no later report charges that usage again" {
+  with_server(() => {
+    (root, gateway) = set_up_large_cap()
+    load(root, ann, 100)
+    id = open(gateway, "a", 60).int_at("id")
+    _ = send_report(gateway, id, 40)
+    move_clock(1m)
+
+    before = test_db.rows("select * from data_session")
+    expect try_crediting(root, id, 40, "K").status() == 201
+    expect balance(root) == Totals { purchased: 100, reserved: 20, available: 80 }
+    expect test_db.rows("select * from data_session") == before  // This has its timeout.
+    reported = send_report(gateway, id, 40)
+    expect reported.int_at("used") == 40 and not reported.contains("credited")
+    expect balance(root).available == 80
+    expect send_end(gateway, id, 50).status() == 200 and balance(root).available == 90
+  })
+}
+
+test "charges to a withdrawn bucket can't be credited" {
+  with_server(() => {
+    (root, gateway) = set_up_large_cap()
+    load(root, ann, 100, next_week)
+    load(root, ann, 1_000)
+    id = open(gateway, "a", 150).int_at("id")
+    expect try_withdrawing(root, 2, "w").int_at("units") == 950
+    expect is_refused(ask_for_more(gateway, id, "b", 1), "report_due")
+    expect send_report(gateway, id, 70).int_at("reserved") == 80
+
+    expect is_refused(try_crediting(root, id, 21, "K", april), "too_much_credit")
+    expect try_crediting(root, id, 20, "K").status() == 201 and balance(root).available == 20
+    expect is_refused(try_withdrawing(root, 2, "again"), "bucket_closed")
+    expect history_of_ann(root) == [
+      "credit of 20 by root",
+      "withdrawal of 950 by root",
+      "purchase of 1000 by root",
+      "purchase of 100 by root",
+    ]
+  })
+}
+
+test "a credit needs billing staff, a session, a key, units, a reason and no past expiry" {
+  with_server(() => {
+    (root, gateway) = set_up()
+    load(root, ann, 100)
+    open_and_end(gateway, "a", 50, used: 100)
+
+    before = all_charging_rows()
+    expect try_crediting(hire(root, "sue", :support), 1, 5, "K").status() == 403
+    expect try_crediting(gateway, 1, 5, "K").status() == 401
+    expect try_crediting(root, 2, 5, "K").status() == 404
+    expect try_crediting(root, 1, 5, "").text_at("code") == "key_required"
+    for units in [0, -1] { expect try_crediting(root, 1, units, "K").status() == 400 }
+    bad: List<Text> = ["", "   ", "x".repeat(501)]
+    for reason in bad {
+      expect try_crediting(root, 1, 5, "K", reason: reason).status() == 400
+    }
+
+    for units in [5, 101] {
+      late = try_crediting(root, 1, units, "K", "2027-03-01T08:00:00Z")
+      expect late.status() == 400 and late.text_at("code") == "past_expiry"
+    }
+
+    expect all_charging_rows() == before
+  })
+}
+
+test "a session from before there were credits has none, and can be given one" {
+  with_first_release(rows_before_history, () => {
+    root = logged_in("root")
+    expect root.get("/sessions/1").int_at("credited") == 0
+    expect try_crediting(root, 1, 100, "K").status() == 201 and balance(root).available == 110
   })
 }

@@ -1,5 +1,5 @@
-// What staff use to settle a billing dispute: a search over sessions, where each one's units came
-// from and went, and credits.
+// What staff use to look into a billing dispute: a search over sessions, and where each one's units
+// came from and went.
 import error
 import filters { Filter, Sort }
 import format
@@ -9,21 +9,16 @@ import time { Date }
 import url
 import server/db { Page, Tx }
 import server/db_query
-import server/http { Created }
+import server/http
 import server/owned
 import server/verbs { Verbs }
-import ./access { Billing, Support }
-import ./credits { Credit }
-import ./history { Entry, Reason }
-import ./ledger
+import ./access { Support }
 import ./meter { State }
-import ./quota { Expiry, PositiveUnits }
 import ./subscribers { SubscriberId }
 
 pub fn add_routes(edit router: http.Router<Text>) {
   router.read("GET /sessions", search_sessions)
   router.query("GET /sessions/:id", show_session)
-  router.change("POST /sessions/:id/credits", credit_session, key: :required)
 }
 
 data SessionView is Json, Row {
@@ -140,11 +135,4 @@ fn show_session(staff: Support, edit tx: Tx, id: Int) -> SessionDetail {
     """)
 
   SessionDetail { session: format.Flat(session), reservations }
-}
-
-data NewCredit is Json { units: PositiveUnits, reason: Reason, expires_at: Expiry? }
-
-fn credit_session(billing: Billing, edit tx: Tx, id: Int, new: NewCredit) -> Created<Entry> {
-  credit = Credit { units: new.units, expires_at: new.expires_at }
-  Created(ledger.credit(edit tx, billing, id, credit, new.reason))
 }
