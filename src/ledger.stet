@@ -10,7 +10,7 @@ import ./credits { Credit }
 import ./history { Entry, NewEntry, Reason }
 import ./meter { Meter, Refusal, Session }
 import ./quota {
-  Bucket, PositiveUnits, Quota, Reservation, ids_to_retire, is_unexpired, moved_together,
+  Bucket, PositiveUnits, Quota, Reservation, ids_to_retire, is_live, is_unexpired, moved_together,
   none_is_overdrawn,
 }
 import ./refusals
@@ -39,177 +39,44 @@ fn lock_subscriber(edit tx: Tx, id: Str) {
 // The database's clock is the one that all copies of the server share.
 fn current_time(edit tx: Tx) -> Moment { row.required(tx.one<Moment>("select clock_timestamp()")) }
 
-// Returns the key of a group that has all of the subscriber's live buckets. A retired bucket is
-// left out, so old purchases slow nothing down. But it may have been retired by a clock that has
-// since been set back, so this first brings back any that has units to give at `now`.
-fn live_buckets(edit tx: Tx, subscriber: Str, now: Moment) -> db_group.Key {
-  // The index retired_bucket_with_units has to match this condition.
-  tx.execute("""
-    update {access.buckets_to_unretire()} set is_retired = false
-    where subscriber_id = {subscriber} and expires_at > {now}
-      and is_retired and withdrawn_at is null and consumed < size
-    """)
-
-  db_group.key(["{subscriber}", "false"])
-}
+// The key of the group that has all of the subscriber's buckets but the retired ones.
+fn bucket_key(subscriber: Str) -> db_group.Key { db_group.key(["{subscriber}", "false"]) }
 
 fn bucket_tables(edit buckets: Map<Int, Bucket>, edit tables: db_group.Tables) {
   tables.rows("bucket (subscriber_id, is_retired, id)", edit buckets)
   tables.lock_by(["subscriber_id"])
 }
 
-// Adds a purchase, and returns its id.
-pub fn add_bucket(
-  edit tx: Tx,
-  billing: Billing,
-  subscriber: Str,
-  size: PositiveUnits,
-  expires_at: Moment,
-  reference: Text?,
-) -> Int {
-  claim before add_purchase(_, _, units, expiry, time) {
-    units == size
-      and expiry == expires_at
-      and lock_subscriber(id: subscriber) returned _
-      and last current_time returned time
-  }
-
-  claim before retire(_, _, ids) { last ids_to_retire returned ids }
-  claim if succeeds { history.add.calls.size == 1 }
-  claim before history.add(_, _, whose, entry) {
-    whose == subscriber
-      and entry.kind is :purchase
-      and entry.units == size
-      and last add_purchase(_, made, _, _, time) returned _
-      and entry.bucket_id == some(made)
-      and entry.at == time
-  }
-
-  lock_subscriber(edit tx, subscriber)
-  now = current_time(edit tx)
-  id = db_group.next_id(edit tx, "bucket (id)")
-  key = live_buckets(edit tx, subscriber, now)
-  empty = Map<Int, Bucket>()
-  (_, saved) = db_group.update(edit tx, key, empty, bucket_tables, none_is_overdrawn, buckets => {
-    add_purchase(edit buckets, id, size, expires_at, now) catch refusal {
-      fail refusals.for_staff(refusal)
-    }
-  })
-
-  label_purchase(edit tx, billing, id, now, reference)
-  retire(edit tx, billing, ids_to_retire(saved, now))
-  entry = NewEntry { kind: :purchase, at: now, units: size, bucket_id: id, reference }
-  _ = history.add(edit tx, billing, subscriber, entry)
-  id
-}
-
-// A subscriber's lock doesn't keep out a purchase for another, so an index refuses the duplicate.
-fn label_purchase(edit tx: Tx, billing: Billing, id: Int, now: Moment, reference: Text?) {
-  buckets = access.buckets_to_edit(billing)
-  tx.savepoint(same => same.must_change("""
-    update {buckets} set loaded_at = {now}, reference = {reference} where id = {id}
-    """)) catch error.Error { cause: :duplicate("bucket_by_reference"), .. } {
-    fail error.conflict("That payment has already been loaded.", code: "duplicate_reference")
-  }
-}
-
 fn retire(edit tx: Tx, billing: Billing, ids: List<Int>) {
   tx.execute("update {access.buckets_to_edit(billing)} set is_retired = true where id = any({ids})")
 }
 
-// A bucket that's used up may have been retired, and wouldn't be loaded.
-fn unretire(edit tx: Tx, billing: Billing, subscriber: Str, id: Int) {
+fn unretire(edit tx: Tx, which: sql.Where<access.Buckets>) {
   tx.execute("""
-    update {access.buckets_to_edit(billing)} set is_retired = false
-    where subscriber_id = {subscriber} and id = {id} and is_retired
+    update {access.buckets_to_unretire()} set is_retired = false where is_retired and {which}
     """)
 }
 
-// Ends a bucket early.
-pub fn withdraw(edit tx: Tx, billing: Billing, subscriber: Str, id: Int, reason: Reason) -> Entry {
-  claim before withdraw_bucket(_, chosen, time) {
-    chosen == id and lock_subscriber(id: subscriber) returned _ and last current_time returned time
-  }
-
-  claim before retire(_, _, ids) { last ids_to_retire returned ids }
-  claim if succeeds { history.add.calls.size == 1 }
-  claim before history.add(_, _, whose, entry) {
-    whose == subscriber
-      and entry.kind is :withdrawal
-      and last withdraw_bucket(_, chosen, time) returned taken
-      and entry.units == taken
-      and entry.bucket_id == some(chosen)
-      and entry.at == time
-  }
-
-  lock_subscriber(edit tx, subscriber)
-  now = current_time(edit tx)
-  unretire(edit tx, billing, subscriber, id)
-  key = live_buckets(edit tx, subscriber, now)
-  empty = Map<Int, Bucket>()
-  (units, saved) = db_group.update(
-    edit tx,
-    key,
-    empty,
-    bucket_tables,
-    none_is_overdrawn,
-    buckets => withdraw_bucket(edit buckets, id, now) catch refusal {
-      fail refusals.for_staff(refusal)
-    },
-  )
-
-  retire(edit tx, billing, ids_to_retire(saved, now))
-  entry = NewEntry { kind: :withdrawal, at: now, units, bucket_id: id, reason }
-  history.add(edit tx, billing, subscriber, entry)
+// Brings back the buckets that have units to give at `now`. They were retired by a clock that has
+// since been set back.
+fn unretire_live(edit tx: Tx, subscriber: Str, now: Moment) {
+  // The index retired_bucket_with_units has to match this condition.
+  unretire(edit tx, """
+    subscriber_id = {subscriber} and expires_at > {now} and withdrawn_at is null and consumed < size
+    """)
 }
 
-// Gives a bucket the size that it should have been loaded with.
-pub fn correct(
-  edit tx: Tx,
-  billing: Billing,
-  subscriber: Str,
-  id: Int,
-  size: PositiveUnits,
-  reason: Reason,
-) -> Entry {
-  claim before correct_bucket(_, chosen, units, time) {
-    chosen == id
-      and units == size
-      and lock_subscriber(id: subscriber) returned _
-      and last current_time returned time
+// Brings back the buckets that staff's change is about, which may be used up or expired.
+fn unretire_subject(edit tx: Tx, billing: Billing, subscriber: Str, subject: Subject) {
+  match subject {
+    :new_bucket => {}
+    :bucket(id) => unretire(edit tx, "subscriber_id = {subscriber} and id = {id}")
+    :session(session) => unretire(edit tx, """
+      id in (
+        select reservation.bucket_id from {access.reservations(billing.staff)}
+        where reservation.session_id = {session.id} and reservation.consumed > reservation.credited)
+      """)
   }
-
-  claim before retire(_, _, ids) { last ids_to_retire returned ids }
-  claim if succeeds { history.add.calls.size == 1 }
-  claim before history.add(_, _, whose, entry) {
-    whose == subscriber
-      and entry.kind is :correction
-      and last correct_bucket(_, chosen, units, time) returned was
-      and entry.units == units
-      and entry.old_size == some(was)
-      and entry.bucket_id == some(chosen)
-      and entry.at == time
-  }
-
-  lock_subscriber(edit tx, subscriber)
-  now = current_time(edit tx)
-  unretire(edit tx, billing, subscriber, id)
-  key = live_buckets(edit tx, subscriber, now)
-  empty = Map<Int, Bucket>()
-  (old_size, saved) = db_group.update(
-    edit tx,
-    key,
-    empty,
-    bucket_tables,
-    none_is_overdrawn,
-    buckets => correct_bucket(edit buckets, id, size, now) catch refusal {
-      fail refusals.for_staff(refusal)
-    },
-  )
-
-  retire(edit tx, billing, ids_to_retire(saved, now))
-  entry = NewEntry { kind: :correction, at: now, units: size, old_size, bucket_id: id, reason }
-  history.add(edit tx, billing, subscriber, entry)
 }
 
 // A session whose row and subscriber this transaction has locked. Every change takes the locks in
@@ -261,8 +128,8 @@ pub fn update<T: Owned>(
   change: pure fn(edit Meter, Moment) -> T fails Refusal,
 ) -> (T, Meter) {
   now = current_time(edit tx)
-  buckets = live_buckets(edit tx, session.subscriber_id, now)
-  key = session.key()
+  unretire_live(edit tx, session.subscriber_id, now)
+  (buckets, key) = (bucket_key(session.subscriber_id), session.key())
   db_group.update_several(
     edit tx,
     Meter {},
@@ -341,15 +208,172 @@ fn keep_rules<T: Owned>(
   // A closed session accepts nothing.
   claim if (old meter).session.state != :open { fails }
 
-  if not meter.is_sound() {
-    fail error.other("a stored session doesn't match its buckets")
-  }
-
+  if not meter.is_sound() { fail refusals.mismatched_rows() }
   change(edit meter, now)
 }
 
 spec fn unexpired(meter: Meter, now: Moment) -> [Bucket] {
   meter.quota.buckets.values().filter(bucket => is_unexpired(bucket, now))
+}
+
+// What staff's change is about.
+type Subject = new_bucket | bucket(Int) | session(LockedSession)
+
+// Makes one of staff's changes, and enters it in the history. The subscriber has to be locked.
+// `change` is given their buckets, the reservations of a subject that's a session, and the time.
+fn update_as_staff(
+  edit tx: Tx,
+  billing: Billing,
+  subscriber: Str,
+  subject: Subject,
+  change: pure fn(edit Quota, Moment) -> NewEntry fails staff_changes.Refusal | error.Error,
+) -> Entry {
+  claim before retire(_, _, ids) {
+    last change_and_pick(_, time, _) returned (_, ids) and last current_time returned time
+  }
+
+  now = current_time(edit tx)
+  unretire_subject(edit tx, billing, subscriber, subject)
+  unretire_live(edit tx, subscriber, now)
+  buckets = bucket_key(subscriber)
+  reservations = if subject is :session(session) { some(session.key()) } else { none }
+  ((entry, to_retire), _) = db_group.update_several(
+    edit tx,
+    Quota {},
+    (quota, groups) => {
+      groups.add(buckets, edit quota.buckets, bucket_tables, none_is_overdrawn)
+      if reservations is some(key) {
+        groups.add(key, edit quota.reservations, reservation_tables, _ => true)
+      }
+    },
+    quota => change_and_pick(edit quota, now, change),
+  ) catch staff_changes.Refusal(refusal) {
+    fail refusals.for_staff(refusal)
+  }
+
+  if entry.kind is :purchase { label_purchase(edit tx, billing, entry) }
+  retire(edit tx, billing, to_retire)
+  history.add(edit tx, billing, subscriber, entry)
+}
+
+// Returns the change's entry, and the buckets to retire after it.
+fn change_and_pick(
+  edit quota: Quota,
+  now: Moment,
+  change: pure fn(edit Quota, Moment) -> NewEntry fails staff_changes.Refusal | error.Error,
+) -> (NewEntry, List<Int>) {
+  claim every id: Int {
+    if succeeds {
+      result.1.has(id) == (quota.buckets.has(id) and not is_live(quota.buckets[id], now))
+    }
+  }
+
+  entry = change(edit quota, now)
+  (entry, ids_to_retire(quota.buckets, now))
+}
+
+// A subscriber's lock doesn't keep out a purchase for another, so an index refuses the duplicate.
+fn label_purchase(edit tx: Tx, billing: Billing, entry: NewEntry) {
+  buckets = access.buckets_to_edit(billing)
+  tx.savepoint(same => same.must_change("""
+    update {buckets} set loaded_at = {entry.at}, reference = {entry.reference}
+    where id = {entry.bucket_id}
+    """)) catch error.Error { cause: :duplicate("bucket_by_reference"), .. } {
+    fail refusals.for_staff(:duplicate_reference)
+  }
+}
+
+// Adds a purchase, and returns its id.
+pub fn add_bucket(
+  edit tx: Tx,
+  billing: Billing,
+  subscriber: Str,
+  size: PositiveUnits,
+  expires_at: Moment,
+  reference: Text?,
+) -> Int {
+  claim before add_purchase(_, _, units, expiry, time) {
+    units == size
+      and expiry == expires_at
+      and lock_subscriber(id: subscriber) returned _
+      and last current_time returned time
+  }
+
+  claim if succeeds { history.add.calls.size == 1 }
+  claim before history.add(_, _, whose, entry) {
+    whose == subscriber
+      and entry.kind is :purchase
+      and entry.units == size
+      and last add_purchase(_, made, _, _, time) returned _
+      and entry.bucket_id == some(made)
+      and entry.at == time
+  }
+
+  lock_subscriber(edit tx, subscriber)
+  id = next_bucket_id(edit tx)
+  _ = update_as_staff(edit tx, billing, subscriber, :new_bucket, (quota, now) => {
+    add_purchase(edit quota.buckets, id, size, expires_at, now)
+    NewEntry { kind: :purchase, at: now, units: size, bucket_id: id, reference }
+  })
+
+  id
+}
+
+// Ends a bucket early.
+pub fn withdraw(edit tx: Tx, billing: Billing, subscriber: Str, id: Int, reason: Reason) -> Entry {
+  claim before withdraw_bucket(_, chosen, time) {
+    chosen == id and lock_subscriber(id: subscriber) returned _ and last current_time returned time
+  }
+
+  claim if succeeds { history.add.calls.size == 1 }
+  claim before history.add(_, _, whose, entry) {
+    whose == subscriber
+      and entry.kind is :withdrawal
+      and last withdraw_bucket(_, chosen, time) returned taken
+      and entry.units == taken
+      and entry.bucket_id == some(chosen)
+      and entry.at == time
+  }
+
+  lock_subscriber(edit tx, subscriber)
+  update_as_staff(edit tx, billing, subscriber, :bucket(id), (quota, now) => {
+    units = withdraw_bucket(edit quota.buckets, id, now)
+    NewEntry { kind: :withdrawal, at: now, units, bucket_id: id, reason }
+  })
+}
+
+// Gives a bucket the size that it should have been loaded with.
+pub fn correct(
+  edit tx: Tx,
+  billing: Billing,
+  subscriber: Str,
+  id: Int,
+  size: PositiveUnits,
+  reason: Reason,
+) -> Entry {
+  claim before correct_bucket(_, chosen, units, time) {
+    chosen == id
+      and units == size
+      and lock_subscriber(id: subscriber) returned _
+      and last current_time returned time
+  }
+
+  claim if succeeds { history.add.calls.size == 1 }
+  claim before history.add(_, _, whose, entry) {
+    whose == subscriber
+      and entry.kind is :correction
+      and last correct_bucket(_, chosen, units, time) returned was
+      and entry.units == units
+      and entry.old_size == some(was)
+      and entry.bucket_id == some(chosen)
+      and entry.at == time
+  }
+
+  lock_subscriber(edit tx, subscriber)
+  update_as_staff(edit tx, billing, subscriber, :bucket(id), (quota, now) => {
+    old_size = correct_bucket(edit quota.buckets, id, size, now)
+    NewEntry { kind: :correction, at: now, units: size, old_size, bucket_id: id, reason }
+  })
 }
 
 // Gives back units that a session was charged. It may be open or closed, and its own row is left
@@ -359,7 +383,6 @@ pub fn credit(edit tx: Tx, billing: Billing, id: Int, wanted: Credit, reason: Re
     given == wanted and lock_subscriber returned _ and last current_time returned time
   }
 
-  claim before retire(_, _, ids) { last ids_to_retire returned ids }
   claim if succeeds { history.add.calls.size == 1 }
   claim before history.add(_, _, whose, entry) {
     lock_subscriber(id: whose) returned _
@@ -372,44 +395,16 @@ pub fn credit(edit tx: Tx, billing: Billing, id: Int, wanted: Credit, reason: Re
 
   session = error.found(tx.find_for_update<LockedSession>(access.sessions_to_credit(billing), id))
   lock_subscriber(edit tx, session.subscriber_id)
-  now = current_time(edit tx)
-  new_id = db_group.next_id(edit tx, "bucket (id)")
+  new_id = next_bucket_id(edit tx)
+  update_as_staff(edit tx, billing, session.subscriber_id, :session(session), (quota, now) => {
+    if not quota.is_sound() or quota.buckets.has(new_id) or quota.reservations.has(new_id) {
+      fail refusals.mismatched_rows()
+    }
 
-  // The buckets that it was charged to may have been retired since.
-  tx.execute("""
-    update {access.buckets_to_edit(billing)} set is_retired = false
-    where is_retired and id in (
-      select reservation.bucket_id from {access.reservations(billing.staff)}
-      where reservation.session_id = {id} and reservation.consumed > reservation.credited)
-    """)
-
-  buckets = live_buckets(edit tx, session.subscriber_id, now)
-  key = session.key()
-  (is_made, saved) = db_group.update_several(
-    edit tx,
-    Quota {},
-    (quota, groups) => {
-      groups.add(buckets, edit quota.buckets, bucket_tables, none_is_overdrawn)
-      groups.add(key, edit quota.reservations, reservation_tables, _ => true)
-    },
-    quota => {
-      if not quota.is_sound() or quota.buckets.has(new_id) or quota.reservations.has(new_id) {
-        fail error.other("a stored session doesn't match its buckets")
-      }
-
-      credits.apply(edit quota, wanted, new_id, now) catch refusal {
-        fail refusals.for_staff(refusal)
-      }
-    },
-  )
-
-  retire(edit tx, billing, ids_to_retire(saved.buckets, now))
-  history.add(edit tx, billing, session.subscriber_id, NewEntry {
-    kind: :credit,
-    at: now,
-    units: wanted.units,
-    bucket_id: if is_made { new_id } else { none },
-    session_id: id,
-    reason,
+    bucket_id = if credits.apply(edit quota, wanted, new_id, now) { some(new_id) } else { none }
+    NewEntry { kind: :credit, at: now, units: wanted.units, bucket_id, session_id: id, reason }
   })
 }
+
+// Call this under the subscriber's lock, so that their older buckets have lower ids.
+fn next_bucket_id(edit tx: Tx) -> Int { db_group.next_id(edit tx, "bucket (id)") }

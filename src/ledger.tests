@@ -263,7 +263,7 @@ fn held_up(call: concurrent fn() -> Reply, meanwhile: concurrent fn()) -> Reply 
   with db.Pool = db.new_pool(), db.Db = test_db.of_scene() {
     (_, reply, _) = tasks.all(
       () => db.transaction(tx => {
-        (key, empty) = (live_buckets(edit tx, ann, current_time(edit tx)), Map<Int, Bucket>())
+        (key, empty) = (bucket_key(ann), Map<Int, Bucket>())
         _ = db_group.update(edit tx, key, empty, bucket_tables, none_is_overdrawn, _ => {})
 
         // A transaction may not sleep, so it keeps busy.
@@ -408,7 +408,7 @@ test "looking for buckets to bring back reads none of a subscriber's old ones" {
     with db.Pool = db.new_pool(), db.Db = test_db.of_scene() {
       rows_read = db.transaction(tx => {
         before = bucket_rows_read(edit tx)
-        _ = live_buckets(edit tx, ann, current_time(edit tx))
+        unretire_live(edit tx, ann, current_time(edit tx))
         bucket_rows_read(edit tx) - before
       })
 

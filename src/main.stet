@@ -37,8 +37,14 @@ claim before ledger.keep_rules(_, now, _) inside ledger.update {
 }
 
 // The buckets that it's given are those that are live at that time.
-claim before ledger.live_buckets(_, subscriber, now) inside db.change, timeouts.time_out {
+claim before ledger.unretire_live(_, subscriber, now) inside db.change, timeouts.time_out {
   last ledger.lock_subscriber(_, id) returned _
+    and id == subscriber
+    and last ledger.current_time returned now
+}
+
+claim before ledger.bucket_key(subscriber) inside db.change, timeouts.time_out {
+  last ledger.unretire_live(_, id, now) returned _
     and id == subscriber
     and last ledger.current_time returned now
 }

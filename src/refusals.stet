@@ -18,6 +18,8 @@ pub fn for_staff(refusal: staff_changes.Refusal) -> error.Error {
     :past_expiry => error.bad_request("That expiry has passed.", code: "past_expiry")
     :too_many_buckets =>
       error.conflict("That subscriber has too many live buckets.", code: "too_many_buckets")
+    :duplicate_reference =>
+      error.conflict("That payment has already been loaded.", code: "duplicate_reference")
     :id_taken => error.conflict("it already exists")
     :unknown_bucket => error.not_found()
     :bucket_closed =>
@@ -31,4 +33,9 @@ pub fn for_staff(refusal: staff_changes.Refusal) -> error.Error {
       code: "expiry_needed",
     )
   }
+}
+
+// This is a fault in the stored rows and not in the call, so the caller gets 500.
+pub fn mismatched_rows() -> error.Error {
+  error.other("a stored session doesn't match its buckets")
 }

@@ -8,7 +8,8 @@ import ./quota { Bucket, PositiveUnits, is_live, is_unexpired, none_is_overdrawn
 pub type Refusal =
   | past_expiry
   | too_many_buckets
-  | id_taken  // The database gave out a bucket's id twice.
+  | duplicate_reference  // The database finds this one.
+  | id_taken             // The database gave out a bucket's id twice.
   | unknown_bucket
   | bucket_closed
   | size_too_small(least: Int)
