@@ -157,6 +157,3 @@ pub fn session_timeouts() -> jobs_sql.Times<Sessions, tables.Nobody> {
 }
 
 pub fn sessions_for_job() -> Table<Sessions> { Sessions.rows() }
-
-// This is for main. It's none if no older build ever answered a gateway.
-pub fn older_replies_until() -> Moment? { db.one<Moment>("select until from older_replies") }

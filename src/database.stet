@@ -149,7 +149,7 @@ pub Migrations is db.Schema {
         add column extra bigint not null default 0 check (extra between 0 and consumed)
         """,
     ),
-    // A gateway's replies used to be kept under its API key, for a day. See retries.stet.
+    // A gateway's replies used to be kept under its API key, for a day. See older_replies.stet.
     db.step(
       "create_older_replies",
       """

@@ -17,7 +17,7 @@ import ./disputes
 import ./gateways
 import ./history
 import ./ledger
-import ./retries
+import ./older_replies
 import ./staff
 import ./subscribers
 import ./timeouts
@@ -78,13 +78,13 @@ fn main() {
   var opened = db.open_from_settings(db.all_read_committed())
   opened.migrate<database.Migrations>()
   with Db = opened { staff.add_admin_from_settings() }
-  older_replies = with Db = opened { retries.OlderReplies { until: access.older_replies_until() } }
+  older_replies_deadline = with Db = opened { older_replies.read_deadline() }
 
   cores.each(config.core_count(port), _ => {
     with Db = opened,
         session.Sessions = session_sql.in_db(),
         settings.Given = settings.give(timeout),
-        settings.Given = settings.give(older_replies) {
+        settings.Given = settings.give(older_replies_deadline) {
       http.serve(host, port, http_config, access.sign_in, http.json_errors, add_routes)
     }
   })

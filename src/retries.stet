@@ -2,26 +2,24 @@
 // keys belong to one API key, and these belong to the gateway.
 import error
 import json { Json }
-import settings
 import server/db { Tx }
 import server/http { Body, Request, Response, SignedIn }
-import server/idempotency_sql
 import server/marks
 import server/repeats { SavedResponse }
 import ./access { Gateway }
+import ./older_replies
 import ./refusals
 
-// Makes a gateway's change in one transaction. A repeat changes nothing and gets the first reply,
-// unless that was a grant to a session that has since closed.
-pub fn once(
+// In one transaction, either makes the change and keeps its reply, or finds the reply that was
+// kept.
+fn change_or_replay(
   caller: SignedIn<Text>,
   request: Request,
   body: Body,
   change: pure fn(edit Tx, Gateway) -> Response fails error.Error allowing marks.InTx,
 ) -> Response {
   sent = request.header("idempotency-key") else ""
-  older = if sent.is_empty() { none } else { older_reply(caller, request) }
-  response = older else db.change(tx => {
+  db.change(tx => {
     gateway = access.admit_gateway(edit tx, caller)
     key = if sent.is_empty() {
       none
@@ -42,7 +40,18 @@ pub fn once(
     tx.record(())  // A change has to record a note, and this program keeps none.
     first
   })
+}
 
+// Makes a gateway's change. A repeat changes nothing and gets the first reply, unless that was a
+// grant to a session that has since closed.
+pub fn once(
+  caller: SignedIn<Text>,
+  request: Request,
+  body: Body,
+  change: pure fn(edit Tx, Gateway) -> Response fails error.Error allowing marks.InTx,
+) -> Response {
+  response =
+    older_replies.find(caller, request) else change_or_replay(caller, request, body, change)
   if response.is_repeat { refuse_stale_grant(caller, response) }
   response
 }
@@ -56,18 +65,4 @@ fn refuse_stale_grant(caller: SignedIn<Text>, first: Response) {
   if kept.granted is not none and not access.is_open(caller, kept.id) {
     fail refusals.for_gateway(:session_closed)
   }
-}
-
-// ## Replies from older builds
-// Those were kept under the library's keys, which are hashed and so can't be moved. Looking for one
-// takes a transaction, so that's only done until the last of them lapses.
-pub data OlderReplies { until: Moment? }
-
-data NotKept {}
-
-// This only looks. If there's no such reply, its transaction is rolled back and the key stays free.
-fn older_reply(caller: SignedIn<Text>, request: Request) -> Response? {
-  until = try settings.Given<OlderReplies>.get().until
-  if Clock.now() >= until { return none }
-  idempotency_sql.write(request, caller, _ => fail NotKept {}) catch NotKept(_) { return none }
 }
