@@ -1,4 +1,5 @@
-// The tables. Every statement in the program is checked against them.
+// The migrations that make the tables. Every statement in the program is checked against them. To
+// learn what the tables and their rules are today, read tables_today.sql instead.
 import server/api_keys_sql
 import server/db
 import server/db_group
@@ -11,7 +12,7 @@ import server/session_sql
 pub type Migrations {}
 
 // At startup the server runs any of these that it hasn't run before. To change a table, add a step
-// at the end, and never edit one that has run.
+// at the end, and bring tables_today.sql up to date. Never edit a step that has run.
 pub Migrations is db.Schema {
   steps = [
     db.app_id("21d1de98a1e9b91a"),
@@ -106,6 +107,7 @@ pub Migrations is db.Schema {
     ),
     // A rule that added up a bucket's charges would read every session that it has ever served, on
     // each call. So the database keeps their total itself, and the program never writes to it.
+    // add_reservation_credited replaces the trigger and its function.
     db.step(
       "create_bucket_charge",
       """
@@ -159,7 +161,7 @@ pub Migrations is db.Schema {
         """,
     ),
     // The buckets that are already there were all purchases. An older build would leave its own
-    // out.
+    // out. add_correction replaces the check on `kind`, and the index history_once_for_bucket.
     db.step(
       "create_history",
       """
@@ -178,6 +180,7 @@ pub Migrations is db.Schema {
         create unique index history_once_for_bucket on history (bucket_id, (kind = 'withdrawal'))
         """,
     ).block_rollback(),
+    // This is dropped below, where new_bucket_is_bought_or_credited takes its place.
     db_rules.on_insert(
       "new_bucket_is_in_history",
       "bucket",
@@ -185,6 +188,7 @@ pub Migrations is db.Schema {
     ),
     db_rules.on_update("history_is_not_changed", "history", "false"),
     db_rules.on_delete("history_is_not_erased", "history", "false"),
+    // add_withdrawal replaces the index.
     db.step(
       "add_reference",
       """
@@ -258,8 +262,9 @@ pub Migrations is db.Schema {
           = (select coalesce(sum(credited), 0) from reservation where session_id = new.session_id)
         """,
     ),
-    // A bucket can have any number of corrections, since nulls never clash in the index. An older
-    // build would fail to list a history that has one.
+    // The index allows a bucket one entry that made it, for which the `case` is false, and one that
+    // withdrew it, for which it's true. It's null for a correction, so there can be any number of
+    // those. An older build would fail to list a history that has one.
     db.step(
       "add_correction",
       """
@@ -273,7 +278,7 @@ pub Migrations is db.Schema {
           on history (bucket_id, (case when kind <> 'correction' then kind = 'withdrawal' end))
         """,
     ).block_rollback(),
-    // The first rule would take a correction for the entry that made the bucket.
+    // new_bucket_is_in_history would take a correction for the entry that made the bucket.
     db_rules.on_insert(
       "new_bucket_is_bought_or_credited",
       "bucket",
