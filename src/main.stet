@@ -49,6 +49,11 @@ claim before ledger.bucket_key(subscriber) inside db.change, timeouts.time_out {
     and last ledger.current_time returned now
 }
 
+// It retires exactly the buckets that aren't live afterward, by that same time.
+claim before ledger.retire(_, _, ids) inside db.change {
+  last ledger.change_and_pick(_, now, _) returned (_, ids) and last ledger.current_time returned now
+}
+
 fn add_routes(edit router: http.Router<Text>) {
   staff.add_routes(edit router)
   subscribers.add_routes(edit router)

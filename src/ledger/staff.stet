@@ -14,10 +14,6 @@ fn update_as_staff(
   subject: Subject,
   change: pure fn(edit Quota, Moment) -> NewEntry fails staff_changes.Refusal | error.Error,
 ) -> Entry {
-  claim before retire(_, _, ids) {
-    last change_and_pick(_, time, _) returned (_, ids) and last current_time returned time
-  }
-
   now = current_time(edit tx)
   unretire_subject(edit tx, billing, subscriber, subject)
   unretire_live(edit tx, subscriber, now)
