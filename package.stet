@@ -11,7 +11,7 @@ limits src/main.stet
   // The history needs the name of whoever is calling, and this can read anyone's.
   only src/access may use server/members_sql.member_names
 
-  // One file changes a subscriber's units. It needs the opt-out to name a group by its key.
+  // One module changes a subscriber's units. It needs the opt-out to name a group by its key.
   only src/ledger may use server/db_group, db.unchecked, src/access.buckets_to_edit, src/access.own_sessions
   only src/ledger may use src/access.sessions_for_job, src/access.sessions_to_credit
   only src/ledger may use src/access.buckets_to_unretire

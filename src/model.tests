@@ -1,5 +1,5 @@
 // Compares the whole server with a model that follows each unit by itself. The model is written
-// from the spec and NOTES.md, and calls none of the program's code.
+// from the spec, README.md and NOTES.md, and calls none of the program's code.
 import json
 import server/scenarios { Reply, TestClient, move_clock, wait }
 import ./helpers {
